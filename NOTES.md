@@ -1,0 +1,23 @@
+# Notes
+
+## Open questions about the spec
+- **What does an include tag look like?** The spec doesn't say. It's ESI's `<esi:include src="…"/>`,
+  and the fallback is what stands between `<esi:include src="…">` and `</esi:include>`. No other part
+  of ESI is read, so `alt` and `onerror` have no effect.
+- **May a fragment be sent before it has ended?** No, since it could still fail, and then none of its
+  bytes may have been sent. Only the shell streams straight through.
+- **What bounds the source that's never paused?** A fragment is held whole, and can't be paused while
+  the output waits on it, so the buffer size alone can't. The proxy sets limits on a fragment's size,
+  a tag's size, a URL's size and the depth of includes. The spec gives none, so the defaults are generous.
+- **What if the shell fails?** It has no fallback. What came before the failure is still assembled,
+  and the page then ends as truncated.
+
+## Rules that must always hold
+1. The page comes out in document order, whichever fragment finishes first and however the bytes are
+   cut into chunks.
+2. A failed fragment contributes its fallback, and none of its own bytes or those of what it includes.
+3. A fragment that would include itself, directly or through others, is never requested again.
+4. The source that the output is waiting on is never paused.
+5. When the buffers are full, every other source is paused.
+6. Nothing waits without need: a fragment is requested as soon as its tag has been read, and bytes are
+   sent as soon as all before them have been.
