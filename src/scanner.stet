@@ -1,0 +1,142 @@
+// Finds the include tags in a stream of bytes, wherever its chunks are cut.
+
+must only panic explicitly
+
+// `src` is as it was written, or none if the tag has no `src` that can be read.
+pub data Include { src: Text?, fallback: List<u8> }
+pub type Token = text(List<u8>) | include(Include)
+
+// Why there's no telling where a tag ends, so that the rest of its source can't be read.
+pub type BrokenTag = unclosed | nested | too_long
+
+const opener = "<esi:include"
+const closer = "</esi:include"
+
+// In a fallback, the number is the size of the start tag.
+type State = text | start_tag | quoted(u8) | fallback(Size)
+
+pub type Scanner {
+  max_tag_bytes: Size,
+  state: State = :text,
+  // The tag so far. In text, it's the last few bytes if they could be the start of a tag.
+  held: List<u8> = [],
+}
+
+pub fn Scanner.new(max_tag_bytes: Size) -> Scanner { Scanner { max_tag_bytes } }
+
+// Adds the tokens that the chunk completes. If it fails, it has added those before the broken tag.
+pub fn Scanner.push(edit self, chunk: [u8], edit tokens: List<Token>) fails BrokenTag {
+  var rest = chunk
+  while not rest.is_empty() {
+    if @state is :text and @held.is_empty() {
+      // The last few bytes could be an opener that's cut off, so they're read one at a time.
+      plain = rest.find_bytes(opener) else max(rest.size - opener.size, 0)
+      add_text(edit tokens, rest[..plain])
+      rest = rest[plain..]
+    }
+
+    byte = rest.first() else return
+    @read_byte(byte, edit tokens)
+    rest = rest[1..]
+  }
+}
+
+// Adds what was held back, now that no more bytes will come.
+pub fn Scanner.finish(edit self, edit tokens: List<Token>) fails BrokenTag {
+  if @state is not :text { fail :unclosed }
+  add_text(edit tokens, @held)
+  @held.clear()
+}
+
+fn Scanner.read_byte(edit self, byte: u8, edit tokens: List<Token>) fails BrokenTag {
+  if @state is :text and not ends_name(@held, opener, byte) {
+    return @read_text_byte(byte, edit tokens)
+  }
+
+  if @held.size >= @max_tag_bytes { fail :too_long }
+  match @state {
+    :text | :start_tag => @read_start_tag_byte(byte, edit tokens)
+    :quoted(quote) => {
+      @held.push(byte)
+      if byte == quote { @state = :start_tag }
+    }
+    :fallback(start) => @read_fallback_byte(byte, start, edit tokens)
+  }
+}
+
+fn Scanner.read_text_byte(edit self, byte: u8, edit tokens: List<Token>) {
+  if opener.get(@held.size) != byte {
+    add_text(edit tokens, @held)
+    @held.clear()
+
+    // An opener has only one `<`, so none can have begun among the bytes that were held.
+    if byte != '<' { return add_text(edit tokens, [byte]) }
+  }
+
+  @held.push(byte)
+}
+
+fn Scanner.read_start_tag_byte(edit self, byte: u8, edit tokens: List<Token>) {
+  if byte == '>' and @held.strip_suffix("/") is some(start_tag) {
+    tokens.push(:include(Include { src: find_src(start_tag), fallback: [] }))
+    return @leave_tag()
+  }
+
+  @held.push(byte)
+  @state = match byte {
+    '"' | '\'' => :quoted(byte)
+    '>' => :fallback(@held.size)
+    else => :start_tag
+  }
+}
+
+fn Scanner.read_fallback_byte(edit self, byte: u8, start: Size, edit tokens: List<Token>)
+    fails BrokenTag {
+  (start_tag, body) = (@held[..start - 1], @held[start..])
+  if ends_name(body, opener, byte) { fail :nested }
+  if byte == '>' and body.trim_end().strip_suffix(closer) is some(fallback) {
+    tokens.push(:include(Include { src: find_src(start_tag), fallback }))
+    return @leave_tag()
+  }
+
+  @held.push(byte)
+}
+
+fn Scanner.leave_tag(edit self) {
+  @state = :text
+  @held = []  // This frees the memory that a long tag took.
+}
+
+// Whether `bytes` end with all of a tag's name, as `<esi:include` doesn't in `<esi:included>`.
+fn ends_name(bytes: [u8], name: Str, next: u8) -> Bool {
+  (next.is_space() or next is '/' | '>') and bytes.ends_with(name)
+}
+
+fn add_text(edit tokens: List<Token>, bytes: [u8]) {
+  if bytes.is_empty() { return }
+  if edit tokens.last() is some(:text(text)) { return text.extend(bytes) }
+  tokens.push(:text(bytes))
+}
+
+// Returns the `src` of a start tag that comes without its `>` or `/>`. Returns none unless there's
+// exactly one, and all the attributes have the form name="value" or name='value'.
+fn find_src(start_tag: [u8]) -> Text? {
+  var src: Text? = none, rest = (try start_tag.strip_prefix(opener)).trim()
+  while not rest.is_empty() {
+    (before, after) = rest.cut('=')
+    name = before.trim_end()
+    if name.is_empty() or name.any(byte => byte.is_space()) { return none }
+
+    quoted = (try after).trim_start()
+    quote = try quoted.first()
+    if quote is not '"' | '\'' { return none }
+    (value, tail) = quoted[1..].cut(quote)
+    rest = (try tail).trim_start()
+
+    if name != "src" { continue }
+    if src is not none { return none }
+    src = try value.utf8()
+  }
+
+  src
+}

@@ -1,0 +1,122 @@
+data Scan { tokens: List<Token>, problem: BrokenTag? = none }
+
+fn scan_chunks(chunks: [[u8]], max_tag_bytes: Size = 1000) -> Scan {
+  var scanner = Scanner(max_tag_bytes), tokens = List<Token>()
+  {
+    for chunk in chunks { scanner.push(chunk, edit tokens) }
+    scanner.finish(edit tokens)
+  } catch problem {
+    return Scan { tokens, problem }
+  }
+
+  Scan { tokens }
+}
+
+// Also checks that every size of chunk gives the same answer.
+fn scan(source: [u8], max_tag_bytes: Size = 1000) -> Scan {
+  whole = scan_chunks([source], max_tag_bytes)
+  for size in 1..source.size {
+    expect scan_chunks(source.chunks(size).list(), max_tag_bytes) == whole
+  }
+
+  whole
+}
+
+fn text(bytes: [u8]) -> Token { :text(bytes) }
+
+fn include(src: Text?, fallback: [u8] = "") -> Token { :include(Include { src, fallback }) }
+
+test "tags are found between the text" {
+  found = scan(`a<esi:include src="/x"/>b<esi:include src='/y'><i>no y</i></esi:include>c`)
+  expect found == Scan {
+    tokens: [text("a"), include("/x"), text("b"), include("/y", "<i>no y</i>"), text("c")],
+  }
+}
+
+test "a tag may have spaces and other attributes, and a quoted > doesn't end it" {
+  tag = each(
+    `<esi:include src="/x" />`,
+    "<esi:include\n\tsrc = '/x'\r\n/>",
+    `<esi:include title="a/> 'src'=b" data-src="/y" src="/x"/>`,
+    `<esi:include src="/x"></esi:include >`,
+  )
+
+  expect scan(tag) == Scan { tokens: [include("/x")] }
+}
+
+test "a tag whose src can't be read still has its fallback" {
+  attributes = each(
+    "",
+    ` alt="/x"`,
+    " src=/x",
+    " src",
+    ` src="/x" src="/y"`,
+    ` src="/x" defer`,
+    ` a b="c" src="/x"`,
+    ` ="c" src="/x"`,
+  )
+
+  expect scan("<esi:include{attributes}>f</esi:include>") == Scan { tokens: [include(none, "f")] }
+}
+
+test "text needn't be UTF-8, but a src must" {
+  source = concat([[0xff], "<esi:include src='", [0xff], "'>", [0xfe], "</esi:include>"])
+  expect scan(source) == Scan { tokens: [text([0xff]), include(none, [0xfe])] }
+}
+
+test "what only looks like a tag is text" {
+  source = each("<", "<<esi:inc", "<esi:include", "<esi:included src='/x'/>", "a</esi:include>")
+  expect scan(source) == Scan { tokens: [text(source)] }
+}
+
+test "a tag is found straight after a false start" {
+  start = each("<", "<esi:", "<esi:include")
+  expect scan("{start}<esi:include src='/x'/>") == Scan { tokens: [text(start), include("/x")] }
+}
+
+test "only what could start a tag is held back" {
+  var scanner = Scanner(1000), tokens = List<Token>()
+  scanner.push("<p>one <esi:", edit tokens)
+  expect tokens == [text("<p>one ")]
+  scanner.push("x", edit tokens)
+  expect tokens == [text("<p>one <esi:x")]
+}
+
+test "a tag that never ends is broken" {
+  tag = each("<esi:include ", "<esi:include src='/x/>", "<esi:include src='/x'>b</esi:include")
+  expect scan("a{tag}") == Scan { tokens: [text("a")], problem: :unclosed }
+}
+
+test "a fallback can't hold an include" {
+  found = scan("a<esi:include src='/x'><esi:include src='/y'/></esi:include>")
+  expect found == Scan { tokens: [text("a")], problem: :nested }
+}
+
+test "a tag may be as long as the limit, and no longer" {
+  tag = each("<esi:include src='/x'/>", "<esi:include src='/x'></esi:include>")
+  expect scan(tag, tag.size) == Scan { tokens: [include("/x")] }
+  expect scan(tag, tag.size - 1) == Scan { tokens: [], problem: :too_long }
+}
+
+table Scrap | text: Str {
+  angle     | "<"
+  half_name | "<esi:"
+  name      | "<esi:include"
+  attribute | " src='/x'"
+  quote     | "'"
+  slash     | "/"
+  end       | ">"
+  end_tag   | "</esi:include>"
+  whole_tag | "<esi:include src='/y'/>"
+  start_tag | "<esi:include src='/z'>"
+  words     | "some words of text"
+}
+
+test "any jumble of tags reads the same in chunks of any size" (scraps: List<Scrap>, limit: u8) {
+  _ = scan(scraps.map(scrap => scrap.text).join(""), limit)
+}
+
+test "bytes without a tag come through unchanged" (bytes: List<u8>) {
+  if bytes.is_empty() or bytes.contains("<esi:include") { return }
+  expect scan(bytes) == Scan { tokens: [text(bytes)] }
+}
