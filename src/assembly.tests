@@ -1,0 +1,60 @@
+const a = SourceId(1)
+const b = SourceId(2)
+const c = SourceId(3)
+
+fn Assembly.add_text(edit self, source: SourceId, text: [u8]) { @add(source, :text(text)) }
+
+// The shell is "<", a, "|", b and ">". Inside a are "(", c and ")".
+fn page() -> Assembly {
+  var assembly = Assembly()
+  assembly.add_text(shell, "<")
+  assembly.add(shell, :slot(a))
+  assembly.add_text(shell, "|")
+  assembly.add(shell, :slot(b))
+  assembly.add_text(shell, ">")
+  assembly.add_text(a, "(")
+  assembly.add(a, :slot(c))
+  assembly.add_text(a, ")")
+  assembly.add_text(b, "b")
+  assembly.add_text(c, "c")
+  assembly
+}
+
+test "the page is in document order, whichever fragment finishes first" {
+  var assembly = page(), output = List<u8>()
+  for fragment in each([a, b, c], [a, c, b], [b, a, c], [b, c, a], [c, a, b], [c, b, a]) {
+    assembly.accept(fragment)
+    output.append(assembly.take_ready())
+  }
+
+  expect output == "<(c)|b>"
+  expect assembly == Assembly()
+}
+
+test "the output stops at the first fragment that isn't settled" {
+  var assembly = page()
+  expect assembly.take_ready() == "<" and assembly.awaited() == a
+  assembly.accept(b)
+  expect assembly.take_ready() == "" and assembly.awaited() == a
+  assembly.accept(a)
+  expect assembly.take_ready() == "(" and assembly.awaited() == c
+  assembly.accept(c)
+  expect assembly.take_ready() == "c)|b>" and assembly.awaited() == shell
+}
+
+test "a rejected fragment leaves only its fallback, and nothing of what was inside it" {
+  var assembly = page()
+  if each(true, false) { assembly.accept(c) }
+  expect assembly.reject(a, copy "sorry".bytes) == [c]
+  assembly.accept(b)
+  expect assembly.take_ready() == "<sorry|b>"
+  expect assembly == Assembly()
+}
+
+test "a fragment may be empty" {
+  var assembly = Assembly()
+  assembly.add(shell, :slot(a))
+  assembly.add_text(shell, "end")
+  assembly.accept(a)
+  expect assembly.take_ready() == "end"
+}
