@@ -1,0 +1,30 @@
+const base = "https://shop.example/parts/nav?lang=en"
+
+expect of_include(base, "menu") == "https://shop.example/parts/menu"
+expect of_include(base, "//cdn.example:8443/ad") == "https://cdn.example:8443/ad"
+expect of_include(base, "/cart?a=1&amp;b=2&copy=3") == "https://shop.example/cart?a=1&b=2&copy=3"
+expect of_include(base, " /Zürich ") == "https://shop.example/Z%C3%BCrich"
+expect of_include(base, "/a&#13;&#10;Cookie: b") is none
+expect of_include(base, "https://bad host/") is none
+
+expect of_page("HTTP://Shop.Example:80") == "http://shop.example/"
+expect of_page("http://shop.example:443/a/../b") == "http://shop.example:443/b"
+expect of_page("/index.html") is none
+
+test "the spellings of one URL come out the same" {
+  src = each(
+    "",
+    "#top",
+    "?lang=en",
+    "./nav?lang=en",
+    "../parts/x/../nav?lang=en#top",
+    "HTTPS://SHOP.example:443/parts/nav?lang=en",
+  )
+
+  expect of_include(base, src) == base
+}
+
+test "a URL that's included by its full name stays the same" (src: Text) {
+  full = of_include(base, src) else return
+  expect of_include(base, full.replace("&", "&amp;")) == full
+}

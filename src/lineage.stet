@@ -1,0 +1,26 @@
+// Refuses circular includes.
+
+must only panic explicitly
+
+// The URL of the page, and then that of each fragment on the way down to one source.
+pub type Lineage { pub readonly urls: List<Frozen<Text>> }
+  claim not @urls.is_empty()
+  // No document is inside itself.
+  claim every i in 0..@urls.size, j in 0..i { @urls[i].value != @urls[j].value }
+
+pub fn Lineage.new(take page_url: Text) -> Lineage { Lineage { urls: [Frozen.of(page_url)] } }
+
+// The source's own URL.
+pub fn Lineage.url(self) -> Str { @urls[@depth()].value }
+
+// How many includes deep the source is. The shell's depth is 0.
+pub fn Lineage.depth(self) -> Size { @urls.size - 1 }
+
+// Returns the lineage of a fragment that this source includes, or none if that would be circular.
+pub fn Lineage.child(self, take url: Text) -> Lineage? {
+  claim (result is none) == @urls.any(ancestor => ancestor.value == url)
+  claim if result is some(child) { child.url() == url and child.urls[..child.depth()] == @urls }
+
+  if @urls.any(ancestor => ancestor.value == url) { return none }
+  Lineage { urls: @urls + [Frozen.of(url)] }
+}
