@@ -12,17 +12,21 @@ pub type BrokenTag = unclosed | nested | too_long
 const opener = "<esi:include"
 const closer = "</esi:include"
 
-// In a fallback, the number is the size of the start tag.
-type State = text | start_tag | quoted(u8) | fallback(Size)
+type State = text | start_tag | quoted(u8) | fallback
 
 pub type Scanner {
   max_tag_bytes: Size,
   state: State = :text,
-  // The tag so far. In text, it's the last few bytes if they could be the start of a tag.
+  // The start tag so far. In text, it's the last few bytes if they could be the start of one.
   held: List<u8> = [],
+  // What has come after the start tag.
+  body: List<u8> = [],
 }
 
 pub fn Scanner.new(max_tag_bytes: Size) -> Scanner { Scanner { max_tag_bytes } }
+
+// How many bytes are waiting for the rest of their tag.
+pub fn Scanner.size(self) -> Size { @held.size + @body.size }
 
 // Adds the tokens that the chunk completes. If it fails, it has added those before the broken tag.
 pub fn Scanner.push(edit self, chunk: [u8], edit tokens: List<Token>) fails BrokenTag {
@@ -53,14 +57,14 @@ fn Scanner.read_byte(edit self, byte: u8, edit tokens: List<Token>) fails Broken
     return @read_text_byte(byte, edit tokens)
   }
 
-  if @held.size >= @max_tag_bytes { fail :too_long }
+  if @size() >= @max_tag_bytes { fail :too_long }
   match @state {
     :text | :start_tag => @read_start_tag_byte(byte, edit tokens)
     :quoted(quote) => {
       @held.push(byte)
       if byte == quote { @state = :start_tag }
     }
-    :fallback(start) => @read_fallback_byte(byte, start, edit tokens)
+    :fallback => @read_fallback_byte(byte, edit tokens)
   }
 }
 
@@ -85,27 +89,24 @@ fn Scanner.read_start_tag_byte(edit self, byte: u8, edit tokens: List<Token>) {
   @held.push(byte)
   @state = match byte {
     '"' | '\'' => :quoted(byte)
-    '>' => :fallback(@held.size)
+    '>' => :fallback
     else => :start_tag
   }
 }
 
-fn Scanner.read_fallback_byte(edit self, byte: u8, start: Size, edit tokens: List<Token>)
-    fails BrokenTag {
-  (start_tag, body) = (@held[..start - 1], @held[start..])
-  if ends_name(body, opener, byte) { fail :nested }
-  if byte == '>' and body.trim_end().strip_suffix(closer) is some(fallback) {
+fn Scanner.read_fallback_byte(edit self, byte: u8, edit tokens: List<Token>) fails BrokenTag {
+  if ends_name(@body, opener, byte) { fail :nested }
+  if byte == '>' and @body.trim_end().strip_suffix(closer) is some(fallback) {
+    start_tag = @held.strip_suffix(">") else panic("a fallback follows a whole start tag")
     tokens.push(:include(Include { src: find_src(start_tag), fallback }))
     return @leave_tag()
   }
 
-  @held.push(byte)
+  @body.push(byte)
 }
 
-fn Scanner.leave_tag(edit self) {
-  @state = :text
-  @held = []  // This frees the memory that a long tag took.
-}
+// Starting afresh also frees the memory that a long tag took.
+fn Scanner.leave_tag(edit self) { self = Scanner(@max_tag_bytes) }
 
 // Whether `bytes` end with all of a tag's name, as `<esi:include` doesn't in `<esi:included>`.
 fn ends_name(bytes: [u8], name: Str, next: u8) -> Bool {
