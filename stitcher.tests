@@ -1,0 +1,125 @@
+const site = "https://shop.example"
+
+// Ids are given out in the order of the requests.
+const first = SourceId(1)
+const second = SourceId(2)
+const third = SourceId(3)
+
+fn new_page() -> Stitcher { Stitcher("{site}/") }
+
+fn tag(src: Str, fallback: Str = "") -> Text { "<esi:include src='{src}'>{fallback}</esi:include>" }
+
+fn request(source: SourceId, path: Str) -> Request { Request { source, url: "{site}{path}" } }
+
+fn failure(path: Str, reason: Reason) -> Failure { Failure { url: "{site}{path}", reason } }
+
+// Pushes all of a source, finishes it, and returns the output.
+fn Stitcher.deliver(edit self, source: SourceId, body: Str) -> List<u8> {
+  start = @push(source, body).output
+  start + @finish(source).output
+}
+
+expect Stitcher("/no/host") fails BadPageUrl {}
+
+test "a shell without includes streams straight through" {
+  var page = new_page()
+  expect page.push(shell, "<p>one") == Update { output: "<p>one" }
+  expect page.push(shell, " two <") == Update { output: " two " }
+  expect page.status() == :waiting_on(shell)
+  expect page.finish(shell) == Update { output: "<" }
+  expect page.status() == :complete
+}
+
+test "fragments are requested at once, and sent in document order" {
+  var page = new_page()
+  update = page.push(shell, "1{tag("/a")}2{tag("b")}3")
+  expect update == Update { output: "1", fetch: [request(first, "/a"), request(second, "/b")] }
+  expect page.finish(shell) == Update {}
+  expect page.deliver(second, "B") == "" and page.status() == :waiting_on(first)
+  expect page.deliver(first, "A") == "A2B3" and page.status() == :complete
+}
+
+test "a fragment's includes are requested before it ends, relative to its own URL" {
+  var page = new_page()
+  _ = page.deliver(shell, tag("/parts/nav"))
+  expect page.push(first, "({tag("menu")})") == Update { fetch: [request(second, "/parts/menu")] }
+  expect page.finish(first).output == "(" and page.status() == :waiting_on(second)
+  expect page.deliver(second, "menu") == "menu)"
+}
+
+test "a fragment that breaks off leaves only its fallback, and its includes are canceled" {
+  var page = new_page()
+  _ = page.deliver(shell, "{tag("/a", "no a")}.")
+  _ = page.push(first, "half{tag("/b")}")
+  _ = page.deliver(second, "done{tag("/c")}")
+  expect page.abandon(first)
+    == Update { output: "no a.", cancel: [third], failures: [failure("/a", :fetch_failed)] }
+
+  expect page.status() == :complete
+}
+
+test "a failed include doesn't fail the fragment that it's in" {
+  var page = new_page()
+  _ = page.deliver(shell, tag("/a", "no a"))
+  _ = page.push(first, "({tag("/b", "no b")})")
+  expect page.abandon(second).output == ""
+  expect page.finish(first).output == "(no b)"
+}
+
+test "a circular include is refused, however it's spelled" {
+  (src, path) = each(("/", "/"), ("a", "/a"), ("#top", "/b"), ("//SHOP.example:443/x/../a", "/a"))
+  var page = new_page()
+  _ = page.deliver(shell, tag("/a"))
+  _ = page.deliver(first, tag("/b"))
+  expect page.push(second, tag(src, "loop")) == Update { failures: [failure(path, :circular)] }
+  expect page.finish(second).output == "loop" and page.status() == :complete
+}
+
+test "the same fragment may be included twice" {
+  var page = new_page()
+  expect page.push(shell, tag("/a") + tag("/a")).fetch
+    == [request(first, "/a"), request(second, "/a")]
+}
+
+test "an include without a usable src gets its fallback" {
+  include = each("<esi:include>none</esi:include>", tag("https://bad host/", "none"))
+  var page = new_page()
+  expect page.push(shell, include) == Update { output: "none", failures: [failure("/", :bad_src)] }
+}
+
+test "a fragment with a broken tag fails" {
+  var page = new_page()
+  _ = page.deliver(shell, tag("/a", "no a") + tag("/b", "no b"))
+  expect page.push(first, "A" + tag("/c") + tag("/d", tag("/e")))
+    == Update { output: "no a", cancel: [first], failures: [failure("/a", :nested_tag)] }
+
+  _ = page.push(second, "B<esi:include src=")
+  expect page.finish(second) == Update { output: "no b", failures: [failure("/b", :unclosed_tag)] }
+}
+
+test "when the shell fails, what came before is still assembled" {
+  var page = new_page()
+  _ = page.push(shell, "{tag("/a")}rest<esi:include src='/secret")
+  expect page.abandon(shell) == Update { failures: [failure("/", :fetch_failed)] }
+  expect page.deliver(first, "A") == "Arest"
+  expect page.status() == :truncated(:fetch_failed)
+}
+
+test "a broken tag ends the shell there" {
+  var page = new_page()
+  update = page.push(shell, "1{tag("/a")}2{tag("/b", tag("/c"))}3")
+  expect update.fetch == [request(first, "/a")] and update.cancel == [shell]
+  expect page.deliver(first, "A") == "A2" and page.status() == :truncated(:nested_tag)
+}
+
+test "a call about a source that isn't open changes nothing" {
+  var page = new_page()
+  _ = page.deliver(shell, tag("/a") + tag("/b"))
+  _ = page.abandon(second)
+  before = page
+  source = each(shell, second, third, SourceId(-1))
+  expect page.push(source, "late") fails NotOpen { .. }
+  expect page.finish(source) fails NotOpen { .. }
+  expect page.abandon(source) fails NotOpen { .. }
+  expect page == before
+}
