@@ -9,6 +9,8 @@ import ./src/address
 import ./src/assembly { Assembly }
 import ./src/lineage { Lineage }
 import ./src/scanner { BrokenTag, Include, Scanner, Token }
+import ./src/tally { Tally }
+import ./src/throttle { Throttle }
 
 // A panic would cost the caller the rest of its page.
 must only panic explicitly
@@ -18,7 +20,12 @@ pub type SourceId = assembly.SourceId
 // The source that's open from the start. Every other source is a fragment.
 export const shell: SourceId = assembly.shell
 
-// What the caller has to do after a call.
+pub data Options {
+  // Once this much is held back, later sources are paused, until half of it has gone.
+  buffer_bytes: Size = 1 << 20,
+}
+
+// What the caller has to do after a call, in this order.
 pub data Update {
   // The next bytes of the page.
   output: List<u8> = [],
@@ -26,6 +33,11 @@ pub data Update {
   fetch: List<Request> = [],
   // Sources that are no longer wanted.
   cancel: List<SourceId> = [],
+  // Sources to stop reading, which may be among those in `fetch`. Bytes that are already on their
+  // way can still be pushed.
+  pause: List<SourceId> = [],
+  // Paused sources to read again.
+  resume: List<SourceId> = [],
   // What went wrong, for the log. It needs no action.
   failures: List<Failure> = [],
 }
@@ -77,26 +89,39 @@ NotOpen is Shown {
 // A source that's still arriving.
 type Source { lineage: Lineage, scanner: Scanner, fallback: List<u8> }
 
+fn Source.size(self) -> Size { @lineage.url().size + @scanner.size() + @fallback.size }
+
 // One page that's being assembled.
 pub type Stitcher {
   open: Map<SourceId, Source>,
+  // The total size of the open sources.
+  open_size: Tally = Tally(),
   assembly: Assembly,
+  throttle: Throttle,
   last_id: Size = 0,
   shell_failure: Reason? = none,
 }
 
 // Begins the page at `page_url`, against which the shell's includes are resolved.
-export fn Stitcher.new(page_url: Str) -> Stitcher fails BadPageUrl {
+export fn Stitcher.new(page_url: Str, options: Options = Options {}) -> Stitcher fails BadPageUrl {
   url = address.of_page(page_url) else fail BadPageUrl {}
-  source = Source { lineage: Lineage(url), scanner: Scanner(Size.max_items()), fallback: [] }
-  Stitcher { open: Map.of_pairs([(shell, source)]), assembly: Assembly() }
+  var page = Stitcher {
+    open: Map(),
+    assembly: Assembly(),
+    throttle: Throttle(options.buffer_bytes),
+  }
+
+  page.begin(shell, Lineage(url), [])
+  page
 }
 
 // Takes a source's next bytes. A chunk may end anywhere, even inside a tag.
 export fn Stitcher.push(edit self, source: SourceId, chunk: [u8]) -> Update fails NotOpen {
   edit reading = @open.get(source) else fail NotOpen { source }
   var tokens = List<Token>(), problem: Reason? = none, update = Update {}
+  @open_size.subtract(reading.size())
   reading.scanner.push(chunk, edit tokens) catch broken { problem = reason_for(broken) }
+  @open_size.add(reading.size())
 
   // A fragment that's about to fail has no use for its includes.
   if problem is none or source == shell { @place(source, tokens, edit update) }
@@ -110,14 +135,14 @@ export fn Stitcher.push(edit self, source: SourceId, chunk: [u8]) -> Update fail
 
 // Says that all of a source has been pushed.
 export fn Stitcher.finish(edit self, source: SourceId) -> Update fails NotOpen {
-  edit reading = @open.get(source) else fail NotOpen { source }
-  var tokens = List<Token>(), update = Update {}
-  reading.scanner.finish(edit tokens) catch broken {
+  reading = @open.get(source) else fail NotOpen { source }
+  var update = Update {}
+  tail = reading.scanner.finish() catch broken {
     @close_failed(source, reason_for(broken), edit update)
     return @conclude(update)
   }
 
-  @place(source, tokens, edit update)
+  @assembly.add(source, :text(tail))
   _ = @close(source)
   if source != shell { @assembly.accept(source) }
   @conclude(update)
@@ -137,6 +162,11 @@ export fn Stitcher.status(self) -> Status {
   if awaited != shell or @open.has(shell) { return :waiting_on(awaited) }
   if @shell_failure is some(reason) { :truncated(reason) } else { :complete }
 }
+
+export fn Stitcher.is_paused(self, source: SourceId) -> Bool { @throttle.paused.has(source) }
+
+// How much is held back, which includes an allowance for keeping track of each fragment.
+export fn Stitcher.buffered_bytes(self) -> Int { @assembly.size() + @open_size.bytes }
 
 table reason_for(broken: BrokenTag) -> Reason {
   :unclosed => :unclosed_tag
@@ -163,7 +193,7 @@ fn Stitcher.place_include(edit self, parent: SourceId, take include: Include, ed
   @last_id = Size.of(@last_id + 1) else panic("a page has fewer than 2^56 includes")
   source = SourceId(@last_id)
   update.fetch.push(Request { source, url: lineage.url() })
-  @open[source] = Source { lineage, scanner: Scanner(Size.max_items()), fallback: include.fallback }
+  @begin(source, lineage, include.fallback)
   @assembly.add(parent, :slot(source))
 }
 
@@ -176,8 +206,18 @@ fn admit(parent: Lineage, src: Text?) -> Lineage fails Failure {
   parent.child(url) else fail Failure { url, reason: :circular }
 }
 
+fn Stitcher.begin(edit self, source: SourceId, take lineage: Lineage, take fallback: List<u8>) {
+  opened = Source { lineage, scanner: Scanner(Size.max_items()), fallback }
+  @open_size.add(opened.size())
+  @open[source] = opened
+  @throttle.add(source)
+}
+
 fn Stitcher.close(edit self, source: SourceId) -> Source {
-  @open.swap_remove(source) else panic("only an open source is closed")
+  closed = @open.swap_remove(source) else panic("only an open source is closed")
+  @open_size.subtract(closed.size())
+  @throttle.remove(source)
+  closed
 }
 
 fn Stitcher.close_failed(edit self, source: SourceId, reason: Reason, edit update: Update) {
@@ -197,6 +237,7 @@ fn Stitcher.close_failed(edit self, source: SourceId, reason: Reason, edit updat
 
 // Every call ends here.
 fn Stitcher.conclude(edit self, take update: Update) -> Update {
-  update.output = @assembly.take_ready()
-  update
+  output = @assembly.take_ready()
+  changes = @throttle.regulate(@buffered_bytes(), @assembly.awaited())
+  Update { ..update, output, pause: changes.pause, resume: changes.resume }
 }

@@ -123,3 +123,44 @@ test "a call about a source that isn't open changes nothing" {
   expect page.abandon(source) fails NotOpen { .. }
   expect page == before
 }
+
+fn small_page() -> Stitcher { Stitcher("{site}/", Options { buffer_bytes: 10_000 }) }
+
+test "full buffers pause the later sources, until the output has moved on" {
+  var page = small_page()
+  _ = page.push(shell, tag("/a") + tag("/b"))
+  expect page.push(second, "b".repeat(5000)) == Update {}
+  expect page.push(second, "b".repeat(5000)).pause.sorted() == [shell, second]
+  expect page.push(second, "already on its way") == Update {}
+
+  // The second fragment is still held whole, so only it resumes.
+  expect page.finish(first) == Update { resume: [second] }
+  expect page.is_paused(shell) and not page.is_paused(second)
+  expect page.finish(second).resume == [shell]
+  _ = page.finish(shell)
+  expect page.buffered_bytes() == 0
+}
+
+test "the awaited fragment may outgrow the buffers, and its includes wait for it" {
+  var page = small_page()
+  _ = page.push(shell, tag("/a"))
+  expect page.push(first, "a".repeat(20_000)) == Update { pause: [shell] }
+  expect page.push(first, tag("/b") + "a".repeat(20_000))
+    == Update { fetch: [request(second, "/b")], pause: [second] }
+
+  expect page.finish(first).resume == [second]
+}
+
+test "the shell isn't paused while the output waits for the rest of its tag" {
+  var page = small_page()
+  expect page.push(shell, "<esi:include src='/a'>" + "f".repeat(20_000)) == Update {}
+  expect page.buffered_bytes() > 20_000
+  expect page.push(shell, "</esi:include>")
+    == Update { fetch: [request(first, "/a")], pause: [shell] }
+}
+
+test "a shell of nothing but tags fills the buffers too" {
+  var page = small_page()
+  expect page.push(shell, tag("/a").repeat(20)).pause.size == 20
+  expect not page.is_paused(first)
+}

@@ -4,6 +4,8 @@
 // until the fragment is settled: as its draft if it finished, or as its fallback if it failed. When
 // a settled fragment's slot reaches the front of the queue, its pieces take the slot's place.
 
+import ./tally { Tally }
+
 must only panic explicitly
 
 // Names the shell or a fragment within one page. No id is used twice.
@@ -14,7 +16,20 @@ pub const shell = SourceId(0)
 // A slot is where a fragment goes.
 pub type Piece = text(List<u8>) | slot(SourceId)
 
+// About what it takes to keep track of a fragment. Without it, a shell made of nothing but include
+// tags would never fill the buffers.
+const slot_size = 512
+
+fn Piece.size(self) -> Size {
+  match self {
+    :text(bytes) => bytes.size
+    :slot(_) => slot_size
+  }
+}
+
 pub type Assembly {
+  // The total size of the pieces that are held.
+  held: Tally = Tally(),
   queue: Deque<Piece> = Deque(),
   drafts: Map<SourceId, List<Piece>> = Map(),
   settled: Map<SourceId, List<Piece>> = Map(),
@@ -22,10 +37,23 @@ pub type Assembly {
 
 pub fn Assembly.new() -> Assembly { Assembly {} }
 
-// Adds a piece to the end of the shell, or of a fragment that isn't settled yet.
+pub fn Assembly.size(self) -> Size { @held.bytes }
+
+// Adds a piece to the end of the shell, or of a fragment that isn't settled yet. Text joins the
+// text before it, so that tiny chunks take no more memory than large ones.
 pub fn Assembly.add(edit self, source: SourceId, take piece: Piece) {
-  if source == shell { return @queue.push_back(piece) }
-  @drafts.get_or_insert(source, []).push(piece)
+  @held.add(piece.size())
+  if source == shell {
+    if piece is :text(more) and edit @queue.last() is some(:text(bytes)) {
+      return bytes.extend(more)
+    }
+
+    return @queue.push_back(piece)
+  }
+
+  edit draft = @drafts.get_or_insert(source, [])
+  if piece is :text(more) and edit draft.last() is some(:text(bytes)) { return bytes.extend(more) }
+  draft.push(piece)
 }
 
 // Settles a fragment as the pieces that were added to it.
@@ -38,12 +66,14 @@ pub fn Assembly.accept(edit self, fragment: SourceId) {
 pub fn Assembly.reject(edit self, fragment: SourceId, take fallback: List<u8>) -> List<SourceId> {
   var dropped = @drafts.swap_remove(fragment) else [], inside = List<SourceId>()
   while dropped.pop() is some(piece) {
+    @held.subtract(piece.size())
     :slot(child) = piece else continue
     inside.push(child)
     if @drafts.swap_remove(child) is some(pieces) { dropped.append(pieces) }
     if @settled.swap_remove(child) is some(pieces) { dropped.append(pieces) }
   }
 
+  @held.add(fallback.size)
   @settled[fragment] = [:text(fallback)]
   inside
 }
@@ -60,11 +90,13 @@ pub fn Assembly.take_ready(edit self) -> List<u8> {
           break
         }
 
+        @held.subtract(slot_size)
         prepend(edit @queue, pieces)
       }
     }
   }
 
+  @held.subtract(output.size)
   output
 }
 

@@ -58,3 +58,20 @@ test "a fragment may be empty" {
   assembly.accept(a)
   expect assembly.take_ready() == "end"
 }
+
+test "the size counts what's held, in drafts and settled fragments too" {
+  var assembly = page()
+  expect assembly.size() == 7 + 3 * slot_size
+  assembly.accept(b)
+  _ = assembly.take_ready()
+  expect assembly.size() == 6 + 3 * slot_size
+  _ = assembly.reject(a, copy "sorry".bytes)
+  expect assembly.size() == 8 + 2 * slot_size
+}
+
+test "text joins the text before it" {
+  var assembly = page()
+  assembly.add_text(shell, "!")
+  assembly.add_text(b, "!")
+  expect assembly.queue.last() == Piece.text(">!") and assembly.drafts[b] == [Piece.text("b!")]
+}

@@ -45,11 +45,10 @@ pub fn Scanner.push(edit self, chunk: [u8], edit tokens: List<Token>) fails Brok
   }
 }
 
-// Adds what was held back, now that no more bytes will come.
-pub fn Scanner.finish(edit self, edit tokens: List<Token>) fails BrokenTag {
+// Returns the text that was held back, now that no more bytes will come.
+pub fn Scanner.finish(self) -> List<u8> fails BrokenTag {
   if @state is not :text { fail :unclosed }
-  add_text(edit tokens, @held)
-  @held.clear()
+  @held
 }
 
 fn Scanner.read_byte(edit self, byte: u8, edit tokens: List<Token>) fails BrokenTag {

@@ -4,7 +4,7 @@ fn scan_chunks(chunks: [[u8]], max_tag_bytes: Size = 1000) -> Scan {
   var scanner = Scanner(max_tag_bytes), tokens = List<Token>()
   {
     for chunk in chunks { scanner.push(chunk, edit tokens) }
-    scanner.finish(edit tokens)
+    add_text(edit tokens, scanner.finish())
   } catch problem {
     return Scan { tokens, problem }
   }
