@@ -20,9 +20,21 @@ pub type SourceId = assembly.SourceId
 // The source that's open from the start. Every other source is a fragment.
 export const shell: SourceId = assembly.shell
 
+// A limit that a page breaks gives the same output in whatever order its sources arrive.
 pub data Options {
   // Once this much is held back, later sources are paused, until half of it has gone.
   buffer_bytes: Size = 1 << 20,
+  // A longer fragment fails. The awaited fragment is held whole and never paused, so only this
+  // bounds it. The shell may be any length.
+  max_fragment_bytes: Size = 64 << 20,
+  // A longer include tag, counting its fallback and end tag, fails the source that it's in.
+  max_tag_bytes: Size = 1 << 20,
+  // An include is refused if its absolute URL is longer. A short tag can name a long URL, since it
+  // may be relative to one.
+  max_url_bytes: Size = 16 << 10,
+  // An include that's deeper is refused, where the shell's own are at depth 1. This ends a chain
+  // that never repeats a URL, such as one that counts up in its query.
+  max_depth: Size = 32,
 }
 
 // What the caller has to do after a call, in this order.
@@ -56,7 +68,10 @@ pub table Reason | description: Str {
   circular       | "the include is circular"
   unclosed_tag   | "an include tag is never closed"
   nested_tag     | "a fallback has an include tag in it"
-  tag_too_long   | "an include tag is too long"
+  tag_too_long   | "an include tag is longer than max_tag_bytes"
+  url_too_long   | "an include's URL is longer than max_url_bytes"
+  too_deep       | "the include is deeper than max_depth"
+  too_large      | "the fragment is longer than max_fragment_bytes"
 }
 
 Reason is Shown {
@@ -87,12 +102,29 @@ NotOpen is Shown {
 }
 
 // A source that's still arriving.
-type Source { lineage: Lineage, scanner: Scanner, fallback: List<u8> }
+type Source {
+  lineage: Lineage,
+  scanner: Scanner,
+  fallback: List<u8>,
+  // How many more bytes it may deliver, or none for the shell.
+  allowance: Size?,
+}
 
 fn Source.size(self) -> Size { @lineage.url().size + @scanner.size() + @fallback.size }
 
+// Adds the tokens that the chunk completes. Returns why the source has failed, if it has.
+fn Source.read(edit self, chunk: [u8], edit tokens: List<Token>) -> Reason? {
+  if @allowance is some(left) {
+    @allowance = Size.of(left - chunk.size) else return :too_large
+  }
+
+  @scanner.push(chunk, edit tokens) catch broken { return reason_for(broken) }
+  none
+}
+
 // One page that's being assembled.
 pub type Stitcher {
+  options: Options,
   open: Map<SourceId, Source>,
   // The total size of the open sources.
   open_size: Tally = Tally(),
@@ -106,6 +138,7 @@ pub type Stitcher {
 export fn Stitcher.new(page_url: Str, options: Options = Options {}) -> Stitcher fails BadPageUrl {
   url = address.of_page(page_url) else fail BadPageUrl {}
   var page = Stitcher {
+    options,
     open: Map(),
     assembly: Assembly(),
     throttle: Throttle(options.buffer_bytes),
@@ -118,9 +151,9 @@ export fn Stitcher.new(page_url: Str, options: Options = Options {}) -> Stitcher
 // Takes a source's next bytes. A chunk may end anywhere, even inside a tag.
 export fn Stitcher.push(edit self, source: SourceId, chunk: [u8]) -> Update fails NotOpen {
   edit reading = @open.get(source) else fail NotOpen { source }
-  var tokens = List<Token>(), problem: Reason? = none, update = Update {}
+  var tokens = List<Token>(), update = Update {}
   @open_size.subtract(reading.size())
-  reading.scanner.push(chunk, edit tokens) catch broken { problem = reason_for(broken) }
+  problem = reading.read(chunk, edit tokens)
   @open_size.add(reading.size())
 
   // A fragment that's about to fail has no use for its includes.
@@ -185,7 +218,7 @@ fn Stitcher.place(edit self, source: SourceId, take tokens: List<Token>, edit up
 
 fn Stitcher.place_include(edit self, parent: SourceId, take include: Include, edit update: Update) {
   including = @open.get(parent) else panic("only an open source is read")
-  lineage = admit(including.lineage, include.src) catch refusal {
+  lineage = admit(including.lineage, include.src, @options) catch refusal {
     update.failures.push(refusal)
     return @assembly.add(parent, :text(include.fallback))
   }
@@ -198,16 +231,21 @@ fn Stitcher.place_include(edit self, parent: SourceId, take include: Include, ed
 }
 
 // Decides whether an include is fetched.
-fn admit(parent: Lineage, src: Text?) -> Lineage fails Failure {
+fn admit(parent: Lineage, src: Text?, options: Options) -> Lineage fails Failure {
   written = src else fail Failure { url: parent.url(), reason: :bad_src }
   url = address.of_include(parent.url(), written)
     else fail Failure { url: parent.url(), reason: :bad_src }
 
-  parent.child(url) else fail Failure { url, reason: :circular }
+  if url.size > options.max_url_bytes { fail Failure { url: parent.url(), reason: :url_too_long } }
+
+  child = parent.child(url) else fail Failure { url, reason: :circular }
+  if child.depth() > options.max_depth { fail Failure { url, reason: :too_deep } }
+  child
 }
 
 fn Stitcher.begin(edit self, source: SourceId, take lineage: Lineage, take fallback: List<u8>) {
-  opened = Source { lineage, scanner: Scanner(Size.max_items()), fallback }
+  allowance = if source == shell { none } else { some(@options.max_fragment_bytes) }
+  opened = Source { lineage, scanner: Scanner(@options.max_tag_bytes), fallback, allowance }
   @open_size.add(opened.size())
   @open[source] = opened
   @throttle.add(source)

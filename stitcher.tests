@@ -164,3 +164,38 @@ test "a shell of nothing but tags fills the buffers too" {
   expect page.push(shell, tag("/a").repeat(20)).pause.size == 20
   expect not page.is_paused(first)
 }
+
+test "a fragment may be as long as the limit, and the shell longer" {
+  var page = Stitcher("{site}/", Options { max_fragment_bytes: 4 })
+  _ = page.deliver(shell, tag("/a") + tag("/b", "no b"))
+  expect page.deliver(first, "1234") == "1234"
+  _ = page.push(second, "123")
+  expect page.push(second, "45")
+    == Update { output: "no b", cancel: [second], failures: [failure("/b", :too_large)] }
+}
+
+test "a chain that never repeats a URL ends at the depth limit" {
+  var page = Stitcher("{site}/", Options { max_depth: 2 })
+  _ = page.deliver(shell, tag("?n=1"))
+  _ = page.deliver(first, tag("?n=2"))
+  expect page.push(second, tag("?n=3", "enough"))
+    == Update { failures: [failure("/?n=3", :too_deep)] }
+  expect page.finish(second).output == "enough"
+}
+
+test "a URL may be as long as the limit, and no longer" {
+  var page = Stitcher("{site}/", Options { max_url_bytes: site.size + 2 })
+  expect page.push(shell, tag("/ab", "no") + tag("/a")) == Update {
+    output: "no",
+    fetch: [request(first, "/a")],
+    failures: [failure("/", :url_too_long)],
+  }
+}
+
+test "a tag that goes on and on ends the shell" {
+  var page = Stitcher("{site}/", Options { max_tag_bytes: 100 })
+  expect page.push(shell, "a<esi:include src='" + "x".repeat(100))
+    == Update { output: "a", cancel: [shell], failures: [failure("/", :tag_too_long)] }
+
+  expect page.status() == :truncated(:tag_too_long) and page.buffered_bytes() == 0
+}
