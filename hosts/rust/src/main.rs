@@ -1,0 +1,42 @@
+//! Prints a page that's assembled from the files in a folder.
+
+use std::fs::File;
+use std::io::{self, ErrorKind, Read};
+use std::path::PathBuf;
+use std::process::ExitCode;
+use std::sync::Arc;
+use stet_stitcher::Options;
+
+const SITE: &str = "https://site.example/";
+
+struct Folder(PathBuf);
+
+impl proxy::Origin for Folder {
+    fn open(&self, url: &str) -> io::Result<Box<dyn Read>> {
+        // The URL comes from the page, so it mustn't be trusted to stay on the site or in the folder.
+        let path = url.strip_prefix(SITE).ok_or(ErrorKind::PermissionDenied)?;
+        let path = path.split_once('?').map_or(path, |(path, _query)| path);
+        if path.split('/').any(|name| name.is_empty() || name.starts_with('.')) {
+            return Err(ErrorKind::PermissionDenied.into());
+        }
+        Ok(Box::new(File::open(self.0.join(path))?))
+    }
+}
+
+fn main() -> ExitCode {
+    let arguments: Vec<String> = std::env::args().skip(1).collect();
+    let [folder, page] = &arguments[..] else {
+        eprintln!("usage: proxy FOLDER PAGE");
+        return ExitCode::from(2);
+    };
+
+    let origin = Arc::new(Folder(folder.into()));
+    let options = Options::with_defaults();
+    match proxy::serve(&format!("{SITE}{page}"), &options, origin, &mut io::stdout().lock()) {
+        Ok(()) => ExitCode::SUCCESS,
+        Err(error) => {
+            eprintln!("{error}");
+            ExitCode::FAILURE
+        }
+    }
+}

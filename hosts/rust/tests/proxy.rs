@@ -1,0 +1,127 @@
+use proxy::{serve, Origin, CHUNK_BYTES, MAX_FETCHES};
+use std::io::{self, Cursor, ErrorKind, Read};
+use std::process::Command;
+use std::sync::atomic::{AtomicUsize, Ordering::SeqCst};
+use std::sync::{Arc, Barrier};
+use std::{thread, time::Duration};
+use stet_stitcher::{stet, NotOpen, Options, SourceId, Stitcher};
+
+const SITE: &str = "https://site.example/";
+
+/// Serves each path from a function.
+struct Site<F>(F);
+
+impl<F: Fn(&str) -> Box<dyn Read> + Send + Sync> Origin for Site<F> {
+    fn open(&self, url: &str) -> io::Result<Box<dyn Read>> {
+        Ok(self.0(url.strip_prefix(SITE).ok_or(ErrorKind::NotFound)?))
+    }
+}
+
+/// A body that runs a function for each read.
+struct Reader<F>(F);
+
+impl<F: FnMut(&mut [u8]) -> io::Result<usize>> Read for Reader<F> {
+    fn read(&mut self, into: &mut [u8]) -> io::Result<usize> {
+        self.0(into)
+    }
+}
+
+fn body(text: impl Into<String>) -> Box<dyn Read> {
+    Box::new(Cursor::new(text.into()))
+}
+
+fn breaks_off_after(text: &str) -> Box<dyn Read> {
+    Box::new(body(text).chain(Reader(|_: &mut [u8]| Err(ErrorKind::ConnectionReset.into()))))
+}
+
+/// Returns what was sent, and whether that's the whole page.
+fn page(site: impl Fn(&str) -> Box<dyn Read> + Send + Sync + 'static) -> (String, bool) {
+    let mut sent = Vec::new();
+    let result = serve(SITE, &Options::with_defaults(), Arc::new(Site(site)), &mut sent);
+    (String::from_utf8(sent).unwrap(), result.is_ok())
+}
+
+#[test]
+fn fragments_are_fetched_at_the_same_time_and_sent_in_order() {
+    // No fragment answers until all have been requested, and then they race.
+    let all_requested = Barrier::new(20);
+    let sent = page(move |path| match path {
+        "" => body((0..20).map(|n| format!("<esi:include src='{n}'/>,")).collect::<String>()),
+        _ => {
+            all_requested.wait();
+            body(path)
+        }
+    });
+    assert_eq!(sent, ((0..20).map(|n| format!("{n},")).collect(), true));
+}
+
+#[test]
+fn a_fragment_that_breaks_off_leaves_only_its_fallback() {
+    let sent = page(|path| match path {
+        "" => body("[<esi:include src='a'>no a</esi:include>]"),
+        "a" => breaks_off_after("half <esi:include src='b'/>"),
+        _ => body("inner"),
+    });
+    assert_eq!(sent, ("[no a]".into(), true));
+}
+
+#[test]
+fn a_shell_that_breaks_off_is_an_error() {
+    let sent = page(|path| match path {
+        "" => breaks_off_after("[<esi:include src='a'/>"),
+        _ => body("a"),
+    });
+    assert_eq!(sent, ("[a".into(), false));
+}
+
+#[test]
+fn a_later_fragment_is_not_read_far_past_the_buffers() {
+    const LARGE: usize = 8 << 20;
+    let capacity = Options::with_defaults().buffer_bytes;
+    let read = Arc::new(AtomicUsize::new(0));
+    let (sent, is_whole) = page(move |path| match path {
+        "" => body("<esi:include src='slow'/> <esi:include src='large'/>"),
+        "large" => {
+            let (read, mut large) = (read.clone(), body("x".repeat(LARGE)));
+            Box::new(Reader(move |into: &mut [u8]| {
+                large.read(into).inspect(|size| _ = read.fetch_add(*size, SeqCst))
+            }))
+        }
+        _ => {
+            while read.load(SeqCst) < capacity - CHUNK_BYTES {
+                thread::sleep(Duration::from_millis(1));
+            }
+            thread::sleep(Duration::from_millis(200)); // Time enough to read on, if it could.
+            body(read.load(SeqCst).to_string())
+        }
+    });
+
+    let (read_early, large) = sent.split_once(' ').unwrap();
+    assert!(read_early.parse::<usize>().unwrap() <= capacity + CHUNK_BYTES);
+    assert!(is_whole && large.len() == LARGE);
+}
+
+#[test]
+fn includes_that_multiply_stop_at_the_fetch_limit() {
+    let (sent, is_whole) =
+        page(|path| body(format!(".<esi:include src='{path}a'/><esi:include src='{path}b'/>")));
+    assert_eq!((sent, is_whole), (".".repeat(MAX_FETCHES), true));
+}
+
+#[test]
+fn a_failure_arrives_as_its_own_type() {
+    let mut page = Stitcher::new(SITE, &Options::with_defaults()).unwrap();
+    let result = page.push(SourceId(7), b"late");
+    assert!(matches!(result, Err(stet::Error::Failed(NotOpen { source: SourceId(7) }))));
+}
+
+#[test]
+fn the_command_prints_the_sample_site() {
+    let run =
+        Command::new(env!("CARGO_BIN_EXE_proxy")).args(["site", "index.html"]).output().unwrap();
+    assert!(run.status.success());
+    assert_eq!(
+        String::from_utf8(run.stdout).unwrap(),
+        "<h1>Shop</h1>\n<nav>2 items Home</nav>\n<p>No offers today.</p>\n<footer>Goodbye</footer>\n"
+    );
+}
