@@ -1,0 +1,117 @@
+//! Runs the largest inputs that the default limits allow, and some hostile ones. Work that grew
+//! faster than its input would make these hang. Pass --nocapture to see the speeds.
+
+use std::time::Instant;
+use stet_stitcher::{Options, Reason, SourceId, Status, Stitcher, SHELL};
+
+const CHUNK_BYTES: usize = 16 << 10;
+const HTML: &str = "<li class=\"item\"><a href=\"/p/1\"><em>An item</em> on the list</a></li>\n";
+
+struct Run {
+    page: Stitcher,
+    requested: Vec<SourceId>,
+    pushed: usize,
+    sent: usize,
+    start: Instant,
+}
+
+impl Run {
+    fn new() -> Run {
+        let page = Stitcher::new("https://site.example/", &Options::with_defaults()).unwrap();
+        Run { page, requested: Vec::new(), pushed: 0, sent: 0, start: Instant::now() }
+    }
+
+    fn push(&mut self, source: SourceId, bytes: &str, chunk_size: usize) {
+        for chunk in bytes.as_bytes().chunks(chunk_size) {
+            let update = self.page.push(source, chunk).unwrap();
+            self.requested.extend(update.fetch.iter().map(|request| request.source));
+            self.sent += update.output.len();
+        }
+        self.pushed += bytes.len();
+    }
+
+    fn deliver(&mut self, source: SourceId, bytes: &str) {
+        self.push(source, bytes, CHUNK_BYTES);
+        self.sent += self.page.finish(source).unwrap().output.len();
+    }
+
+    fn expect_complete(self, name: &str, size: usize) {
+        println!("{name}: {} bytes in {:?}", self.pushed, self.start.elapsed());
+        assert_eq!(self.page.status().unwrap(), Status::Complete);
+        assert_eq!((self.sent, self.page.buffered_bytes().unwrap()), (size, 0));
+    }
+}
+
+fn repeat_to(pattern: &str, size: usize) -> String {
+    let mut text = pattern.repeat(size.div_ceil(pattern.len()));
+    text.truncate(size);
+    text
+}
+
+#[test]
+fn a_long_shell_streams_without_being_held() {
+    for (pattern, megabytes) in
+        [(HTML, 1024), ("<", 32), ("<esi:includ", 32), ("<esi:includex", 32)]
+    {
+        let megabyte = repeat_to(pattern, 1 << 20);
+        let mut run = Run::new();
+        for _ in 0..megabytes {
+            run.push(SHELL, &megabyte, CHUNK_BYTES);
+            assert!(run.page.buffered_bytes().unwrap() < 100);
+        }
+        run.deliver(SHELL, "");
+        run.expect_complete(&format!("shell of {pattern:.13}"), megabytes << 20);
+    }
+}
+
+#[test]
+fn the_largest_fragment_is_sent_and_one_byte_more_is_not() {
+    let largest = repeat_to(HTML, Options::with_defaults().max_fragment_bytes);
+    let mut run = Run::new();
+    run.deliver(SHELL, "<esi:include src='a'/><esi:include src='b'/>");
+    run.deliver(run.requested[0], &largest);
+    run.push(run.requested[1], &largest, CHUNK_BYTES);
+    assert_eq!(run.page.push(run.requested[1], b"!").unwrap().failures[0].reason, Reason::TooLarge);
+    run.expect_complete("largest fragments", largest.len());
+}
+
+#[test]
+fn the_longest_tag_is_read_a_byte_at_a_time() {
+    let (start, end) = ("<esi:include src='a'>", "</esi:include>");
+    let size = Options::with_defaults().max_tag_bytes - start.len() - end.len();
+    let fallback = repeat_to(" ", size / 2) + &repeat_to(">", size - size / 2);
+    let mut run = Run::new();
+    run.push(SHELL, &format!("{start}{fallback}{end}"), 1);
+    run.deliver(SHELL, "");
+    run.sent += run.page.abandon(run.requested[0]).unwrap().output.len();
+    run.expect_complete("longest tag", size);
+}
+
+#[test]
+fn many_fragments_finish_in_either_order() {
+    const COUNT: usize = 200_000;
+    for last_first in [false, true] {
+        let mut run = Run::new();
+        run.deliver(SHELL, "<esi:include src='list'/>");
+        run.deliver(run.requested[0], &"<esi:include src='item'/>".repeat(COUNT));
+        let mut items = run.requested.split_off(1);
+        if last_first {
+            items.reverse();
+        }
+        for item in items {
+            run.deliver(item, HTML);
+        }
+        run.expect_complete("many fragments", COUNT * HTML.len());
+    }
+}
+
+#[test]
+fn the_deepest_chain_is_assembled() {
+    let max_depth = Options::with_defaults().max_depth;
+    let mut run = Run::new();
+    run.deliver(SHELL, "<esi:include src='a/'/>");
+    for depth in 0..max_depth {
+        run.deliver(run.requested[depth], "(<esi:include src='a/'/>)");
+    }
+    run.expect_complete("deepest chain", 2 * max_depth);
+}
