@@ -30,9 +30,42 @@ fn Piece.size(self) -> Size {
 pub type Assembly {
   // The total size of the pieces that are held.
   held: Tally = Tally(),
-  queue: Deque<Piece> = Deque(),
-  drafts: Map<SourceId, List<Piece>> = Map(),
-  settled: Map<SourceId, List<Piece>> = Map(),
+  pub readonly queue: Deque<Piece> = Deque(),
+  pub readonly drafts: Map<SourceId, List<Piece>> = Map(),
+  pub readonly settled: Map<SourceId, List<Piece>> = Map(),
+}
+
+// What each fragment turns out to contribute to the page. The claims hold for every such outcome
+// that fits the fragments settled so far, so they don't depend on which comes next.
+pub type Outcome = Map<SourceId, List<u8>>
+
+// The bytes that some pieces stand for, in document order.
+pub spec fn rendered(pieces: [Piece], outcome: Outcome) -> [u8] {
+  pieces.flat_map(piece => match piece {
+    :text(bytes) => bytes
+    :slot(fragment) => outcome.get(fragment) else []
+  })
+}
+
+pub spec fn Assembly.fits(self, outcome: Outcome) -> Bool {
+  every fragment, pieces in @settled {
+    (outcome.get(fragment) else []) == rendered(pieces, outcome)
+  }
+}
+
+// The part of the page that hasn't been taken yet, as far as the shell has come.
+pub spec fn Assembly.rest(self, outcome: Outcome) -> [u8] { rendered(@queue.items(), outcome) }
+
+pub spec fn Assembly.draft(self, fragment: SourceId) -> [Piece] { @drafts.get(fragment) else [] }
+
+spec fn Assembly.holds_same(self, before: Assembly, fragment: SourceId) -> Bool {
+  @draft(fragment) == before.draft(fragment)
+    and @settled.get(fragment) == before.settled.get(fragment)
+}
+
+// Whether nothing is ready to be taken.
+pub spec fn Assembly.is_drained(self) -> Bool {
+  @queue.size == 0 or (@queue.items()[0] is :slot(fragment) and not @settled.has(fragment))
 }
 
 pub fn Assembly.new() -> Assembly { Assembly {} }
@@ -42,6 +75,18 @@ pub fn Assembly.size(self) -> Size { @held.bytes }
 // Adds a piece to the end of the shell, or of a fragment that isn't settled yet. Text joins the
 // text before it, so that tiny chunks take no more memory than large ones.
 pub fn Assembly.add(edit self, source: SourceId, take piece: Piece) {
+  claim every outcome: Outcome {
+    if source == shell {
+      @rest(outcome) == (old self).rest(outcome) + rendered([piece], outcome)
+    } else {
+      rendered(@draft(source), outcome) == rendered((old self).draft(source) + [piece], outcome)
+    }
+  }
+
+  claim source == shell or identical(@queue, old @queue)
+  claim every other: SourceId { other == source or @draft(other) == (old self).draft(other) }
+  claim identical(@settled, old @settled)
+
   @held.add(piece.size())
   if source == shell {
     if piece is :text(more) and edit @queue.last() is some(:text(bytes)) {
@@ -58,12 +103,24 @@ pub fn Assembly.add(edit self, source: SourceId, take piece: Piece) {
 
 // Settles a fragment as the pieces that were added to it.
 pub fn Assembly.accept(edit self, fragment: SourceId) {
+  claim @settled.get(fragment) is some(pieces) and pieces == (old self).draft(fragment)
+  claim every other: SourceId { other == fragment or @holds_same(old self, other) }
+  claim identical(@queue, old @queue)
+
   @settled[fragment] = @drafts.swap_remove(fragment) else []
 }
 
 // Settles a fragment as its fallback. Returns the fragments that were inside it, at any depth,
 // which are forgotten too.
 pub fn Assembly.reject(edit self, fragment: SourceId, take fallback: List<u8>) -> List<SourceId> {
+  claim @settled.get(fragment) is some([:text(bytes)]) and bytes == fallback
+  claim not @drafts.has(fragment)
+  claim every other: SourceId {
+    other == fragment or result.has(other) or @holds_same(old self, other)
+  }
+
+  claim identical(@queue, old @queue)
+
   var dropped = @drafts.swap_remove(fragment) else [], inside = List<SourceId>()
   while dropped.pop() is some(piece) {
     @held.subtract(piece.size())
@@ -80,8 +137,25 @@ pub fn Assembly.reject(edit self, fragment: SourceId, take fallback: List<u8>) -
 
 // Removes and returns the bytes up to the first slot whose fragment isn't settled.
 pub fn Assembly.take_ready(edit self) -> List<u8> {
+  // What's taken is just the front of the page, and all of it that's ready.
+  claim every outcome: Outcome {
+    if (old self).fits(outcome) {
+      result + @rest(outcome) == (old self).rest(outcome) and @fits(outcome)
+    }
+  }
+
+  claim @is_drained()
+  claim if (old self).is_drained() { result.is_empty() }
+  claim identical(@drafts, old @drafts)
+
   var output = List<u8>()
   while @queue.pop_front() is some(piece) {
+    invariant every outcome: Outcome {
+      if (old self).fits(outcome) {
+        output + @rest(outcome) == (old self).rest(outcome) and @fits(outcome)
+      }
+    }
+
     match take piece {
       :text(bytes) => output.append(bytes)
       :slot(fragment) => {
@@ -106,5 +180,7 @@ pub fn Assembly.awaited(self) -> SourceId {
 }
 
 fn prepend(edit queue: Deque<Piece>, take pieces: List<Piece>) {
+  claim queue.items() == pieces + (old queue).items()
+
   while pieces.pop() is some(piece) { queue.push_front(piece) }
 }
