@@ -133,9 +133,39 @@ pub type Stitcher {
   last_id: Size = 0,
   shell_failure: Reason? = none,
 }
+  claim every source: SourceId { @open.has(source) == @throttle.has(source) }
+  claim every source, _ in @open { Int(source) <= @last_id }
+  claim @throttle.capacity == @options.buffer_bytes
+  claim every pub method {
+    if (old self).is_regulated() { @is_regulated() }
+  }
+
+// The source that the output waits on is never paused. All the others are while the buffers are
+// full, and none is once they're half empty.
+spec fn Stitcher.is_regulated(self) -> Bool {
+  (buffered, capacity) = (@buffered_bytes(), @options.buffer_bytes)
+  every source: SourceId {
+    if @status() == :waiting_on(source) or (buffered < capacity and buffered <= capacity / 2) {
+      not @is_paused(source)
+    } else if buffered >= capacity {
+      @is_paused(source) == @open.has(source)
+    }
+  }
+}
+
+// The update pauses and resumes just the open sources that have changed.
+spec fn Stitcher.is_told_by(self, update: Update, before: Stitcher) -> Bool {
+  every source: SourceId {
+    update.pause.has(source) == (@is_paused(source) and not before.is_paused(source))
+      and update.resume.has(source)
+        == (before.is_paused(source) and not @is_paused(source) and @open.has(source))
+  }
+}
 
 // Begins the page at `page_url`, against which the shell's includes are resolved.
 export fn Stitcher.new(page_url: Str, options: Options = Options {}) -> Stitcher fails BadPageUrl {
+  claim if succeeds { result.is_regulated() }
+
   url = address.of_page(page_url) else fail BadPageUrl {}
   var page = Stitcher {
     options,
@@ -150,6 +180,9 @@ export fn Stitcher.new(page_url: Str, options: Options = Options {}) -> Stitcher
 
 // Takes a source's next bytes. A chunk may end anywhere, even inside a tag.
 export fn Stitcher.push(edit self, source: SourceId, chunk: [u8]) -> Update fails NotOpen {
+  claim fails == not (old @open).has(source)
+  claim if fails { identical(self, old self) } else { @is_told_by(result, old self) }
+
   edit reading = @open.get(source) else fail NotOpen { source }
   var tokens = List<Token>(), update = Update {}
   @open_size.subtract(reading.size())
@@ -168,6 +201,9 @@ export fn Stitcher.push(edit self, source: SourceId, chunk: [u8]) -> Update fail
 
 // Says that all of a source has been pushed.
 export fn Stitcher.finish(edit self, source: SourceId) -> Update fails NotOpen {
+  claim fails == not (old @open).has(source)
+  claim if fails { identical(self, old self) } else { @is_told_by(result, old self) }
+
   reading = @open.get(source) else fail NotOpen { source }
   var update = Update {}
   tail = reading.scanner.finish() catch broken {
@@ -184,6 +220,9 @@ export fn Stitcher.finish(edit self, source: SourceId) -> Update fails NotOpen {
 // Says that a source couldn't be fetched, or broke off. A fragment is replaced by its fallback. The
 // shell has none, so the page ends where the shell did.
 export fn Stitcher.abandon(edit self, source: SourceId) -> Update fails NotOpen {
+  claim fails == not (old @open).has(source)
+  claim if fails { identical(self, old self) } else { @is_told_by(result, old self) }
+
   if not @open.has(source) { fail NotOpen { source } }
   var update = Update {}
   @close_failed(source, :fetch_failed, edit update)
@@ -208,6 +247,8 @@ table reason_for(broken: BrokenTag) -> Reason {
 }
 
 fn Stitcher.place(edit self, source: SourceId, take tokens: List<Token>, edit update: Update) {
+  claim identical(@throttle.paused, old @throttle.paused)
+
   for token in take tokens {
     match take token {
       :text(bytes) => @assembly.add(source, :text(bytes))
@@ -244,6 +285,8 @@ fn admit(parent: Lineage, src: Text?, options: Options) -> Lineage fails Failure
 }
 
 fn Stitcher.begin(edit self, source: SourceId, take lineage: Lineage, take fallback: List<u8>) {
+  proved require not @open.has(source) and Int(source) <= @last_id
+
   allowance = if source == shell { none } else { some(@options.max_fragment_bytes) }
   opened = Source { lineage, scanner: Scanner(@options.max_tag_bytes), fallback, allowance }
   @open_size.add(opened.size())
@@ -259,6 +302,10 @@ fn Stitcher.close(edit self, source: SourceId) -> Source {
 }
 
 fn Stitcher.close_failed(edit self, source: SourceId, reason: Reason, edit update: Update) {
+  claim every other: SourceId {
+    @is_paused(other) == ((old self).is_paused(other) and @open.has(other))
+  }
+
   failed = @close(source)
   update.failures.push(Failure { url: failed.lineage.url(), reason })
   if source == shell {
@@ -275,6 +322,8 @@ fn Stitcher.close_failed(edit self, source: SourceId, reason: Reason, edit updat
 
 // Every call ends here.
 fn Stitcher.conclude(edit self, take update: Update) -> Update {
+  claim @is_regulated() and @is_told_by(result, old self)
+
   output = @assembly.take_ready()
   changes = @throttle.regulate(@buffered_bytes(), @assembly.awaited())
   Update { ..update, output, pause: changes.pause, resume: changes.resume }
