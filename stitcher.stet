@@ -6,7 +6,7 @@
 pub module
 
 import ./src/address
-import ./src/assembly { Assembly }
+import ./src/assembly { Assembly, Outcome, rendered }
 import ./src/lineage { Lineage }
 import ./src/scanner { BrokenTag, Include, Scanner, Token }
 import ./src/tally { Tally }
@@ -114,6 +114,8 @@ fn Source.size(self) -> Size { @lineage.url().size + @scanner.size() + @fallback
 
 // Adds the tokens that the chunk completes. Returns why the source has failed, if it has.
 fn Source.read(edit self, chunk: [u8], edit tokens: List<Token>) -> Reason? {
+  claim @lineage == old @lineage and @fallback == old @fallback
+
   if @allowance is some(left) {
     @allowance = Size.of(left - chunk.size) else return :too_large
   }
@@ -139,6 +141,25 @@ pub type Stitcher {
   claim every pub method {
     if (old self).is_regulated() { @is_regulated() }
   }
+  // Nothing that's ready is kept back.
+  claim every pub method {
+    if (old @assembly).is_drained() { @assembly.is_drained() }
+  }
+
+// The update's output is the front of what was left of the page, and the rest is still to come.
+spec fn Stitcher.continues(self, before: Stitcher, update: Update, outcome: Outcome) -> Bool {
+  update.output + @assembly.rest(outcome) == before.assembly.rest(outcome)
+    and @assembly.fits(outcome)
+}
+
+// The page goes on with the source's fallback in its place, whatever the source had delivered.
+spec fn Stitcher.falls_back(self, before: Stitcher, source: SourceId, update: Update) -> Bool {
+  before.open.get(source) is some(failed) and not @open.has(source) and every outcome: Outcome {
+    if before.assembly.fits(outcome) and (outcome.get(source) else []) == failed.fallback {
+      @continues(before, update, outcome)
+    }
+  }
+}
 
 // The source that the output waits on is never paused. All the others are while the buffers are
 // full, and none is once they're half empty.
@@ -164,7 +185,7 @@ spec fn Stitcher.is_told_by(self, update: Update, before: Stitcher) -> Bool {
 
 // Begins the page at `page_url`, against which the shell's includes are resolved.
 export fn Stitcher.new(page_url: Str, options: Options = Options {}) -> Stitcher fails BadPageUrl {
-  claim if succeeds { result.is_regulated() }
+  claim if succeeds { result.is_regulated() and result.assembly.is_drained() }
 
   url = address.of_page(page_url) else fail BadPageUrl {}
   var page = Stitcher {
@@ -182,6 +203,20 @@ export fn Stitcher.new(page_url: Str, options: Options = Options {}) -> Stitcher
 export fn Stitcher.push(edit self, source: SourceId, chunk: [u8]) -> Update fails NotOpen {
   claim fails == not (old @open).has(source)
   claim if fails { identical(self, old self) } else { @is_told_by(result, old self) }
+
+  // A fragment sends nothing while it could still fail.
+  claim if succeeds and source != shell {
+    if @open.has(source) {
+      if (old @assembly).is_drained() { result.output.is_empty() }
+    } else {
+      @falls_back(old self, source, result)
+    }
+  }
+
+  // Nothing is requested that the source is itself a part of.
+  claim if succeeds and (old @open).get(source) is some(parent) {
+    every request in result.fetch { not parent.lineage.has(request.url) }
+  }
 
   edit reading = @open.get(source) else fail NotOpen { source }
   var tokens = List<Token>(), update = Update {}
@@ -204,6 +239,21 @@ export fn Stitcher.finish(edit self, source: SourceId) -> Update fails NotOpen {
   claim fails == not (old @open).has(source)
   claim if fails { identical(self, old self) } else { @is_told_by(result, old self) }
 
+  // The page goes on with what the fragment delivered in its place, unless it ended inside a tag.
+  claim if succeeds and source != shell and (old @open).get(source) is some(ended) {
+    if ended.scanner.finish() returns tail {
+      every outcome: Outcome {
+        if (old @assembly).fits(outcome)
+            and (outcome.get(source) else [])
+              == rendered((old @assembly).draft(source), outcome) + tail {
+          @continues(old self, result, outcome)
+        }
+      }
+    } else {
+      @falls_back(old self, source, result)
+    }
+  }
+
   reading = @open.get(source) else fail NotOpen { source }
   var update = Update {}
   tail = reading.scanner.finish() catch broken {
@@ -222,6 +272,7 @@ export fn Stitcher.finish(edit self, source: SourceId) -> Update fails NotOpen {
 export fn Stitcher.abandon(edit self, source: SourceId) -> Update fails NotOpen {
   claim fails == not (old @open).has(source)
   claim if fails { identical(self, old self) } else { @is_told_by(result, old self) }
+  claim if succeeds and source != shell { @falls_back(old self, source, result) }
 
   if not @open.has(source) { fail NotOpen { source } }
   var update = Update {}
@@ -248,6 +299,13 @@ table reason_for(broken: BrokenTag) -> Reason {
 
 fn Stitcher.place(edit self, source: SourceId, take tokens: List<Token>, edit update: Update) {
   claim identical(@throttle.paused, old @throttle.paused)
+  claim identical(@assembly.settled, old @assembly.settled)
+  claim source == shell or identical(@assembly.queue, old @assembly.queue)
+  claim if (old @open).get(source) is some(parent) {
+    identical(@open.get(source), (old @open).get(source)) and every request in update.fetch {
+      (old update.fetch).has(request) or not parent.lineage.has(request.url)
+    }
+  }
 
   for token in take tokens {
     match take token {
@@ -258,6 +316,14 @@ fn Stitcher.place(edit self, source: SourceId, take tokens: List<Token>, edit up
 }
 
 fn Stitcher.place_include(edit self, parent: SourceId, take include: Include, edit update: Update) {
+  // A fragment that's requested knows all that it's inside, so a cycle through it will be seen.
+  claim update.fetch == old update.fetch
+    or (update.fetch.last() is some(request)
+      and update.fetch == old update.fetch + [request]
+      and @open.get(request.source) is some(child)
+      and (old @open).get(parent) is some(outer)
+      and child.lineage.is_child(outer.lineage, request.url))
+
   including = @open.get(parent) else panic("only an open source is read")
   lineage = admit(including.lineage, include.src, @options) catch refusal {
     update.failures.push(refusal)
@@ -302,6 +368,16 @@ fn Stitcher.close(edit self, source: SourceId) -> Source {
 }
 
 fn Stitcher.close_failed(edit self, source: SourceId, reason: Reason, edit update: Update) {
+  claim not @open.has(source) and update.fetch == old update.fetch
+  claim if source != shell and (old @open).get(source) is some(failed) {
+    every outcome: Outcome {
+      if (old @assembly).fits(outcome) and (outcome.get(source) else []) == failed.fallback {
+        @assembly.fits(outcome)
+      }
+    }
+  }
+
+  claim identical(@assembly.queue, old @assembly.queue)
   claim every other: SourceId {
     @is_paused(other) == ((old self).is_paused(other) and @open.has(other))
   }

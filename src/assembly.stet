@@ -115,6 +115,10 @@ pub fn Assembly.accept(edit self, fragment: SourceId) {
 pub fn Assembly.reject(edit self, fragment: SourceId, take fallback: List<u8>) -> List<SourceId> {
   claim @settled.get(fragment) is some([:text(bytes)]) and bytes == fallback
   claim not @drafts.has(fragment)
+  claim every outcome: Outcome {
+    if (old self).fits(outcome) and (outcome.get(fragment) else []) == fallback { @fits(outcome) }
+  }
+
   claim every other: SourceId {
     other == fragment or result.has(other) or @holds_same(old self, other)
   }

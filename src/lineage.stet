@@ -16,11 +16,17 @@ pub fn Lineage.url(self) -> Str { @urls[@depth()].value }
 // How many includes deep the source is. The shell's depth is 0.
 pub fn Lineage.depth(self) -> Size { @urls.size - 1 }
 
+pub fn Lineage.has(self, url: Str) -> Bool { @urls.any(ancestor => ancestor.value == url) }
+
+pub spec fn Lineage.is_child(self, parent: Lineage, url: Str) -> Bool {
+  @url() == url and @urls[..@depth()] == parent.urls
+}
+
 // Returns the lineage of a fragment that this source includes, or none if that would be circular.
 pub fn Lineage.child(self, take url: Text) -> Lineage? {
   claim (result is none) == @urls.any(ancestor => ancestor.value == url)
-  claim if result is some(child) { child.url() == url and child.urls[..child.depth()] == @urls }
+  claim if result is some(child) { child.is_child(self, url) }
 
-  if @urls.any(ancestor => ancestor.value == url) { return none }
+  if @has(url) { return none }
   Lineage { urls: @urls + [Frozen.of(url)] }
 }
