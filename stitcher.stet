@@ -213,6 +213,16 @@ export fn Stitcher.push(edit self, source: SourceId, chunk: [u8]) -> Update fail
     }
   }
 
+  // The shell's new bytes come after all that the page already has.
+  claim if succeeds and source == shell {
+    every outcome: Outcome {
+      if (old @assembly).fits(outcome) {
+        (old @assembly).rest(outcome).is_prefix_of(result.output + @assembly.rest(outcome))
+          and @assembly.fits(outcome)
+      }
+    }
+  }
+
   // Nothing is requested that the source is itself a part of.
   claim if succeeds and (old @open).get(source) is some(parent) {
     every request in result.fetch { not parent.lineage.has(request.url) }
@@ -301,6 +311,10 @@ fn Stitcher.place(edit self, source: SourceId, take tokens: List<Token>, edit up
   claim identical(@throttle.paused, old @throttle.paused)
   claim identical(@assembly.settled, old @assembly.settled)
   claim source == shell or identical(@assembly.queue, old @assembly.queue)
+  claim every outcome: Outcome {
+    (old @assembly).rest(outcome).is_prefix_of(@assembly.rest(outcome))
+  }
+
   claim if (old @open).get(source) is some(parent) {
     identical(@open.get(source), (old @open).get(source)) and every request in update.fetch {
       (old update.fetch).has(request) or not parent.lineage.has(request.url)
@@ -322,7 +336,8 @@ fn Stitcher.place_include(edit self, parent: SourceId, take include: Include, ed
       and update.fetch == old update.fetch + [request]
       and @open.get(request.source) is some(child)
       and (old @open).get(parent) is some(outer)
-      and child.lineage.is_child(outer.lineage, request.url))
+      and child.lineage.is_child(outer.lineage, request.url)
+      and child.fallback == include.fallback)
 
   including = @open.get(parent) else panic("only an open source is read")
   lineage = admit(including.lineage, include.src, @options) catch refusal {
@@ -378,6 +393,7 @@ fn Stitcher.close_failed(edit self, source: SourceId, reason: Reason, edit updat
   }
 
   claim identical(@assembly.queue, old @assembly.queue)
+  claim source != shell or identical(@assembly, old @assembly)
   claim every other: SourceId {
     @is_paused(other) == ((old self).is_paused(other) and @open.has(other))
   }

@@ -180,6 +180,10 @@ pub fn Assembly.take_ready(edit self) -> List<u8> {
 
 // The source that holds up the output, once what's ready has been taken.
 pub fn Assembly.awaited(self) -> SourceId {
+  claim if @is_drained() {
+    if @queue.size == 0 { result == shell } else { @queue.items()[0] == :slot(result) }
+  }
+
   if @queue.first() is some(:slot(fragment)) { fragment } else { shell }
 }
 
