@@ -21,3 +21,21 @@
 5. When the buffers are full, every other source is paused.
 6. Nothing waits without need: a fragment is requested as soon as its tag has been read, and bytes are
    sent as soon as all before them have been.
+
+## Other rules
+- A tag's name is in lowercase, and its attributes are quoted. It counts wherever it stands, even in an
+  HTML comment or a script. Anything else passes through unchanged, including a stray `</esi:include>`.
+- An include gets its fallback at once if it has no `src`, has two, has attributes that can't be read,
+  or names no valid URL. A tag that closes itself has an empty fallback.
+- A fallback is sent as it's written, and can't hold an include.
+- A tag is broken if it's never closed, is too long or has an include in its fallback. That fails its
+  source: a fragment gets its own fallback, and the shell ends just before the tag.
+- A `src` has its HTML character references decoded, and is resolved against the URL that its document
+  was requested by. The library knows nothing of redirects.
+- URLs are requested and compared with the scheme and host in lowercase, and without dot segments, a
+  default port or a `#` part. A cycle through any other spelling is refused when that spelling repeats,
+  or at the depth limit.
+- A fragment that's included twice is requested twice.
+- Bytes that are pushed to a paused source are accepted, and it may finish or fail while it's paused.
+- Each include that hasn't been emitted counts as 512 buffered bytes, besides its content. While it's
+  arriving, its URL and fallback count too.

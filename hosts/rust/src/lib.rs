@@ -160,3 +160,7 @@ fn read_source(
     }
     Ok(())
 }
+
+#[cfg(doctest)]
+#[doc = include_str!("../../../README.md")]
+struct ReadmeExample;
