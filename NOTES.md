@@ -37,5 +37,6 @@
   or at the depth limit.
 - A fragment that's included twice is requested twice.
 - Bytes that are pushed to a paused source are accepted, and it may finish or fail while it's paused.
-- Each include that hasn't been emitted counts as 512 buffered bytes, besides its content. While it's
-  arriving, its URL and fallback count too.
+- A requested include counts as 512 buffered bytes, besides its content, until it has ended and the
+  output has reached it. While a source is arriving, its URL, its fallback and any tag that it's in the
+  middle of count too.

@@ -35,6 +35,31 @@ fn Site.body(self, name: Name) -> Text {
   if document.ending is :inside_a_tag { items + "<esi:include src='1'>lost" } else { items }
 }
 
+// What the first bytes of a document amount to.
+data Reading {
+  whole_items: Int,
+  // What has come of the next item, as text, or else held since it is or could be part of a tag.
+  text: Text = "",
+  held: Text = "",
+}
+
+fn Site.read(self, name: Name, size: Int) -> Reading {
+  items = @documents[name].items
+  var left = size
+  for at, item in items {
+    markup = @markup(name, at)
+    if left < markup.size {
+      part = markup[..left]
+      if item is :text(_) and part != "<" { return Reading { whole_items: at, text: part } }
+      return Reading { whole_items: at, held: part }
+    }
+
+    left -= markup.size
+  }
+
+  Reading { whole_items: items.size, held: @body(name).last_bytes(left) }
+}
+
 // The document that an item has fetched, given the path from the shell to the one that it's in.
 fn Site.wanted(self, path: [Name], at: Int) -> Name? {
   (:include(child) | :include_with_fallback(child)) =
@@ -66,6 +91,7 @@ type Progress = arriving | finished | failed | canceled
 
 data Fetch {
   path: List<Name>,
+  fallback: Text = "",
   delivered: Int = 0,
   progress: Progress = :arriving,
   // The fetches that it has started, by the position of their items.
@@ -79,6 +105,7 @@ data Proxy {
   page: Stitcher,
   fetches: Map<SourceId, Fetch>,
   paused: Set<SourceId> = Set(),
+  is_full: Bool = false,
   sent: List<u8> = [],
 }
 
@@ -139,60 +166,78 @@ fn Proxy.start_fetches(edit self, source: SourceId, update: Update) {
     child = @site.wanted(parent.path, at) else continue
     request = requests.pop_front() else panic("an include was not requested")
     expect request.url == url_of(child) and not @fetches.has(request.source)
-    @fetches[request.source] = Fetch { path: parent.path + [child] }
+    @fetches[request.source] = Fetch {
+      path: parent.path + [child],
+      fallback: @site.fallback(parent.name(), at),
+    }
+
     @fetches[source].children[at] = request.source
   }
 
   expect requests.is_empty()
 }
 
-// Adds all of a source that can be sent by now, and returns the source that the rest waits on.
-fn Proxy.add_ready(self, source: SourceId, edit ready: Text) -> SourceId? {
+// An include is followed by the parts that stand in its place.
+type Part = text(Text) | include(SourceId)
+
+// All that's known of the page from this source down, in document order.
+fn Proxy.parts(self, source: SourceId) -> List<Part> {
   fetch = @fetches[source]
-  if source != shell and fetch.progress is :arriving { return source }
+  if source != shell and fetch.progress is :failed { return [:text(fetch.fallback)] }
 
-  var left = fetch.delivered
-  for at, item in @site.documents[fetch.name()].items {
-    markup = @site.markup(fetch.name(), at)
-    if left < markup.size {
-      if item is :text(_) { ready.add(markup[..left].trim_suffix("<")) }
-      break
-    }
-
-    left -= markup.size
+  reading = @site.read(fetch.name(), fetch.delivered)
+  var parts = List<Part>()
+  for at, item in @site.documents[fetch.name()].items[..reading.whole_items] {
     if item is :text(_) {
-      ready.add(markup)
-    } else if fetch.children.get(at) is some(child) and @fetches[child].progress is not :failed {
-      if @add_ready(child, edit ready) is some(awaited) { return awaited }
+      parts.push(:text(@site.markup(fetch.name(), at)))
+    } else if fetch.children.get(at) is some(child) {
+      parts.push(:include(child))
+      parts.append(@parts(child))
     } else {
-      ready.add(@site.fallback(fetch.name(), at))
+      parts.push(:text(@site.fallback(fetch.name(), at)))
     }
   }
 
-  if fetch.progress is :arriving { source } else { none }
+  parts + [:text(reading.text)]
 }
 
-fn Proxy.check(self) {
-  var ready = ""
-  awaited = @add_ready(shell, edit ready)
-  expect @sent == ready
-  expect @page.status() == match (awaited, @site.documents[0].ending) {
-    (some(source), _) => Status.waiting_on(source)
-    (none, :whole) => :complete
-    (none, :broken_off) => :truncated(:fetch_failed)
-    (none, :inside_a_tag) => :truncated(:unclosed_tag)
+// Counts the parts that can't be sent yet, and the sources that are arriving, as NOTES.md says to.
+fn Proxy.buffered(self, unsent: [Part]) -> Int {
+  var total = 0
+  for part in unsent {
+    total += if part is :text(text) { text.size } else { 512 }
   }
 
-  (buffered, capacity) = (@page.buffered_bytes(), @site.options.buffer_bytes)
   for source in @arriving() {
+    fetch = @fetches[source]
+    total += url_of(fetch.name()).size + fetch.fallback.size
+    total += @site.read(fetch.name(), fetch.delivered).held.size
+  }
+
+  total
+}
+
+fn Proxy.check(edit self) {
+  (parts, arriving) = (@parts(shell), @arriving())
+  ready =
+    parts.find_where(part => part is :include(source) and arriving.has(source)) else parts.size
+  expect @sent == parts[..ready].map(part => if part is :text(text) { text } else { "" }).join("")
+
+  awaited = if parts.get(ready) is some(:include(source)) { source } else { shell }
+  expect @page.status() == match @site.documents[0].ending {
+    _ if arriving.has(awaited) => Status.waiting_on(awaited)
+    :whole => :complete
+    :broken_off => :truncated(:fetch_failed)
+    :inside_a_tag => :truncated(:unclosed_tag)
+  }
+
+  (buffered, capacity) = (@buffered(parts[ready..]), @site.options.buffer_bytes)
+  expect @page.buffered_bytes() == buffered
+  if buffered <= capacity / 2 { @is_full = false }
+  if buffered >= capacity { @is_full = true }
+  for source in arriving {
     expect @page.is_paused(source) == @paused.has(source)
-    if source == awaited {
-      expect not @paused.has(source)
-    } else if buffered >= capacity {
-      expect @paused.has(source)
-    } else if buffered <= capacity / 2 {
-      expect not @paused.has(source)
-    }
+    expect @paused.has(source) == (@is_full and source != awaited)
   }
 }
 
