@@ -2,26 +2,43 @@
 // with a model that works the page out afresh from what has been delivered.
 
 import random
-import stitcher { Options, SourceId, Status, Stitcher, Update, shell }
+import stitcher { Failure, Options, Reason, Request, SourceId, Status, Stitcher, Update, shell }
+
+const opener = "<esi:include"
 
 // With so few documents, includes are often repeated or circular. Document 0 is the shell.
 type Name = Int where 0 <= it <= 4
-type Item = text(u8) | include(Name) | include_with_fallback(Name) | include_without_src
-type Ending = whole | broken_off | inside_a_tag
 
-data Document { items: List<Item>, ending: Ending }
+type Item =
+  | text(u8)
+  | include(Name)
+  | include_with_fallback(Name)
+  | include_without_src
+  | include_in_fallback
+
+data Document {
+  items: List<Item>,
+  // How many bytes are missing from its end, which may leave it in the middle of a tag.
+  missing: Int = 0,
+  // Whether its fetch fails after the last byte.
+  breaks_off: Bool = false,
+}
+
 data Site { documents: List<Document>, options: Options }
 
-fn url_of(name: Name) -> Text { "https://site.example/{name}" }
+// The URLs differ in length, so that a limit can fall between them.
+fn file_of(name: Name) -> Text { "{name}".repeat(name + 1) }
+fn url_of(name: Name) -> Text { "https://site.example/{file_of(name)}" }
 
 // Each item's text says where it belongs, so that one out of place shows.
 fn Site.markup(self, name: Name, at: Int) -> Text {
+  fallback = @fallback(name, at)
   match @documents[name].items[at] {
     :text(size) => "<p>{name}.{at}" + "-".repeat(size)
-    :include(child) => "<esi:include src='{child}'/>"
-    :include_with_fallback(child) =>
-      "<esi:include src='/{child}'>{@fallback(name, at)}</esi:include>"
-    :include_without_src => "<esi:include>{@fallback(name, at)}</esi:include>"
+    :include(child) => "<esi:include src='{file_of(child)}'/>"
+    :include_with_fallback(child) => "<esi:include src='/{file_of(child)}'>{fallback}</esi:include>"
+    :include_without_src => "<esi:include>{fallback}</esi:include>"
+    :include_in_fallback => "<esi:include src='11'>{fallback}<esi:include src='222'/></esi:include>"
   }
 }
 
@@ -31,8 +48,8 @@ fn Site.fallback(self, name: Name, at: Int) -> Text {
 
 fn Site.body(self, name: Name) -> Text {
   document = @documents[name]
-  items = List.filled_by(document.items.size, at => @markup(name, at)).join("")
-  if document.ending is :inside_a_tag { items + "<esi:include src='1'>lost" } else { items }
+  whole = List.filled_by(document.items.size, at => @markup(name, at)).join("")
+  whole.first_bytes(whole.size - document.missing)
 }
 
 // What the first bytes of a document amount to.
@@ -41,6 +58,8 @@ data Reading {
   // What has come of the next item, as text, or else held since it is or could be part of a tag.
   text: Text = "",
   held: Text = "",
+  // Why the next item can't be read.
+  broken: Reason? = none,
 }
 
 fn Site.read(self, name: Name, size: Int) -> Reading {
@@ -48,8 +67,12 @@ fn Site.read(self, name: Name, size: Int) -> Reading {
   var left = size
   for at, item in items {
     markup = @markup(name, at)
-    if left < markup.size {
-      part = markup[..left]
+    part = markup.first_bytes(left)
+    if item is not :text(_) and @breakage(part) is some(broken) {
+      return Reading { whole_items: at, broken }
+    }
+
+    if part != markup {
       if item is :text(_) and part != "<" { return Reading { whole_items: at, text: part } }
       return Reading { whole_items: at, held: part }
     }
@@ -57,26 +80,61 @@ fn Site.read(self, name: Name, size: Int) -> Reading {
     left -= markup.size
   }
 
-  Reading { whole_items: items.size, held: @body(name).last_bytes(left) }
+  Reading { whole_items: items.size }
 }
 
-// The document that an item has fetched, given the path from the shell to the one that it's in.
-fn Site.wanted(self, path: [Name], at: Int) -> Name? {
+// The first thing that's wrong with a tag, given as much of it as has come.
+fn Site.breakage(self, tag: Str) -> Reason? {
+  if not is_in_tag(tag) { return none }
+  limit = @options.max_tag_bytes
+  if tag.first_bytes(limit).count("{opener} ") > 1 { return :nested_tag }
+  if tag.size > limit { :tag_too_long } else { none }
+}
+
+// Only the byte after a tag's name shows that it's a tag.
+fn is_in_tag(held: Str) -> Bool { held.size > opener.size }
+
+// What all of a document amounts to. If it finished, bytes that only looked like a tag are text.
+fn Site.read_to_end(self, name: Name) -> Reading {
+  reading = @read(name, @body(name).size)
+  if reading.broken is not none { return reading }
+  if @documents[name].breaks_off {
+    return Reading { ..reading, held: "", broken: :fetch_failed }
+  }
+
+  if is_in_tag(reading.held) {
+    return Reading { ..reading, held: "", broken: :unclosed_tag }
+  }
+
+  Reading { ..reading, text: reading.text + reading.held, held: "" }
+}
+
+type Verdict = wanted(Name) | refused(Failure)
+
+// What becomes of an include, given the path from the shell to the document that it's in.
+fn Site.judge(self, path: [Name], at: Int) -> Verdict {
+  name = path[path.size - 1]
   (:include(child) | :include_with_fallback(child)) =
-    @documents[path[path.size - 1]].items[at] else return none
+    @documents[name].items[at] else return :refused(failure(name, :bad_src))
 
-  if path.has(child) or path.size > @options.max_depth { none } else { child }
+  if url_of(child).size > @options.max_url_bytes { return :refused(failure(name, :url_too_long)) }
+  if path.has(child) { return :refused(failure(child, :circular)) }
+  if path.size > @options.max_depth { return :refused(failure(child, :too_deep)) }
+  :wanted(child)
 }
+
+fn failure(name: Name, reason: Reason) -> Failure { Failure { url: url_of(name), reason } }
 
 // What the page has to be in the end. It takes no account of any order of arrival.
 fn Site.render(self, path: [Name]) -> Text {
   name = path[path.size - 1]
+  reading = @read_to_end(name)
   var page = ""
-  for at, item in @documents[name].items {
+  for at, item in @documents[name].items[..reading.whole_items] {
     if item is :text(_) {
       page.add(@markup(name, at))
-    } else if @wanted(path, at) is some(child)
-        and @documents[child].ending is :whole
+    } else if @judge(path, at) is :wanted(child)
+        and @read_to_end(child).broken is none
         and @body(child).size <= @options.max_fragment_bytes {
       page.add(@render(path + [child]))
     } else {
@@ -84,7 +142,7 @@ fn Site.render(self, path: [Name]) -> Text {
     }
   }
 
-  page
+  page + reading.text
 }
 
 type Progress = arriving | finished | failed | canceled
@@ -93,6 +151,7 @@ data Fetch {
   path: List<Name>,
   fallback: Text = "",
   delivered: Int = 0,
+  reading: Reading = Reading { whole_items: 0 },
   progress: Progress = :arriving,
   // The fetches that it has started, by the position of their items.
   children: Map<Int, SourceId> = Map(),
@@ -107,6 +166,7 @@ data Proxy {
   paused: Set<SourceId> = Set(),
   is_full: Bool = false,
   sent: List<u8> = [],
+  reasons: Set<Reason> = Set(),
 }
 
 fn Proxy.arriving(self) -> List<SourceId> {
@@ -115,29 +175,43 @@ fn Proxy.arriving(self) -> List<SourceId> {
 
 // Delivers a source's next chunk or its ending, and does what the library says.
 fn Proxy.advance(edit self, source: SourceId, chunk_size: Int) {
-  name = @fetches[source].name()
-  rest = @site.body(name).bytes[@fetches[source].delivered..]
-  var canceled = List<SourceId>(), update = Update {}
-  if rest.is_empty() {
-    ending = @site.documents[name].ending
-    update = if ending is :broken_off { @page.abandon(source) } else { @page.finish(source) }
-    @fetches[source].progress = if ending is :whole { :finished } else { :failed }
+  (name, before) = (@fetches[source].name(), @fetches[source].reading)
+  chunk = @site.body(name).bytes[@fetches[source].delivered..].first_items(chunk_size)
+  @fetches[source].delivered += chunk.size
+  delivered = @fetches[source].delivered
+
+  update = if not chunk.is_empty() {
+    @page.push(source, chunk)
+  } else if @site.documents[name].breaks_off {
+    @page.abandon(source)
   } else {
-    chunk = rest.first_items(chunk_size)
-    update = @page.push(source, chunk)
-    @fetches[source].delivered += chunk.size
-    if source != shell and @fetches[source].delivered > @site.options.max_fragment_bytes {
-      @fetches[source].progress = :failed
-      canceled.push(source)
-    }
+    @page.finish(source)
   }
 
-  if source != shell and @fetches[source].progress is :failed {
-    @cancel_inside(source, edit canceled)
+  var reading = if chunk.is_empty() { @site.read_to_end(name) } else { @site.read(name, delivered) }
+  if source != shell and delivered > @site.options.max_fragment_bytes {
+    reading.broken = :too_large
   }
 
-  expect update.cancel.sorted() == canceled.sorted()
-  @start_fetches(source, update)
+  @fetches[source].reading = reading
+
+  var expected = Update {}
+  if source == shell or reading.broken is none {
+    @start_fetches(source, before.whole_items, update.fetch, edit expected)
+  }
+
+  if reading.broken is some(reason) {
+    @fetches[source].progress = :failed
+    expected.failures.push(failure(name, reason))
+    if not chunk.is_empty() { expected.cancel.push(source) }
+    if source != shell { @cancel_inside(source, edit expected.cancel) }
+  } else if chunk.is_empty() {
+    @fetches[source].progress = :finished
+  }
+
+  expect update.fetch == expected.fetch and update.failures == expected.failures
+  expect update.cancel.sorted() == expected.cancel.sorted()
+  for logged in update.failures { @reasons.add(logged.reason) }
   @paused.retain(paused => @fetches[paused].progress is :arriving)
   for later in update.pause { expect @paused.add(later) }
   for resumed in update.resume { expect @paused.swap_remove(resumed) }
@@ -155,26 +229,29 @@ fn Proxy.cancel_inside(edit self, source: SourceId, edit canceled: List<SourceId
   }
 }
 
-// The requests have to be for just the tags that the last chunk completed.
-fn Proxy.start_fetches(edit self, source: SourceId, update: Update) {
+// Judges the tags that the last chunk completed. The library only chooses the new sources' ids.
+fn Proxy.start_fetches(
+  edit self,
+  source: SourceId,
+  from: Int,
+  made: [Request],
+  edit expected: Update,
+) {
   parent = @fetches[source]
-  var end = 0, requests = Deque.of(update.fetch)
-  for at in 0..@site.documents[parent.name()].items.size {
-    end += @site.markup(parent.name(), at).size
-    if end > parent.delivered or parent.progress is :failed { break }
-    if parent.children.has(at) { continue }
-    child = @site.wanted(parent.path, at) else continue
-    request = requests.pop_front() else panic("an include was not requested")
-    expect request.url == url_of(child) and not @fetches.has(request.source)
-    @fetches[request.source] = Fetch {
-      path: parent.path + [child],
-      fallback: @site.fallback(parent.name(), at),
+  for at in from..parent.reading.whole_items {
+    if @site.documents[parent.name()].items[at] is :text(_) { continue }
+    match @site.judge(parent.path, at) {
+      :refused(refusal) => expected.failures.push(refusal)
+      :wanted(child) => {
+        request = made.get(expected.fetch.size) else panic("an include was not requested")
+        expect not @fetches.has(request.source)
+        expected.fetch.push(Request { source: request.source, url: url_of(child) })
+        fallback = @site.fallback(parent.name(), at)
+        @fetches[request.source] = Fetch { path: parent.path + [child], fallback }
+        @fetches[source].children[at] = request.source
+      }
     }
-
-    @fetches[source].children[at] = request.source
   }
-
-  expect requests.is_empty()
 }
 
 // An include is followed by the parts that stand in its place.
@@ -185,9 +262,8 @@ fn Proxy.parts(self, source: SourceId) -> List<Part> {
   fetch = @fetches[source]
   if source != shell and fetch.progress is :failed { return [:text(fetch.fallback)] }
 
-  reading = @site.read(fetch.name(), fetch.delivered)
   var parts = List<Part>()
-  for at, item in @site.documents[fetch.name()].items[..reading.whole_items] {
+  for at, item in @site.documents[fetch.name()].items[..fetch.reading.whole_items] {
     if item is :text(_) {
       parts.push(:text(@site.markup(fetch.name(), at)))
     } else if fetch.children.get(at) is some(child) {
@@ -198,7 +274,7 @@ fn Proxy.parts(self, source: SourceId) -> List<Part> {
     }
   }
 
-  parts + [:text(reading.text)]
+  parts + [:text(fetch.reading.text)]
 }
 
 // Counts the parts that can't be sent yet, and the sources that are arriving, as NOTES.md says to.
@@ -210,8 +286,7 @@ fn Proxy.buffered(self, unsent: [Part]) -> Int {
 
   for source in @arriving() {
     fetch = @fetches[source]
-    total += url_of(fetch.name()).size + fetch.fallback.size
-    total += @site.read(fetch.name(), fetch.delivered).held.size
+    total += url_of(fetch.name()).size + fetch.fallback.size + fetch.reading.held.size
   }
 
   total
@@ -224,11 +299,10 @@ fn Proxy.check(edit self) {
   expect @sent == parts[..ready].map(part => if part is :text(text) { text } else { "" }).join("")
 
   awaited = if parts.get(ready) is some(:include(source)) { source } else { shell }
-  expect @page.status() == match @site.documents[0].ending {
+  expect @page.status() == match @fetches[shell].reading.broken {
     _ if arriving.has(awaited) => Status.waiting_on(awaited)
-    :whole => :complete
-    :broken_off => :truncated(:fetch_failed)
-    :inside_a_tag => :truncated(:unclosed_tag)
+    some(reason) => :truncated(reason)
+    none => :complete
   }
 
   (buffered, capacity) = (@buffered(parts[ready..]), @site.options.buffer_bytes)
@@ -241,8 +315,9 @@ fn Proxy.check(edit self) {
   }
 }
 
-// A proxy that doesn't obey goes on pushing to paused sources.
-fn serve(site: Site, seed: u64, obeys: Bool) {
+// Returns the reasons that were logged. A proxy that doesn't obey goes on pushing to paused
+// sources.
+fn serve(site: Site, seed: u64, obeys: Bool) -> Set<Reason> {
   var rng = random.new(seed)
   var proxy = Proxy {
     site,
@@ -259,39 +334,56 @@ fn serve(site: Site, seed: u64, obeys: Bool) {
 
   expect proxy.arriving().is_empty() and proxy.page.buffered_bytes() == 0
   expect proxy.sent == site.render([0])
+  proxy.reasons
 }
 
 fn random_document(edit rng: random.Rng) -> Document {
   var items = List<Item>()
   for _ in 0..rng.below(6) {
-    items.push(match rng.below(8) {
-      0..=2 => :text(u8(rng.below(60)))
-      3 | 4 => :include(Name(rng.below(5)))
-      5 | 6 => :include_with_fallback(Name(rng.below(5)))
-      else => :include_without_src
+    items.push(match rng.below(33) {
+      0..=11 => :text(u8(rng.below(60)))
+      12..=19 => :include(Name(rng.below(5)))
+      20..=27 => :include_with_fallback(Name(rng.below(5)))
+      28..=31 => :include_without_src
+      else => :include_in_fallback
     })
   }
 
-  Document {
-    items,
-    ending: match rng.below(8) {
-      0 => :broken_off
-      1 => :inside_a_tag
-      else => :whole
-    },
+  Document { items, breaks_off: rng.below(8) == 0 }
+}
+
+// Half of the sites keep the default limits on tags and URLs, so that their pages go deep.
+fn random_site(seed: u64) -> Site {
+  var rng = random.new(seed), documents = List<Document>()
+  for _ in 0..5 { documents.push(random_document(edit rng)) }
+  options = Options {
+    buffer_bytes: [0, 700, 1500, 3000, 1 << 20][rng.below(5)],
+    max_fragment_bytes: [100, 1000, 1000][rng.below(3)],
+    max_depth: [0, 1, 1, 2, 2, 32, 32, 32, 32][rng.below(9)],
   }
+
+  var site = Site { documents, options }
+  if rng.below(4) == 0 { site.options.max_tag_bytes = Size(rng.below(60)) }
+  if rng.below(4) == 0 { site.options.max_url_bytes = url_of(Name(rng.below(5))).size }
+  for name in 0..5 {
+    if rng.below(if site.documents[name].breaks_off { 2 } else { 4 }) == 0 {
+      site.documents[name].missing = rng.below(min(site.body(name).size, 60) + 1)
+    }
+  }
+
+  site
 }
 
 test "a page agrees with the model after every call" {
-  for seed in 0..3000 {
-    var rng = random.new(u64(seed)), documents = List<Document>()
-    for _ in 0..5 { documents.push(random_document(edit rng)) }
-    options = Options {
-      buffer_bytes: [0, 700, 1500, 3000, 1 << 20][rng.below(5)],
-      max_fragment_bytes: [100, 1000, 1000][rng.below(3)],
-      max_depth: [1, 2, 32, 32][rng.below(4)],
-    }
-
-    serve(Site { documents, options }, u64(seed), obeys: seed % 4 != 0)
+  var reasons = Set<Reason>()
+  for seed in 0..8000 {
+    reasons.add_all(serve(random_site(u64(seed)), u64(seed), obeys: seed % 4 != 0))
   }
+
+  // The sites have to meet every way of failing, including any that's added later.
+  expect reasons == Set.of(Reason.all)
+}
+
+test "so do the other sites that a longer search tries" (site: u64, order: u64, obeys: Bool) {
+  _ = serve(random_site(site), order, obeys)
 }
