@@ -161,6 +161,16 @@ spec fn Stitcher.falls_back(self, before: Stitcher, source: SourceId, update: Up
   }
 }
 
+// The shell has ended with `tail`, and the page keeps all that came before it.
+spec fn Stitcher.ends_shell(self, before: Stitcher, tail: [u8], update: Update) -> Bool {
+  not @open.has(shell) and every outcome: Outcome {
+    if before.assembly.fits(outcome) {
+      update.output + @assembly.rest(outcome) == before.assembly.rest(outcome) + tail
+        and @assembly.fits(outcome)
+    }
+  }
+}
+
 // The source that the output waits on is never paused. All the others are while the buffers are
 // full, and none is once they're half empty.
 spec fn Stitcher.is_regulated(self) -> Bool {
@@ -186,6 +196,9 @@ spec fn Stitcher.is_told_by(self, update: Update, before: Stitcher) -> Bool {
 // Begins the page at `page_url`, against which the shell's includes are resolved.
 export fn Stitcher.new(page_url: Str, options: Options = Options {}) -> Stitcher fails BadPageUrl {
   claim if succeeds { result.is_regulated() and result.assembly.is_drained() }
+  claim if succeeds {
+    result.status() == :waiting_on(shell) and result.shell_failure is none
+  }
 
   url = address.of_page(page_url) else fail BadPageUrl {}
   var page = Stitcher {
@@ -221,6 +234,13 @@ export fn Stitcher.push(edit self, source: SourceId, chunk: [u8]) -> Update fail
           and @assembly.fits(outcome)
       }
     }
+  }
+
+  // A push only ends the shell by failing it, and then the page can't count as complete.
+  claim if succeeds and source == shell and not @open.has(shell) {
+    @shell_failure is not none
+  } else {
+    @shell_failure == old @shell_failure
   }
 
   // Nothing is requested that the source is itself a part of.
@@ -264,6 +284,17 @@ export fn Stitcher.finish(edit self, source: SourceId) -> Update fails NotOpen {
     }
   }
 
+  // The shell ends with the text that it held back, or else just before the tag that it's inside.
+  claim if succeeds and source == shell and (old @open).get(shell) is some(ended) {
+    if ended.scanner.finish() returns tail {
+      @ends_shell(old self, tail, result) and @shell_failure == old @shell_failure
+    } else {
+      @ends_shell(old self, [], result) and @shell_failure == :unclosed_tag
+    }
+  }
+
+  claim source == shell or @shell_failure == old @shell_failure
+
   reading = @open.get(source) else fail NotOpen { source }
   var update = Update {}
   tail = reading.scanner.finish() catch broken {
@@ -283,6 +314,11 @@ export fn Stitcher.abandon(edit self, source: SourceId) -> Update fails NotOpen 
   claim fails == not (old @open).has(source)
   claim if fails { identical(self, old self) } else { @is_told_by(result, old self) }
   claim if succeeds and source != shell { @falls_back(old self, source, result) }
+  claim if succeeds and source == shell {
+    @ends_shell(old self, [], result) and @shell_failure == :fetch_failed
+  } else {
+    @shell_failure == old @shell_failure
+  }
 
   if not @open.has(source) { fail NotOpen { source } }
   var update = Update {}
@@ -394,6 +430,7 @@ fn Stitcher.close_failed(edit self, source: SourceId, reason: Reason, edit updat
 
   claim identical(@assembly.queue, old @assembly.queue)
   claim source != shell or identical(@assembly, old @assembly)
+  claim @shell_failure == if source == shell { some(reason) } else { old @shell_failure }
   claim every other: SourceId {
     @is_paused(other) == ((old self).is_paused(other) and @open.has(other))
   }
