@@ -171,6 +171,20 @@ spec fn Stitcher.ends_shell(self, before: Stitcher, tail: [u8], update: Update) 
   }
 }
 
+// Any other source that was open is either canceled, or just as it was, with all that it delivered.
+spec fn Stitcher.spares_others(self, before: Stitcher, source: SourceId, update: Update) -> Bool {
+  every other: SourceId {
+    if other != source and before.open.has(other) {
+      if update.cancel.has(other) { not @open.has(other) } else { @keeps(before, other) }
+    }
+  }
+}
+
+spec fn Stitcher.keeps(self, before: Stitcher, source: SourceId) -> Bool {
+  identical(@open.get(source), before.open.get(source))
+    and @assembly.draft(source) == before.assembly.draft(source)
+}
+
 // The source that the output waits on is never paused. All the others are while the buffers are
 // full, and none is once they're half empty.
 spec fn Stitcher.is_regulated(self) -> Bool {
@@ -216,6 +230,12 @@ export fn Stitcher.new(page_url: Str, options: Options = Options {}) -> Stitcher
 export fn Stitcher.push(edit self, source: SourceId, chunk: [u8]) -> Update fails NotOpen {
   claim fails == not (old @open).has(source)
   claim if fails { identical(self, old self) } else { @is_told_by(result, old self) }
+  claim if succeeds { @spares_others(old self, source, result) }
+
+  // Only a fragment that fails takes others with it.
+  claim if succeeds and (source == shell or @open.has(source)) {
+    result.cancel == if @open.has(source) { [] } else { [shell] }
+  }
 
   // A fragment sends nothing while it could still fail.
   claim if succeeds and source != shell {
@@ -223,6 +243,14 @@ export fn Stitcher.push(edit self, source: SourceId, chunk: [u8]) -> Update fail
       if (old @assembly).is_drained() { result.output.is_empty() }
     } else {
       @falls_back(old self, source, result)
+    }
+  }
+
+  // A fragment's new bytes come after all that it has delivered.
+  claim if succeeds and source != shell and @open.has(source) {
+    every outcome: Outcome {
+      rendered((old @assembly).draft(source), outcome)
+        .is_prefix_of(rendered(@assembly.draft(source), outcome))
     }
   }
 
@@ -268,11 +296,12 @@ export fn Stitcher.push(edit self, source: SourceId, chunk: [u8]) -> Update fail
 export fn Stitcher.finish(edit self, source: SourceId) -> Update fails NotOpen {
   claim fails == not (old @open).has(source)
   claim if fails { identical(self, old self) } else { @is_told_by(result, old self) }
+  claim if succeeds { @spares_others(old self, source, result) }
 
   // The page goes on with what the fragment delivered in its place, unless it ended inside a tag.
   claim if succeeds and source != shell and (old @open).get(source) is some(ended) {
     if ended.scanner.finish() returns tail {
-      every outcome: Outcome {
+      not @open.has(source) and result.cancel.is_empty() and every outcome: Outcome {
         if (old @assembly).fits(outcome)
             and (outcome.get(source) else [])
               == rendered((old @assembly).draft(source), outcome) + tail {
@@ -293,7 +322,11 @@ export fn Stitcher.finish(edit self, source: SourceId) -> Update fails NotOpen {
     }
   }
 
-  claim source == shell or @shell_failure == old @shell_failure
+  claim if succeeds and source == shell {
+    result.cancel.is_empty()
+  } else {
+    @shell_failure == old @shell_failure
+  }
 
   reading = @open.get(source) else fail NotOpen { source }
   var update = Update {}
@@ -313,9 +346,12 @@ export fn Stitcher.finish(edit self, source: SourceId) -> Update fails NotOpen {
 export fn Stitcher.abandon(edit self, source: SourceId) -> Update fails NotOpen {
   claim fails == not (old @open).has(source)
   claim if fails { identical(self, old self) } else { @is_told_by(result, old self) }
+  claim if succeeds { @spares_others(old self, source, result) }
   claim if succeeds and source != shell { @falls_back(old self, source, result) }
   claim if succeeds and source == shell {
-    @ends_shell(old self, [], result) and @shell_failure == :fetch_failed
+    @ends_shell(old self, [], result)
+      and @shell_failure == :fetch_failed
+      and result.cancel.is_empty()
   } else {
     @shell_failure == old @shell_failure
   }
@@ -349,6 +385,16 @@ fn Stitcher.place(edit self, source: SourceId, take tokens: List<Token>, edit up
   claim source == shell or identical(@assembly.queue, old @assembly.queue)
   claim every outcome: Outcome {
     (old @assembly).rest(outcome).is_prefix_of(@assembly.rest(outcome))
+  }
+
+  claim every outcome: Outcome {
+    rendered((old @assembly).draft(source), outcome)
+      .is_prefix_of(rendered(@assembly.draft(source), outcome))
+  }
+
+  claim update.cancel == old update.cancel
+  claim every other: SourceId {
+    if other != source and (old @open).has(other) { @keeps(old self, other) }
   }
 
   claim if (old @open).get(source) is some(parent) {
@@ -429,11 +475,14 @@ fn Stitcher.close_failed(edit self, source: SourceId, reason: Reason, edit updat
   }
 
   claim identical(@assembly.queue, old @assembly.queue)
-  claim source != shell or identical(@assembly, old @assembly)
+  claim source != shell
+    or (identical(@assembly, old @assembly) and update.cancel == old update.cancel)
   claim @shell_failure == if source == shell { some(reason) } else { old @shell_failure }
   claim every other: SourceId {
     @is_paused(other) == ((old self).is_paused(other) and @open.has(other))
   }
+
+  claim if (old update.cancel).is_empty() { @spares_others(old self, source, update) }
 
   failed = @close(source)
   update.failures.push(Failure { url: failed.lineage.url(), reason })
@@ -442,7 +491,19 @@ fn Stitcher.close_failed(edit self, source: SourceId, reason: Reason, edit updat
     return
   }
 
-  for inside in @assembly.reject(source, failed.fallback) {
+  dropped = @assembly.reject(source, failed.fallback)
+  for at, inside in dropped {
+    invariant every other: SourceId {
+      is_dropped = dropped[..at].has(other)
+      identical(
+        @open.get(other),
+        if is_dropped or other == source { none } else { (old @open).get(other) },
+      )
+        and update.cancel.has(other)
+          == ((old update.cancel).has(other)
+            or (is_dropped and other != source and (old @open).has(other)))
+    }
+
     if not @open.has(inside) { continue }
     _ = @close(inside)
     update.cancel.push(inside)
