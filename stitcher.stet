@@ -112,6 +112,9 @@ type Source {
 
 fn Source.size(self) -> Size { @lineage.url().size + @scanner.size() + @fallback.size }
 
+// What a source counts for in the buffers, by the rule in NOTES.md.
+spec fn Source.weight(self) -> Int { @lineage.url().size + @fallback.size + @scanner.size() }
+
 // Adds the tokens that the chunk completes. Returns why the source has failed, if it has.
 fn Source.read(edit self, chunk: [u8], edit tokens: List<Token>) -> Reason? {
   claim @lineage == old @lineage and @fallback == old @fallback
@@ -137,6 +140,10 @@ pub type Stitcher {
 }
   claim every source: SourceId { @open.has(source) == @throttle.has(source) }
   claim every source, _ in @open { Int(source) <= @last_id }
+  claim every fragment, _ in @assembly.settled {
+    not @open.has(fragment) and Int(fragment) <= @last_id
+  }
+  claim @open_size.bytes == @open.values().sum(source => source.weight())
   claim @throttle.capacity == @options.buffer_bytes
   claim every pub method {
     if (old self).is_regulated() { @is_regulated() }
@@ -371,7 +378,11 @@ export fn Stitcher.status(self) -> Status {
 export fn Stitcher.is_paused(self, source: SourceId) -> Bool { @throttle.paused.has(source) }
 
 // How much is held back, which includes an allowance for keeping track of each fragment.
-export fn Stitcher.buffered_bytes(self) -> Int { @assembly.size() + @open_size.bytes }
+export fn Stitcher.buffered_bytes(self) -> Int {
+  claim result == @assembly.total_weight() + @open.values().sum(source => source.weight())
+
+  @assembly.size() + @open_size.bytes
+}
 
 table reason_for(broken: BrokenTag) -> Reason {
   :unclosed => :unclosed_tag
@@ -448,7 +459,9 @@ fn admit(parent: Lineage, src: Text?, options: Options) -> Lineage fails Failure
 }
 
 fn Stitcher.begin(edit self, source: SourceId, take lineage: Lineage, take fallback: List<u8>) {
-  proved require not @open.has(source) and Int(source) <= @last_id
+  proved require not @open.has(source)
+    and not @assembly.settled.has(source)
+    and Int(source) <= @last_id
 
   allowance = if source == shell { none } else { some(@options.max_fragment_bytes) }
   opened = Source { lineage, scanner: Scanner(@options.max_tag_bytes), fallback, allowance }

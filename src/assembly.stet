@@ -34,6 +34,18 @@ pub type Assembly {
   pub readonly drafts: Map<SourceId, List<Piece>> = Map(),
   pub readonly settled: Map<SourceId, List<Piece>> = Map(),
 }
+  claim @held.bytes == @total_weight()
+
+// What pieces count for in the buffers, by the rule in NOTES.md.
+spec fn weight(pieces: [Piece]) -> Int {
+  pieces.sum(piece => if piece is :text(bytes) { bytes.size } else { 512 })
+}
+
+pub spec fn Assembly.total_weight(self) -> Int {
+  weight(@queue.items())
+    + @drafts.values().sum(pieces => weight(pieces))
+    + @settled.values().sum(pieces => weight(pieces))
+}
 
 // What each fragment turns out to contribute to the page. The claims hold for every such outcome
 // that fits the fragments settled so far, so they don't depend on which comes next.
@@ -103,6 +115,7 @@ pub fn Assembly.add(edit self, source: SourceId, take piece: Piece) {
 
 // Settles a fragment as the pieces that were added to it.
 pub fn Assembly.accept(edit self, fragment: SourceId) {
+  proved require not @settled.has(fragment)
   claim @settled.get(fragment) is some(pieces) and pieces == (old self).draft(fragment)
   claim every other: SourceId { other == fragment or @holds_same(old self, other) }
   claim identical(@queue, old @queue)
@@ -113,6 +126,7 @@ pub fn Assembly.accept(edit self, fragment: SourceId) {
 // Settles a fragment as its fallback. Returns the fragments that were inside it, at any depth,
 // which are forgotten too.
 pub fn Assembly.reject(edit self, fragment: SourceId, take fallback: List<u8>) -> List<SourceId> {
+  proved require not @settled.has(fragment)
   claim @settled.get(fragment) is some([:text(bytes)]) and bytes == fallback
   claim not @drafts.has(fragment)
   claim every outcome: Outcome {
@@ -123,10 +137,24 @@ pub fn Assembly.reject(edit self, fragment: SourceId, take fallback: List<u8>) -
     other == fragment or result.has(other) or @holds_same(old self, other)
   }
 
+  claim every other, _ in @settled { other == fragment or (old @settled).has(other) }
   claim identical(@queue, old @queue)
 
   var dropped = @drafts.swap_remove(fragment) else [], inside = List<SourceId>()
   while dropped.pop() is some(piece) {
+    invariant @held.bytes == @total_weight() + weight(dropped)
+    invariant not @drafts.has(fragment) and not @settled.has(fragment)
+    invariant every other: SourceId {
+      identical(
+        @settled.get(other),
+        if inside.has(other) { none } else { (old @settled).get(other) },
+      )
+        and identical(
+          @drafts.get(other),
+          if other == fragment or inside.has(other) { none } else { (old @drafts).get(other) },
+        )
+    }
+
     @held.subtract(piece.size())
     :slot(child) = piece else continue
     inside.push(child)
@@ -151,6 +179,7 @@ pub fn Assembly.take_ready(edit self) -> List<u8> {
   claim @is_drained()
   claim if (old self).is_drained() { result.is_empty() }
   claim identical(@drafts, old @drafts)
+  claim every fragment, _ in @settled { (old @settled).has(fragment) }
 
   var output = List<u8>()
   while @queue.pop_front() is some(piece) {
@@ -159,6 +188,9 @@ pub fn Assembly.take_ready(edit self) -> List<u8> {
         output + @rest(outcome) == (old self).rest(outcome) and @fits(outcome)
       }
     }
+
+    invariant @held.bytes == @total_weight() + output.size
+    invariant if (old self).is_drained() { output.is_empty() and @is_drained() }
 
     match take piece {
       :text(bytes) => output.append(bytes)

@@ -10,5 +10,7 @@ pub fn Tally.add(edit self, bytes: Size) {
 }
 
 pub fn Tally.subtract(edit self, bytes: Size) {
-  @bytes = Size.of(@bytes - bytes) else panic("only what was added is subtracted")
+  proved require bytes <= @bytes
+
+  @bytes -= bytes
 }
