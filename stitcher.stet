@@ -139,19 +139,31 @@ pub type Stitcher {
   shell_failure: Reason? = none,
 }
   claim every source: SourceId { @open.has(source) == @throttle.has(source) }
-  claim every source, _ in @open { Int(source) <= @last_id }
+  claim every source, _ in @open { 0 <= Int(source) <= @last_id }
   claim every fragment, _ in @assembly.settled {
-    not @open.has(fragment) and Int(fragment) <= @last_id
+    not @open.has(fragment) and 0 < Int(fragment) <= @last_id
   }
   claim @open_size.bytes == @open.values().sum(source => source.weight())
   claim @throttle.capacity == @options.buffer_bytes
   claim every pub method {
     if (old self).is_regulated() { @is_regulated() }
   }
+  claim every pub method {
+    if (old self).is_linked() { @is_linked() }
+  }
   // Nothing that's ready is kept back.
   claim every pub method {
     if (old @assembly).is_drained() { @assembly.is_drained() }
   }
+
+// Each fragment that's open or settled has just one slot in the page, and nothing else has any.
+spec fn Stitcher.is_linked(self) -> Bool {
+  every source: SourceId {
+    is_arriving = source != shell and @open.has(source)
+    @assembly.slots(source) == Int(is_arriving or @assembly.settled.has(source))
+      and (is_arriving or not @assembly.drafts.has(source))
+  }
+}
 
 // The update's output is the front of what was left of the page, and the rest is still to come.
 spec fn Stitcher.continues(self, before: Stitcher, update: Update, outcome: Outcome) -> Bool {
@@ -216,7 +228,10 @@ spec fn Stitcher.is_told_by(self, update: Update, before: Stitcher) -> Bool {
 
 // Begins the page at `page_url`, against which the shell's includes are resolved.
 export fn Stitcher.new(page_url: Str, options: Options = Options {}) -> Stitcher fails BadPageUrl {
-  claim if succeeds { result.is_regulated() and result.assembly.is_drained() }
+  claim if succeeds {
+    result.is_regulated() and result.is_linked() and result.assembly.is_drained()
+  }
+
   claim if succeeds {
     result.status() == :waiting_on(shell) and result.shell_failure is none
   }
@@ -391,6 +406,8 @@ table reason_for(broken: BrokenTag) -> Reason {
 }
 
 fn Stitcher.place(edit self, source: SourceId, take tokens: List<Token>, edit update: Update) {
+  proved require @open.has(source)
+  claim if (old self).is_linked() { @is_linked() }
   claim identical(@throttle.paused, old @throttle.paused)
   claim identical(@assembly.settled, old @assembly.settled)
   claim source == shell or identical(@assembly.queue, old @assembly.queue)
@@ -415,6 +432,8 @@ fn Stitcher.place(edit self, source: SourceId, take tokens: List<Token>, edit up
   }
 
   for token in take tokens {
+    invariant if (old self).is_linked() { @is_linked() }
+
     match take token {
       :text(bytes) => @assembly.add(source, :text(bytes))
       :include(include) => @place_include(source, include, edit update)
@@ -423,6 +442,8 @@ fn Stitcher.place(edit self, source: SourceId, take tokens: List<Token>, edit up
 }
 
 fn Stitcher.place_include(edit self, parent: SourceId, take include: Include, edit update: Update) {
+  claim if (old self).is_linked() { @is_linked() }
+
   // A fragment that's requested knows all that it's inside, so a cycle through it will be seen.
   claim update.fetch == old update.fetch
     or (update.fetch.last() is some(request)
@@ -461,7 +482,7 @@ fn admit(parent: Lineage, src: Text?, options: Options) -> Lineage fails Failure
 fn Stitcher.begin(edit self, source: SourceId, take lineage: Lineage, take fallback: List<u8>) {
   proved require not @open.has(source)
     and not @assembly.settled.has(source)
-    and Int(source) <= @last_id
+    and 0 <= Int(source) <= @last_id
 
   allowance = if source == shell { none } else { some(@options.max_fragment_bytes) }
   opened = Source { lineage, scanner: Scanner(@options.max_tag_bytes), fallback, allowance }
@@ -478,6 +499,7 @@ fn Stitcher.close(edit self, source: SourceId) -> Source {
 }
 
 fn Stitcher.close_failed(edit self, source: SourceId, reason: Reason, edit update: Update) {
+  claim if (old self).is_linked() { @is_linked() }
   claim not @open.has(source) and update.fetch == old update.fetch
   claim if source != shell and (old @open).get(source) is some(failed) {
     every outcome: Outcome {
@@ -505,7 +527,21 @@ fn Stitcher.close_failed(edit self, source: SourceId, reason: Reason, edit updat
   }
 
   dropped = @assembly.reject(source, failed.fallback)
+  prove if (old self).is_linked() {
+    every other: SourceId {
+      if dropped.has(other) {
+        other != source and @assembly.slots(other) == 0
+      } else {
+        @assembly.slots(other) == (old @assembly).slots(other)
+      }
+    }
+  }
+
   for at, inside in dropped {
+    invariant every other: SourceId {
+      @is_paused(other) == ((old self).is_paused(other) and @open.has(other))
+    }
+
     invariant every other: SourceId {
       is_dropped = dropped[..at].has(other)
       identical(
@@ -525,6 +561,7 @@ fn Stitcher.close_failed(edit self, source: SourceId, reason: Reason, edit updat
 
 // Every call ends here.
 fn Stitcher.conclude(edit self, take update: Update) -> Update {
+  claim if (old self).is_linked() { @is_linked() }
   claim @is_regulated() and @is_told_by(result, old self)
 
   output = @assembly.take_ready()

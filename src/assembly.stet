@@ -35,6 +35,15 @@ pub type Assembly {
   pub readonly settled: Map<SourceId, List<Piece>> = Map(),
 }
   claim @held.bytes == @total_weight()
+  // So no fragment is inside itself.
+  claim every fragment, pieces in @drafts { are_newer(pieces, fragment) }
+  claim every fragment, pieces in @settled { are_newer(pieces, fragment) }
+
+pub spec fn are_newer(pieces: [Piece], parent: SourceId) -> Bool {
+  every piece in pieces {
+    if piece is :slot(child) { child > parent }
+  }
+}
 
 // What pieces count for in the buffers, by the rule in NOTES.md.
 spec fn weight(pieces: [Piece]) -> Int {
@@ -45,6 +54,21 @@ pub spec fn Assembly.total_weight(self) -> Int {
   weight(@queue.items())
     + @drafts.values().sum(pieces => weight(pieces))
     + @settled.values().sum(pieces => weight(pieces))
+}
+
+// How many slots the fragment has, in the queue and inside other fragments.
+pub spec fn Assembly.slots(self, fragment: SourceId) -> Int {
+  slots_in(@queue.items(), fragment)
+    + @drafts.values().sum(pieces => slots_in(pieces, fragment))
+    + @settled.values().sum(pieces => slots_in(pieces, fragment))
+}
+
+pub spec fn Assembly.unfilled(self, fragment: SourceId) -> Int {
+  @slots(fragment) - Int(@settled.has(fragment))
+}
+
+spec fn slots_in(pieces: [Piece], fragment: SourceId) -> Int {
+  pieces.count(piece => piece is :slot(other) and other == fragment)
 }
 
 // What each fragment turns out to contribute to the page. The claims hold for every such outcome
@@ -87,12 +111,17 @@ pub fn Assembly.size(self) -> Size { @held.bytes }
 // Adds a piece to the end of the shell, or of a fragment that isn't settled yet. Text joins the
 // text before it, so that tiny chunks take no more memory than large ones.
 pub fn Assembly.add(edit self, source: SourceId, take piece: Piece) {
+  proved require if piece is :slot(child) { child > source }
   claim every outcome: Outcome {
     if source == shell {
       @rest(outcome) == (old self).rest(outcome) + rendered([piece], outcome)
     } else {
       rendered(@draft(source), outcome) == rendered((old self).draft(source) + [piece], outcome)
     }
+  }
+
+  claim every fragment: SourceId {
+    @slots(fragment) == (old self).slots(fragment) + Int(piece == :slot(fragment))
   }
 
   claim source == shell or identical(@queue, old @queue)
@@ -118,6 +147,7 @@ pub fn Assembly.accept(edit self, fragment: SourceId) {
   proved require not @settled.has(fragment)
   claim @settled.get(fragment) is some(pieces) and pieces == (old self).draft(fragment)
   claim every other: SourceId { other == fragment or @holds_same(old self, other) }
+  claim every other: SourceId { @slots(other) == (old self).slots(other) }
   claim identical(@queue, old @queue)
 
   @settled[fragment] = @drafts.swap_remove(fragment) else []
@@ -128,7 +158,11 @@ pub fn Assembly.accept(edit self, fragment: SourceId) {
 pub fn Assembly.reject(edit self, fragment: SourceId, take fallback: List<u8>) -> List<SourceId> {
   proved require not @settled.has(fragment)
   claim @settled.get(fragment) is some([:text(bytes)]) and bytes == fallback
-  claim not @drafts.has(fragment)
+  claim every other: SourceId {
+    @drafts.has(other) == ((old @drafts).has(other) and other != fragment and not result.has(other))
+  }
+
+  claim every inside in result { inside > fragment }
   claim every outcome: Outcome {
     if (old self).fits(outcome) and (outcome.get(fragment) else []) == fallback { @fits(outcome) }
   }
@@ -137,12 +171,22 @@ pub fn Assembly.reject(edit self, fragment: SourceId, take fallback: List<u8>) -
     other == fragment or result.has(other) or @holds_same(old self, other)
   }
 
-  claim every other, _ in @settled { other == fragment or (old @settled).has(other) }
+  claim every other: SourceId {
+    @slots(other) == (old self).slots(other) - result.count_of(other)
+      and @settled.has(other)
+        == (other == fragment or ((old @settled).has(other) and not result.has(other)))
+  }
+
   claim identical(@queue, old @queue)
 
   var dropped = @drafts.swap_remove(fragment) else [], inside = List<SourceId>()
   while dropped.pop() is some(piece) {
     invariant @held.bytes == @total_weight() + weight(dropped)
+    invariant every other: SourceId {
+      @slots(other) + slots_in(dropped, other) + inside.count_of(other) == (old self).slots(other)
+    }
+
+    invariant are_newer(dropped, fragment) and every child in inside { child > fragment }
     invariant not @drafts.has(fragment) and not @settled.has(fragment)
     invariant every other: SourceId {
       identical(
@@ -181,6 +225,9 @@ pub fn Assembly.take_ready(edit self) -> List<u8> {
   claim identical(@drafts, old @drafts)
   claim every fragment, _ in @settled { (old @settled).has(fragment) }
 
+  // A slot only goes together with the settled fragment that fills it.
+  claim every fragment: SourceId { @unfilled(fragment) == (old self).unfilled(fragment) }
+
   var output = List<u8>()
   while @queue.pop_front() is some(piece) {
     invariant every outcome: Outcome {
@@ -190,6 +237,7 @@ pub fn Assembly.take_ready(edit self) -> List<u8> {
     }
 
     invariant @held.bytes == @total_weight() + output.size
+    invariant every fragment: SourceId { @unfilled(fragment) == (old self).unfilled(fragment) }
     invariant if (old self).is_drained() { output.is_empty() and @is_drained() }
 
     match take piece {
