@@ -5,6 +5,8 @@
 
 pub module
 
+part proofs/stitcher
+
 import ./src/address
 import ./src/assembly { Assembly, Outcome, rendered }
 import ./src/lineage { Lineage }
@@ -163,6 +165,11 @@ spec fn Stitcher.is_linked(self) -> Bool {
     @assembly.slots(source) == Int(is_arriving or @assembly.settled.has(source))
       and (is_arriving or not @assembly.drafts.has(source))
   }
+}
+
+// No source is open, and nothing is held back.
+spec fn Stitcher.is_over(self) -> Bool {
+  @open.is_empty() and @assembly.queue.size == 0 and @assembly.total_weight() == 0
 }
 
 // The update's output is the front of what was left of the page, and the rest is still to come.
@@ -385,6 +392,17 @@ export fn Stitcher.abandon(edit self, source: SourceId) -> Update fails NotOpen 
 }
 
 export fn Stitcher.status(self) -> Status {
+  claim if @is_linked() and @assembly.is_drained() {
+    match result {
+      // The rest of the page begins with a source that's open, so the caller never waits in vain.
+      :waiting_on(source) => @open.has(source)
+        and if source == shell { @assembly.queue.size == 0 } else { @assembly.queue.items().first() == :slot(source) }
+      :complete => @is_over() and @shell_failure is none
+      :truncated(reason) => @is_over() and @shell_failure == reason
+    }
+  }
+
+  proof nothing_is_left(self)
   awaited = @assembly.awaited()
   if awaited != shell or @open.has(shell) { return :waiting_on(awaited) }
   if @shell_failure is some(reason) { :truncated(reason) } else { :complete }

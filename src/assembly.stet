@@ -67,7 +67,7 @@ pub spec fn Assembly.unfilled(self, fragment: SourceId) -> Int {
   @slots(fragment) - Int(@settled.has(fragment))
 }
 
-spec fn slots_in(pieces: [Piece], fragment: SourceId) -> Int {
+pub spec fn slots_in(pieces: [Piece], fragment: SourceId) -> Int {
   pieces.count(piece => piece is :slot(other) and other == fragment)
 }
 
