@@ -396,7 +396,11 @@ export fn Stitcher.status(self) -> Status {
     match result {
       // The rest of the page begins with a source that's open, so the caller never waits in vain.
       :waiting_on(source) => @open.has(source)
-        and if source == shell { @assembly.queue.size == 0 } else { @assembly.queue.items().first() == :slot(source) }
+        and if source == shell {
+          @assembly.queue.size == 0
+        } else {
+          @assembly.queue.items().first() == :slot(source)
+        }
       :complete => @is_over() and @shell_failure is none
       :truncated(reason) => @is_over() and @shell_failure == reason
     }

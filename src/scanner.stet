@@ -1,5 +1,7 @@
 // Finds the include tags in a stream of bytes, wherever its chunks are cut.
 
+part scanner/grammar, scanner/lemmas
+
 must only panic explicitly
 
 // `src` is as it was written, or none if the tag has no `src` that can be read.
@@ -30,11 +32,17 @@ pub fn Scanner.size(self) -> Size { @held.size + @body.size }
 
 // Adds the tokens that the chunk completes. If it fails, it has added those before the broken tag.
 pub fn Scanner.push(edit self, chunk: [u8], edit tokens: List<Token>) fails BrokenTag {
+  spec whole = (old self).reading(old tokens).read(chunk)
+  claim whole == Reading { ..@reading(tokens), is_broken: fails }
+
   var rest = chunk
   while not rest.is_empty() {
+    invariant @reading(tokens).read(rest) == whole
+
     if @state is :text and @held.is_empty() {
       // The last few bytes could be an opener that's cut off, so they're read one at a time.
       plain = rest.find_bytes(opener) else max(rest.size - opener.size, 0)
+      proof skips_text(@reading(tokens), rest, plain)
       add_text(edit tokens, rest[..plain])
       rest = rest[plain..]
     }
@@ -47,11 +55,16 @@ pub fn Scanner.push(edit self, chunk: [u8], edit tokens: List<Token>) fails Brok
 
 // Returns the text that was held back, now that no more bytes will come.
 pub fn Scanner.finish(self) -> List<u8> fails BrokenTag {
+  claim if @reading([]).state is :text { succeeds and result == @reading([]).held } else { fails }
+
   if @state is not :text { fail :unclosed }
   @held
 }
 
 fn Scanner.read_byte(edit self, byte: u8, edit tokens: List<Token>) fails BrokenTag {
+  claim (old self).reading(old tokens).step(byte)
+    == Reading { ..@reading(tokens), is_broken: fails }
+
   if @state is :text and not ends_name(@held, opener, byte) {
     return @read_text_byte(byte, edit tokens)
   }
@@ -113,6 +126,8 @@ fn ends_name(bytes: [u8], name: Str, next: u8) -> Bool {
 }
 
 fn add_text(edit tokens: List<Token>, bytes: [u8]) {
+  claim marks_of(tokens) == marks_of(old tokens) + as_text(bytes)
+
   if bytes.is_empty() { return }
   if edit tokens.last() is some(:text(text)) { return text.extend(bytes) }
   tokens.push(:text(bytes))

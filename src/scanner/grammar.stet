@@ -1,0 +1,122 @@
+// What the scanner is proved to find. This reads one byte at a time, and knows nothing of chunks.
+
+part of scanner
+
+pub spec type Mark = byte(u8) | include(Text?, List<u8>)
+
+// A source that has been read up to some byte.
+pub spec data Reading {
+  max_tag_bytes: Int,
+  marks: List<Mark>,
+  state: State = :text,
+  held: List<u8> = [],
+  body: List<u8> = [],
+  is_broken: Bool = false,
+}
+
+pub spec fn Scanner.reading(self, tokens: [Token]) -> Reading {
+  Reading {
+    max_tag_bytes: @max_tag_bytes,
+    marks: marks_of(tokens),
+    state: @state,
+    held: @held,
+    body: @body,
+  }
+}
+
+// Marks say the same as tokens, but not where text was cut.
+pub spec fn marks_of(tokens: [Token]) -> [Mark] {
+  tokens.flat_map(token => match token {
+    :text(bytes) => as_text(bytes)
+    :include(include) => [Mark.include(include.src, include.fallback)]
+  })
+}
+
+pub spec fn as_text(bytes: [u8]) -> [Mark] { bytes.map(byte => Mark.byte(byte)) }
+
+pub spec fn Reading.read(self, bytes: [u8]) -> Reading {
+  decreases bytes.size
+
+  if bytes.size == 0 or @is_broken { self } else { @step(bytes[0]).read(bytes[1..]) }
+}
+
+spec fn Reading.step(self, byte: u8) -> Reading {
+  opaque
+
+  is_after_name = byte.is_space() or byte is '/' | '>'
+  if @state is :text and not (is_after_name and @held.ends_with(opener)) {
+    if opener.get(@held.size) == byte { return Reading { ..self, held: @held + [byte] } }
+    if byte == '<' { return Reading { ..@with_text(@held), held: [byte] } }
+    return Reading { ..@with_text(@held + [byte]), held: [] }
+  }
+
+  if @held.size + @body.size >= @max_tag_bytes { return Reading { ..self, is_broken: true } }
+  longer = Reading { ..self, held: @held + [byte] }
+  match @state {
+    :text | :start_tag => match byte {
+      '>' if @held.ends_with("/") => @with_include([])
+      '>' => Reading { ..longer, state: :fallback }
+      '"' | '\'' => Reading { ..longer, state: :quoted(byte) }
+      else => Reading { ..longer, state: :start_tag }
+    }
+    :quoted(quote) => if byte == quote { Reading { ..longer, state: :start_tag } } else { longer }
+    :fallback if is_after_name and @body.ends_with(opener) => Reading { ..self, is_broken: true }
+    :fallback => if byte == '>'
+        and @body.size <= Size.max_items()
+        and @body.trim_end().strip_suffix(closer) is some(fallback) {
+      @with_include(fallback)
+    } else {
+      Reading { ..self, body: @body + [byte] }
+    }
+  }
+}
+
+spec fn Reading.with_text(self, bytes: [u8]) -> Reading {
+  Reading { ..self, marks: @marks + as_text(bytes) }
+}
+
+// The start tag is held with a last `/` or `>`.
+spec fn Reading.with_include(self, fallback: [u8]) -> Reading {
+  src = if 0 < @held.size <= Size.max_items() { find_src(@held[..@held.size - 1]) } else { none }
+  Reading { max_tag_bytes: @max_tag_bytes, marks: @marks + [Mark.include(src, fallback)] }
+}
+
+// Two chunks give the same marks as one, and leave the same behind, wherever they were cut.
+pub proof fn cuts_make_no_difference(start: Reading, first: [u8], second: [u8]) {
+  halfway = start.read(first)
+  end = Reading { ..halfway, marks: [] }.read(second)
+  claim start.read(first + second) == Reading { ..end, marks: halfway.marks + end.marks }
+
+  reads_in_turn(start, first, second)
+  keeps_earlier_marks(halfway.marks, Reading { ..halfway, marks: [] }, second)
+}
+
+// Text with no tag in it is never lost, changed or refused. At most an opener's worth is held back.
+pub proof fn text_passes_through(start: Reading, text: [u8]) {
+  require start.state is :text and start.held.is_prefix_of(opener) and not start.is_broken
+  require every at in 0..start.held.size + text.size {
+    not appears_at(start.held + text, opener, at)
+  }
+
+  end = start.read(text)
+  claim end.marks + as_text(end.held) == start.marks + as_text(start.held + text)
+  claim end.state is :text and end.held.is_prefix_of(opener) and not end.is_broken
+
+  decreases text.size
+
+  if text.size > 0 {
+    (all, next) = (start.held + text, start.step(text[0]))
+    prove not appears_at(all, opener, 0)
+    prove start.held.size < opener.size
+    cut = start.held.size + 1 - next.held.size
+    prove next.state is :text and next.held.is_prefix_of(opener) and not next.is_broken
+    prove 0 <= cut <= all.size and next.held + text[1..] == all[cut..]
+    prove next.marks == start.marks + as_text(all[..cut])
+    prove every at in 0..all.size - cut { not appears_at(all[cut..], opener, at) } by {
+      prove not appears_at(all, opener, cut + at)
+    }
+
+    text_passes_through(next, text[1..])
+    prove as_text(all) == as_text(all[..cut]) + as_text(all[cut..])
+  }
+}
