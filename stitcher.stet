@@ -10,7 +10,7 @@ part src/terms, proofs/stitcher
 import ./src/address
 import ./src/assembly { Assembly, Outcome, rendered }
 import ./src/lineage { Lineage }
-import ./src/scanner { BrokenTag, Include, Scanner, Token }
+import ./src/scanner { BrokenTag, Include, Mark, Reading, Scanner, Token, as_text, marks_of }
 import ./src/tally { Tally }
 import ./src/throttle { Throttle }
 
@@ -114,12 +114,17 @@ type Source {
 
 fn Source.size(self) -> Size { @lineage.url().size + @scanner.size() + @fallback.size }
 
-// What a source counts for in the buffers, by the rule in NOTES.md.
-spec fn Source.weight(self) -> Int { @lineage.url().size + @fallback.size + @scanner.size() }
-
 // Adds the tokens that the chunk completes. Returns why the source has failed, if it has.
 fn Source.read(edit self, chunk: [u8], edit tokens: List<Token>) -> Reason? {
+  proved require tokens.is_empty()
+  claim (result is none) == (old self).can_take(chunk)
+  claim if result is none { @has_taken(old self, chunk) }
+  claim if result is none or old @allowance is none {
+    marks_of(tokens) == (old self).reading(chunk).marks
+  }
+
   claim @lineage == old @lineage and @fallback == old @fallback
+  claim (@allowance is none) == (old @allowance is none)
 
   if @allowance is some(left) {
     @allowance = Size.of(left - chunk.size) else return :too_large
@@ -147,6 +152,8 @@ pub type Stitcher {
   }
   claim @open_size.bytes == @open.values().sum(source => source.weight())
   claim @throttle.capacity == @options.buffer_bytes
+  claim if @open.get(shell) is some(source) { source.allowance is none }
+  claim every pub method { @options == old @options }
   claim every pub method {
     if (old self).is_regulated() { @is_regulated() }
   }
@@ -164,8 +171,18 @@ export fn Stitcher.new(page_url: Str, options: Options = Options {}) -> Stitcher
     result.is_regulated() and result.is_linked() and result.assembly.is_drained()
   }
 
+  // It begins empty, with just the shell open.
+  claim succeeds == (address.of_page(page_url) is not none)
   claim if succeeds {
-    result.status() == :waiting_on(shell) and result.shell_failure is none
+    result.options == options
+      and result.assembly.queue.size == 0
+      and result.shell_failure is none
+      and result.open.size == 1
+      and result.open.get(shell) is some(source)
+      and source.is_unread(options, none)
+      and source.lineage.depth() == 0
+      and address.of_page(page_url) == source.lineage.url()
+      and result.status() == :waiting_on(shell)
   }
 
   url = address.of_page(page_url) else fail BadPageUrl {}
@@ -185,6 +202,25 @@ export fn Stitcher.push(edit self, source: SourceId, chunk: [u8]) -> Update fail
   claim fails == not (old @open).has(source)
   claim if fails { identical(self, old self) } else { @is_told_by(result, old self) }
   claim if succeeds { @spares_others(old self, source, result) }
+  claim if succeeds { @opens_only_requested(old self, result) }
+
+  claim if succeeds and (old @open).get(source) is some(before) {
+    // It only fails if it's too long or has a broken tag.
+    if @open.get(source) is some(after) {
+      before.can_take(chunk) and after.has_taken(before, chunk)
+    } else {
+      not before.can_take(chunk)
+    }
+  }
+
+  // Just what was found in the chunk is requested, and added to the end of the source.
+  claim if succeeds and (old @open).get(source) is some(before) {
+    if source == shell or @open.has(source) {
+      @has_placed(old self, source, before.reading(chunk).marks, before.lineage, result)
+    } else {
+      result.fetch.is_empty()
+    }
+  }
 
   // Only a fragment that fails takes others with it.
   claim if succeeds and (source == shell or @open.has(source)) {
@@ -251,6 +287,9 @@ export fn Stitcher.finish(edit self, source: SourceId) -> Update fails NotOpen {
   claim fails == not (old @open).has(source)
   claim if fails { identical(self, old self) } else { @is_told_by(result, old self) }
   claim if succeeds { @spares_others(old self, source, result) }
+  claim if succeeds {
+    @opens_only_requested(old self, result) and result.fetch.is_empty()
+  }
 
   // The page goes on with what the fragment delivered in its place, unless it ended inside a tag.
   claim if succeeds and source != shell and (old @open).get(source) is some(ended) {
@@ -292,6 +331,24 @@ export fn Stitcher.finish(edit self, source: SourceId) -> Update fails NotOpen {
   @assembly.add(source, :text(tail))
   _ = @close(source)
   if source != shell { @assembly.accept(source) }
+  prove if (old self).is_linked() { @is_linked() } by {
+    prove every other: SourceId { @assembly.slots(other) == (old @assembly).slots(other) }
+    prove every other: SourceId {
+      @assembly.settled.has(other)
+        == ((old @assembly).settled.has(other) or (other == source and source != shell))
+    }
+
+    prove every other: SourceId {
+      @open.has(other) == ((old @open).has(other) and other != source)
+    }
+
+    prove every other: SourceId {
+      if @assembly.drafts.has(other) {
+        (old @assembly).drafts.has(other) and (other != source or source == shell)
+      }
+    }
+  }
+
   @conclude(update)
 }
 
@@ -301,6 +358,10 @@ export fn Stitcher.abandon(edit self, source: SourceId) -> Update fails NotOpen 
   claim fails == not (old @open).has(source)
   claim if fails { identical(self, old self) } else { @is_told_by(result, old self) }
   claim if succeeds { @spares_others(old self, source, result) }
+  claim if succeeds {
+    @opens_only_requested(old self, result) and result.fetch.is_empty()
+  }
+
   claim if succeeds and source != shell { @falls_back(old self, source, result) }
   claim if succeeds and source == shell {
     @ends_shell(old self, [], result)
@@ -353,37 +414,71 @@ table reason_for(broken: BrokenTag) -> Reason {
 }
 
 fn Stitcher.place(edit self, source: SourceId, take tokens: List<Token>, edit update: Update) {
-  proved require @open.has(source)
+  proved require @open.has(source) and update.fetch.is_empty()
+  spec parent = (old @open)[source].lineage
   claim if (old self).is_linked() { @is_linked() }
+  claim @has_requested(
+    old self,
+    wanted_in(marks_of(tokens), parent, @options),
+    update.fetch,
+    parent,
+  )
+  claim every outcome: Outcome {
+    @unsent(source, outcome)
+      == (old self).unsent(source, outcome)
+        + spelled(marks_of(tokens), update.fetch, parent, @options, outcome)
+  }
+
+  claim every request in update.fetch { not parent.has(request.url) }
+  claim every other: SourceId {
+    other == source or @assembly.draft(other) == (old @assembly).draft(other)
+  }
+
+  claim every other: SourceId {
+    old @last_id < Int(other) <= @last_id or identical(@open.get(other), (old @open).get(other))
+  }
+
   claim identical(@throttle.paused, old @throttle.paused)
   claim identical(@assembly.settled, old @assembly.settled)
   claim source == shell or identical(@assembly.queue, old @assembly.queue)
-  claim every outcome: Outcome {
-    (old @assembly).rest(outcome).is_prefix_of(@assembly.rest(outcome))
-  }
+  claim update.cancel == old update.cancel and @options == old @options
 
-  claim every outcome: Outcome {
-    rendered((old @assembly).draft(source), outcome)
-      .is_prefix_of(rendered(@assembly.draft(source), outcome))
-  }
-
-  claim update.cancel == old update.cancel
-  claim every other: SourceId {
-    if other != source and (old @open).has(other) { @keeps(old self, other) }
-  }
-
-  claim if (old @open).get(source) is some(parent) {
-    identical(@open.get(source), (old @open).get(source)) and every request in update.fetch {
-      (old update.fetch).has(request) or not parent.lineage.has(request.url)
-    }
-  }
-
-  for token in take tokens {
+  for at, token in take tokens {
     invariant if (old self).is_linked() { @is_linked() }
+    invariant @options == old @options
+    invariant every other: SourceId {
+      old @last_id < Int(other) <= @last_id or identical(@open.get(other), (old @open).get(other))
+    }
 
+    invariant @has_requested(
+      old self,
+      wanted_in(marks_of((old tokens)[..at]), parent, @options),
+      update.fetch,
+      parent,
+    )
+    invariant every outcome: Outcome {
+      @unsent(source, outcome)
+        == (old self).unsent(source, outcome)
+          + spelled(marks_of((old tokens)[..at]), update.fetch, parent, @options, outcome)
+    }
+
+    proof one_more_token((old tokens)[..at], token, parent, @options)
+    prove (old tokens)[..at + 1] == (old tokens)[..at] + [token]
     match take token {
       :text(bytes) => @assembly.add(source, :text(bytes))
-      :include(include) => @place_include(source, include, edit update)
+      :include(include) => {
+        spec found = include
+        spec earlier = update.fetch
+        @place_include(source, include, edit update)
+        proof one_more_include(
+          marks_of((old tokens)[..at]),
+          found,
+          earlier,
+          update.fetch,
+          parent,
+          @options,
+        )
+      }
     }
   }
 }
@@ -391,17 +486,30 @@ fn Stitcher.place(edit self, source: SourceId, take tokens: List<Token>, edit up
 fn Stitcher.place_include(edit self, parent: SourceId, take include: Include, edit update: Update) {
   claim if (old self).is_linked() { @is_linked() }
 
+  claim @options == old @options
+
   // A fragment that's requested knows all that it's inside, so a cycle through it will be seen.
-  claim update.fetch == old update.fetch
-    or (update.fetch.last() is some(request)
-      and update.fetch == old update.fetch + [request]
-      and @open.get(request.source) is some(child)
-      and (old @open).get(parent) is some(outer)
-      and child.lineage.is_child(outer.lineage, request.url)
-      and child.fallback == include.fallback)
+  claim if (old @open).get(parent) is some(outer) {
+    if url_to_request(include, outer.lineage, @options) is some(url) {
+      update.fetch == old update.fetch + [Request { source: SourceId(@last_id), url }]
+        and @last_id == old @last_id + 1
+        and @open.get(SourceId(@last_id)) is some(child)
+        and child.lineage.is_child(outer.lineage, url)
+        and child.fallback == include.fallback
+        and child.is_unread(@options, @options.max_fragment_bytes)
+        and every outcome: Outcome {
+          @unsent(parent, outcome)
+            == (old self).unsent(parent, outcome) + (outcome.get(SourceId(@last_id)) else [])
+        }
+    } else {
+      update.fetch == old update.fetch and @last_id == old @last_id and every outcome: Outcome {
+        @unsent(parent, outcome) == (old self).unsent(parent, outcome) + include.fallback
+      }
+    }
+  }
 
   including = @open.get(parent) else panic("only an open source is read")
-  lineage = admit(including.lineage, include.src, @options) catch refusal {
+  lineage = admit(including.lineage, include, @options) catch refusal {
     update.failures.push(refusal)
     return @assembly.add(parent, :text(include.fallback))
   }
@@ -414,8 +522,13 @@ fn Stitcher.place_include(edit self, parent: SourceId, take include: Include, ed
 }
 
 // Decides whether an include is fetched.
-fn admit(parent: Lineage, src: Text?, options: Options) -> Lineage fails Failure {
-  written = src else fail Failure { url: parent.url(), reason: :bad_src }
+fn admit(parent: Lineage, include: Include, options: Options) -> Lineage fails Failure {
+  claim succeeds == (url_to_request(include, parent, options) is not none)
+  claim if succeeds {
+    url_to_request(include, parent, options) is some(url) and result.is_child(parent, url)
+  }
+
+  written = include.src else fail Failure { url: parent.url(), reason: :bad_src }
   url = address.of_include(parent.url(), written)
     else fail Failure { url: parent.url(), reason: :bad_src }
 
@@ -448,6 +561,8 @@ fn Stitcher.close(edit self, source: SourceId) -> Source {
 fn Stitcher.close_failed(edit self, source: SourceId, reason: Reason, edit update: Update) {
   claim if (old self).is_linked() { @is_linked() }
   claim not @open.has(source) and update.fetch == old update.fetch
+  claim @options == old @options and @last_id == old @last_id
+  claim every other, _ in @open { (old @open).has(other) }
   claim if source != shell and (old @open).get(source) is some(failed) {
     every outcome: Outcome {
       if (old @assembly).fits(outcome) and (outcome.get(source) else []) == failed.fallback {

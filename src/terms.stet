@@ -50,6 +50,17 @@ spec fn Stitcher.spares_others(self, before: Stitcher, source: SourceId, update:
   }
 }
 
+// The caller hears of each source that opens, which has a new id and nothing in it yet.
+spec fn Stitcher.opens_only_requested(self, before: Stitcher, update: Update) -> Bool {
+  @last_id == before.last_id + update.fetch.size and every source: SourceId {
+    if @open.has(source) and not before.open.has(source) {
+      update.fetch.get(Int(source) - before.last_id - 1) is some(request)
+        and request.source == source
+        and if before.is_linked() { @assembly.draft(source).is_empty() }
+    }
+  }
+}
+
 spec fn Stitcher.keeps(self, before: Stitcher, source: SourceId) -> Bool {
   identical(@open.get(source), before.open.get(source))
     and @assembly.draft(source) == before.assembly.draft(source)
@@ -75,4 +86,122 @@ spec fn Stitcher.is_told_by(self, update: Update, before: Stitcher) -> Bool {
       and update.resume.has(source)
         == (before.is_paused(source) and not @is_paused(source) and @open.has(source))
   }
+}
+
+// What a source counts for in the buffers, by the rule in NOTES.md.
+spec fn Source.weight(self) -> Int { @lineage.url().size + @fallback.size + @scanner.size() }
+
+// What's found in a source's next chunk.
+spec fn Source.reading(self, chunk: [u8]) -> Reading { @scanner.reading([]).read(chunk) }
+
+spec fn Source.can_take(self, chunk: [u8]) -> Bool {
+  chunk.size <= (@allowance else chunk.size) and not @reading(chunk).is_broken
+}
+
+// It's ready to go on from the end of the chunk.
+spec fn Source.has_taken(self, before: Source, chunk: [u8]) -> Bool {
+  @scanner.reading([]) == Reading { ..before.reading(chunk), marks: [] }
+    and @lineage == before.lineage
+    and @fallback == before.fallback
+    and if before.allowance is some(left) {
+      @allowance is some(now) and now == left - chunk.size
+    } else {
+      @allowance is none
+    }
+}
+
+spec fn Source.is_unread(self, options: Options, allowance: Size?) -> Bool {
+  @scanner.reading([]) == Reading { max_tag_bytes: options.max_tag_bytes, marks: [] }
+    and @allowance == allowance
+}
+
+// The URL to request for an include, or none if it's to be refused.
+spec fn url_to_request(include: Include, parent: Lineage, options: Options) -> Text? {
+  url = try address.of_include(parent.url(), try include.src)
+  is_within_limits = url.size <= options.max_url_bytes and parent.urls.size <= options.max_depth
+  if is_within_limits and not parent.has(url) { url } else { none }
+}
+
+spec data Wanted { url: Text, fallback: List<u8> }
+
+spec fn wanted_in(marks: [Mark], parent: Lineage, options: Options) -> [Wanted] {
+  last = marks.last() else return []
+  earlier = wanted_in(marks[..marks.size - 1], parent, options)
+  if last is :include(include) and url_to_request(include, parent, options) is some(url) {
+    earlier + [Wanted { url, fallback: include.fallback }]
+  } else {
+    earlier
+  }
+}
+
+// The bytes that marks stand for. A refused include stands for its fallback, and each of the others
+// for its own request's fragment.
+spec fn spelled(
+  marks: [Mark],
+  requests: [Request],
+  parent: Lineage,
+  options: Options,
+  outcome: Outcome,
+) -> [u8] {
+  last = marks.last() else return []
+  earlier = marks[..marks.size - 1]
+  match last {
+    :byte(byte) => spelled(earlier, requests, parent, options, outcome) + [byte]
+    :include(include) => if url_to_request(include, parent, options) is not none
+        and requests.last() is some(request) {
+      spelled(earlier, requests[..requests.size - 1], parent, options, outcome)
+        + (outcome.get(request.source) else [])
+    } else {
+      spelled(earlier, requests, parent, options, outcome) + include.fallback
+    }
+  }
+}
+
+// There's a request for each wanted include, in order, with a new id. Its source knows its own
+// fallback, and all that it's inside.
+spec fn Stitcher.has_requested(
+  self,
+  before: Stitcher,
+  wanted: [Wanted],
+  requests: [Request],
+  parent: Lineage,
+) -> Bool {
+  requests.size == wanted.size
+    and @last_id == before.last_id + requests.size
+    and every at, request in requests {
+      Int(request.source) == before.last_id + 1 + at
+        and request.url == wanted[at].url
+        and @open.get(request.source) is some(child)
+        and child.fallback == wanted[at].fallback
+        and child.lineage.is_child(parent, request.url)
+        and child.is_unread(@options, @options.max_fragment_bytes)
+    }
+}
+
+// What a source has delivered that hasn't been sent.
+spec fn Stitcher.unsent(self, source: SourceId, outcome: Outcome) -> [u8] {
+  if source == shell { @assembly.rest(outcome) } else { rendered(@assembly.draft(source), outcome) }
+}
+
+spec fn Stitcher.has_placed(
+  self,
+  before: Stitcher,
+  source: SourceId,
+  marks: [Mark],
+  parent: Lineage,
+  update: Update,
+) -> Bool {
+  @has_requested(before, wanted_in(marks, parent, @options), update.fetch, parent)
+    and every outcome: Outcome {
+      added = spelled(marks, update.fetch, parent, @options, outcome)
+      if before.assembly.fits(outcome) {
+        if source == shell {
+          update.output + @unsent(shell, outcome) == before.unsent(shell, outcome) + added
+            and @assembly.fits(outcome)
+        } else {
+          @unsent(source, outcome) == before.unsent(source, outcome) + added
+            and @continues(before, update, outcome)
+        }
+      }
+    }
 }

@@ -2,7 +2,7 @@
 
 part of scanner
 
-pub spec type Mark = byte(u8) | include(Text?, List<u8>)
+pub spec type Mark = byte(u8) | include(Include)
 
 // A source that has been read up to some byte.
 pub spec data Reading {
@@ -28,7 +28,7 @@ pub spec fn Scanner.reading(self, tokens: [Token]) -> Reading {
 pub spec fn marks_of(tokens: [Token]) -> [Mark] {
   tokens.flat_map(token => match token {
     :text(bytes) => as_text(bytes)
-    :include(include) => [Mark.include(include.src, include.fallback)]
+    :include(include) => [Mark.include(include)]
   })
 }
 
@@ -77,8 +77,13 @@ spec fn Reading.with_text(self, bytes: [u8]) -> Reading {
 
 // The start tag is held with a last `/` or `>`.
 spec fn Reading.with_include(self, fallback: [u8]) -> Reading {
+  require fallback.size <= Size.max_items()
+
   src = if 0 < @held.size <= Size.max_items() { find_src(@held[..@held.size - 1]) } else { none }
-  Reading { max_tag_bytes: @max_tag_bytes, marks: @marks + [Mark.include(src, fallback)] }
+  Reading {
+    max_tag_bytes: @max_tag_bytes,
+    marks: @marks + [Mark.include(Include { src, fallback })],
+  }
 }
 
 // Two chunks give the same marks as one, and leave the same behind, wherever they were cut.
