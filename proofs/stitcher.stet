@@ -8,12 +8,6 @@ proof fn nothing_is_left(page: Stitcher) {
 
   if page.is_linked() and not page.open.has(shell) and page.assembly.queue.size == 0 {
     none_is_left_below(page, page.last_id + 1)
-    prove every source, _ in page.open { false }
-    prove every source, _ in page.assembly.drafts { false }
-    prove every source, _ in page.assembly.settled { false }
-    prove page.open.is_empty()
-      and page.assembly.drafts.is_empty()
-      and page.assembly.settled.is_empty()
   }
 }
 
@@ -28,19 +22,7 @@ proof fn none_is_left_below(page: Stitcher, limit: Int) {
 
   decreases limit
 
-  if limit > 0 {
-    none_is_left_below(page, limit - 1)
-    next = SourceId(limit - 1)
-    prove every parent, pieces in page.assembly.drafts {
-      parent >= next and assembly.slots_in(pieces, next) == 0
-    }
-
-    prove every parent, pieces in page.assembly.settled {
-      parent >= next and assembly.slots_in(pieces, next) == 0
-    }
-
-    prove page.assembly.slots(next) == 0
-  }
+  if limit > 0 { none_is_left_below(page, limit - 1) }
 }
 
 proof fn one_more_token(tokens: [Token], token: Token, parent: Lineage, options: Options) {
@@ -55,10 +37,7 @@ proof fn one_more_token(tokens: [Token], token: Token, parent: Lineage, options:
       }
   }
 
-  if token is :text(bytes) {
-    prove after == before + as_text(bytes)
-    text_is_itself(before, bytes, parent, options)
-  }
+  if token is :text(bytes) { text_is_itself(before, bytes, parent, options) }
 }
 
 proof fn text_is_itself(marks: [Mark], text: [u8], parent: Lineage, options: Options) {
@@ -73,8 +52,6 @@ proof fn text_is_itself(marks: [Mark], text: [u8], parent: Lineage, options: Opt
   if text.last() is some(last) {
     earlier = text[..text.size - 1]
     text_is_itself(marks, earlier, parent, options)
-    prove marks + as_text(text) == marks + as_text(earlier) + [Mark.byte(last)]
-    prove text == earlier + [last]
   }
 }
 

@@ -111,17 +111,10 @@ pub proof fn text_passes_through(start: Reading, text: [u8]) {
 
   if text.size > 0 {
     (all, next) = (start.held + text, start.step(text[0]))
-    prove not appears_at(all, opener, 0)
-    prove start.held.size < opener.size
     cut = start.held.size + 1 - next.held.size
-    prove next.state is :text and next.held.is_prefix_of(opener) and not next.is_broken
     prove 0 <= cut <= all.size and next.held + text[1..] == all[cut..]
     prove next.marks == start.marks + as_text(all[..cut])
-    prove every at in 0..all.size - cut { not appears_at(all[cut..], opener, at) } by {
-      prove not appears_at(all, opener, cut + at)
-    }
 
     text_passes_through(next, text[1..])
-    prove as_text(all) == as_text(all[..cut]) + as_text(all[cut..])
   }
 }

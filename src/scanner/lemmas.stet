@@ -12,18 +12,7 @@ proof fn skips_text(reading: Reading, bytes: [u8], count: Int) {
     skips_text(reading, bytes, count - 1)
     (before, rest) = (reading.with_text(bytes[..count - 1]), bytes[count - 1..])
     prove not appears_at(bytes, opener, count - 1)
-    prove rest[..opener.size] != opener.bytes
-    prove before.with_text([rest[0]]) == reading.with_text(bytes[..count])
-    if rest[0] == '<' {
-      prove before.step(rest[0]) == Reading { ..before, held: ['<'] }
-      prove ['<'] + rest[1..] == rest
-      false_start_is_text(before.step(rest[0]), rest[1..])
-    } else {
-      prove before.step(rest[0]) == before.with_text([rest[0]])
-    }
-
-    prove rest[1..] == bytes[count..]
-    prove before.read(rest) == before.step(rest[0]).read(rest[1..])
+    if rest[0] == '<' { false_start_is_text(before.step(rest[0]), rest[1..]) }
   }
 }
 
@@ -36,21 +25,12 @@ proof fn false_start_is_text(reading: Reading, bytes: [u8]) {
   claim reading.read(bytes) == Reading { ..reading.with_text(reading.held), held: [] }.read(bytes)
   decreases bytes.size
 
-  prove reading.held.size < opener.size
-
   (byte, flushed) = (bytes[0], Reading { ..reading.with_text(reading.held), held: [] })
   prove as_text(reading.held + [byte]) == as_text(reading.held) + as_text([byte])
-  prove reading.read(bytes) == reading.step(byte).read(bytes[1..])
   prove flushed.read(bytes) == flushed.step(byte).read(bytes[1..])
   if byte == opener[reading.held.size] {
-    prove byte != '<' by { cases reading.held.size }
     next = reading.step(byte)
-    prove next == Reading { ..reading, held: reading.held + [byte] }
-    prove next.held + bytes[1..] == reading.held + bytes
     false_start_is_text(next, bytes[1..])
-    prove flushed.step(byte) == Reading { ..next.with_text(next.held), held: [] }
-  } else {
-    prove reading.step(byte) == flushed.step(byte)
   }
 }
 
@@ -58,10 +38,7 @@ proof fn reads_in_turn(start: Reading, first: [u8], second: [u8]) {
   claim start.read(first + second) == start.read(first).read(second)
   decreases first.size
 
-  if first.size > 0 {
-    prove (first + second)[1..] == first[1..] + second
-    reads_in_turn(start.step(first[0]), first[1..], second)
-  }
+  if first.size > 0 { reads_in_turn(start.step(first[0]), first[1..], second) }
 }
 
 proof fn keeps_earlier_marks(earlier: [Mark], start: Reading, bytes: [u8]) {
