@@ -279,6 +279,12 @@ export fn Stitcher.push(edit self, source: SourceId, chunk: [u8]) -> Update fail
     update.cancel.push(source)
   }
 
+  // This step keeps the proof quick.
+  prove if problem is none or source == shell {
+    (old @open).get(source) is some(before)
+      and @has_placed(old self, source, before.reading(chunk).marks, before.lineage, update)
+  }
+
   @conclude(update)
 }
 
@@ -464,8 +470,17 @@ fn Stitcher.place(edit self, source: SourceId, take tokens: List<Token>, edit up
 
     proof one_more_token((old tokens)[..at], token, parent, @options)
     prove (old tokens)[..at + 1] == (old tokens)[..at] + [token]
+    spec before = self
     match take token {
-      :text(bytes) => @assembly.add(source, :text(bytes))
+      :text(bytes) => {
+        spec text = bytes
+        @assembly.add(source, :text(bytes))
+
+        // This step and the next keep the proof quick.
+        prove every outcome: Outcome {
+          @unsent(source, outcome) == before.unsent(source, outcome) + text
+        }
+      }
       :include(include) => {
         spec found = include
         spec earlier = update.fetch
@@ -478,6 +493,16 @@ fn Stitcher.place(edit self, source: SourceId, take tokens: List<Token>, edit up
           parent,
           @options,
         )
+        prove every outcome: Outcome {
+          @unsent(source, outcome)
+            == (old self).unsent(source, outcome) + spelled(
+              marks_of((old tokens)[..at]) + [Mark.include(found)],
+              update.fetch,
+              parent,
+              @options,
+              outcome,
+            )
+        }
       }
     }
   }
