@@ -274,12 +274,15 @@ export fn Stitcher.push(edit self, source: SourceId, chunk: [u8]) -> Update fail
 
   // A fragment that's about to fail has no use for its includes.
   if problem is none or source == shell { @place(source, tokens, edit update) }
+
+  // This step and the next keep the proof quick.
+  prove update.cancel.is_empty() and @spares_others(old self, source, update)
+
   if problem is some(reason) {
     @close_failed(source, reason, edit update)
     update.cancel.push(source)
   }
 
-  // This step keeps the proof quick.
   prove if problem is none or source == shell {
     (old @open).get(source) is some(before)
       and @has_placed(old self, source, before.reading(chunk).marks, before.lineage, update)
@@ -452,6 +455,7 @@ fn Stitcher.place(edit self, source: SourceId, take tokens: List<Token>, edit up
   for at, token in take tokens {
     invariant if (old self).is_linked() { @is_linked() }
     invariant @options == old @options
+    invariant source == shell or identical(@assembly.queue, old @assembly.queue)
     invariant every other: SourceId {
       old @last_id < Int(other) <= @last_id or identical(@open.get(other), (old @open).get(other))
     }
@@ -512,6 +516,10 @@ fn Stitcher.place_include(edit self, parent: SourceId, take include: Include, ed
   claim if (old self).is_linked() { @is_linked() }
 
   claim @options == old @options
+  claim parent == shell or identical(@assembly.queue, old @assembly.queue)
+  claim every other: SourceId {
+    old @last_id < Int(other) <= @last_id or identical(@open.get(other), (old @open).get(other))
+  }
 
   // A fragment that's requested knows all that it's inside, so a cycle through it will be seen.
   claim if (old @open).get(parent) is some(outer) {
