@@ -3,6 +3,7 @@
 use std::collections::HashMap;
 use std::error::Error;
 use std::io::{self, Read, Write};
+use std::panic::{catch_unwind, AssertUnwindSafe};
 use std::sync::mpsc::{channel, Receiver, Sender};
 use std::sync::Arc;
 use std::thread;
@@ -99,7 +100,9 @@ impl Fetches {
 
         self.started += 1;
         thread::spawn(move || {
-            if read_source(&*origin, &url, granted, &report).is_err() {
+            // A panic has to be reported too, or the page would wait for this source forever.
+            let read = AssertUnwindSafe(|| read_source(&*origin, &url, granted, &report));
+            if !matches!(catch_unwind(read), Ok(Ok(()))) {
                 report(Event::Failed);
             }
         });

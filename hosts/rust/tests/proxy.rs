@@ -66,6 +66,15 @@ fn a_fragment_that_breaks_off_leaves_only_its_fallback() {
 }
 
 #[test]
+fn a_fetch_that_panics_leaves_only_its_fallback() {
+    let sent = page(|path| match path {
+        "" => body("[<esi:include src='a'>no a</esi:include>]"),
+        _ => panic!("a bug in the origin"),
+    });
+    assert_eq!(sent, ("[no a]".into(), true));
+}
+
+#[test]
 fn a_shell_that_breaks_off_is_an_error() {
     let sent = page(|path| match path {
         "" => breaks_off_after("[<esi:include src='a'/>"),
