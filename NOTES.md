@@ -21,6 +21,8 @@
 5. When the buffers are full, every other source is paused.
 6. Nothing waits without need: a fragment is requested as soon as its tag has been read, and bytes are
    sent as soon as all before them have been.
+7. The page never waits on a source that can't deliver, and is only complete once the shell has finished
+   and all of the page has been sent.
 
 ## Other rules
 - A tag's name is in lowercase, and its attributes are quoted. It counts wherever it stands, even in an
@@ -30,6 +32,8 @@
 - A fallback is sent as it's written, and can't hold an include.
 - A tag is broken if it's never closed, is too long or has an include in its fallback. That fails its
   source: a fragment gets its own fallback, and the shell ends just before the tag.
+- If a source's last bytes could be the start of a tag, from `<` up to a bare `<esi:include`, they're
+  text if it finishes there, and are dropped if it breaks off.
 - A `src` has its HTML character references decoded, and is resolved against the URL that its document
   was requested by. The library knows nothing of redirects.
 - URLs are requested and compared with the scheme and host in lowercase, and without dot segments, a

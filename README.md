@@ -66,22 +66,48 @@ cargo run --quiet --manifest-path hosts/rust/Cargo.toml -- hosts/rust/site index
 ```
 
 ## What's proved
-- **Order.** Once a source's text and includes have been found, they keep their order. What's emitted is
-  always the front of the page, with each finished fragment in its include's place, whichever finishes
-  first. The output only stops at an include that has no content yet, or at the end of the shell so far.
+These hold for a new page, and for every call on it, in any order. The claims are in
+[stitcher.stet](stitcher.stet), and their terms in [src/terms.stet](src/terms.stet).
+
+- **Chunks.** The same text and tags are found wherever a source is cut: those that
+  [a reader of one byte at a time](src/scanner/grammar.stet) finds. Text with no `<esi:include` in it
+  passes through unchanged. That this reader knows every form of tag is only tested.
+- **Order.** A push adds just what it found to the end of its own source. Every other source that isn't
+  canceled keeps all that it had. What's emitted is always the front of the page, with each finished
+  fragment in its include's place, whichever finishes first. However the shell ends, the page keeps all
+  that it had, short of a tag that was begun.
+- **No needless waits.** An include is requested by the push that completes its tag, unless it has no
+  usable URL, is circular or is beyond `max_url_bytes` or `max_depth`, when it gets its fallback, or
+  unless that push fails the fragment that it's in. The output only stops at a fragment that's still
+  arriving, or at the end of the shell so far.
 - **Failure.** Pushing to a fragment emits nothing while it could still fail. When it does fail, the
-  page goes on with its tag's fallback in its place, whatever it had delivered.
+  page goes on with its tag's fallback in its place, whatever it had delivered. A push fails its source
+  just when it has a broken tag, or is a fragment that's beyond `max_fragment_bytes`. No other source
+  is canceled unless a fragment fails.
 - **Cycles.** No request is for the URL of the document that has the tag, or of one that it's inside.
+  That two spellings of a URL come out the same is only tested.
+- **Status.** `WaitingOn` names the source that the output has stopped at, which is open, and is the
+  shell or was requested. Any other status means that no source is open and nothing is held back. It's
+  `Complete` if the shell finished outside a tag, and `Truncated` if it failed.
 - **Pausing.** The source that the output waits on is never paused. Every other open source is while
-  `buffered_bytes()` is at the limit or over it, and none is once it's down to half. Each update's
-  `pause` and `resume` name exactly the open sources that changed.
+  `buffered_bytes()` is at the limit or over it, and otherwise none is once it's down to half. Each
+  update's `pause` and `resume` name exactly the open sources that changed.
+- **The count.** `buffered_bytes()` is the total of what's held, by the rule in [NOTES.md](NOTES.md).
+  The share of a tag that's still arriving is only tested, and nothing is proved about real memory.
+
+The proofs are about calls that return. That each call does return is only tested. A few assumptions
+are checked on every call, such as that the count fits in memory, and would panic if they were false.
 
 ## What's only tested
-Finding the tags in chunks that are cut anywhere, and passing each one and the text around it on to be
-ordered. Resolving URLs, so that two spellings of one match. That every acceptable include is requested
-and that a page always ends. Canceling a failed fragment's includes, the count of buffered bytes, the
-other four limits, and the Rust proxy. That the count never goes below zero is checked on every call.
+Reading a tag's `src`, and resolving it to a URL. Which sources a failed fragment cancels. An update's
+`failures`, and which reason a push gives for truncating the page. Who is paused while the buffers are
+between half full and full. The Rust proxy, and the crate that it calls.
 
-Generated sites are served in random orders and compared with a model after every call. The built crate
-also gets the largest inputs that the defaults allow. On one core, it streamed a shell at about 4 GB/s,
-or over 100 MB/s if it was nothing but false starts of tags, and took about 3 µs for each include.
+Generated sites are served in random orders and chunks, with every limit in play, and with sources that
+end at any byte. After each call, a model that shares no code with the library says what the update,
+the status, the count and the paused sources have to be. `stet test tests/model.tests --for 5m` tries
+more sites.
+
+The built crate also gets the largest inputs that the defaults allow. On one core, it streamed a shell
+at about 4 GB/s, or over 100 MB/s if it was nothing but false starts of tags, and took about 3 µs for
+each include.
