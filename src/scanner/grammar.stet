@@ -113,7 +113,6 @@ pub proof fn text_passes_through(start: Reading, text: [u8]) {
     (all, next) = (start.held + text, start.step(text[0]))
     cut = start.held.size + 1 - next.held.size
     prove 0 <= cut <= all.size and next.held + text[1..] == all[cut..]
-    prove next.marks == start.marks + as_text(all[..cut])
 
     text_passes_through(next, text[1..])
   }
