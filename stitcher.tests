@@ -112,6 +112,20 @@ test "a broken tag ends the shell there" {
   expect page.deliver(first, "A") == "A2" and page.status() == :truncated(:nested_tag)
 }
 
+test "a tag that runs on into the page doesn't pass for a whole one" {
+  body = each(
+    "a<esi:include src='/x/><p>Sale ends today. Don't wait<br/>b",
+    `a<esi:include src="/1/><p>Terms</p><esi:include src="/2/>b`,
+    `a<esi:include src="/x" <esi:include src="/y"/>b`,
+  )
+
+  var page = new_page()
+  expect page.push(shell, body)
+    == Update { output: "a", cancel: [shell], failures: [failure("/", :unclosed_tag)] }
+
+  expect page.status() == :truncated(:unclosed_tag)
+}
+
 test "a call about a source that isn't open changes nothing" {
   var page = new_page()
   _ = page.deliver(shell, tag("/a") + tag("/b"))
