@@ -1,3 +1,5 @@
+import random
+
 data Scan { tokens: List<Token>, problem: BrokenTag? = none }
 
 fn scan_chunks(chunks: [[u8]], max_tag_bytes: Size = 1000) -> Scan {
@@ -119,4 +121,48 @@ test "any jumble of tags reads the same in chunks of any size" (scraps: List<Scr
 test "bytes without a tag come through unchanged" (bytes: List<u8>) {
   if bytes.is_empty() or bytes.contains("<esi:include") { return }
   expect scan(bytes) == Scan { tokens: [text(bytes)] }
+}
+
+const passages = [
+  "<p>Sale</p>",
+  "<p>Don't wait<br/>",
+  `<p>5" nails</p>`,
+  `<img alt="" src="a.png"/>`,
+  "<img alt='' src='a.png'/>",
+  `<a href="/?a=1">it's here</a>`,
+]
+
+// Returns an include tag. A typo loses one byte from somewhere after its name.
+fn random_tag(edit rng: random.Rng, has_typo: Bool) -> Text {
+  quote = ["'", "\""][rng.below(2)]
+  rest = "src={quote}/x{quote}" + ["/>", " />", ">none</esi:include>"][rng.below(3)]
+  if not has_typo { return "{opener} {rest}" }
+  lost = rng.below(rest.size)
+  "{opener} {rest[..lost]}{rest[lost + 1..]}"
+}
+
+// Returns the text of a source with a `|` for each include.
+fn outline(tokens: [Token]) -> List<u8> {
+  tokens.flat_map(token => if token is :text(bytes) { bytes } else { copy "|".bytes })
+}
+
+test "whatever typos its tags have, a source is broken or keeps all that's between them" {
+  var rng = random.new(1)
+  for _ in 0..20_000 {
+    var source = "", expected = "", typos = 0
+    for _ in 0..1 + rng.below(4) {
+      passage = passages[rng.below(passages.size)]
+      has_typo = rng.below(2) == 0
+      typos += Int(has_typo)
+      source.add(random_tag(edit rng, has_typo) + passage)
+      expected.add("|{passage}")
+    }
+
+    found = scan_chunks([source])
+    if found.problem is none {
+      expect outline(found.tokens) == expected
+    } else {
+      expect typos > 0 and expected.starts_with(outline(found.tokens))
+    }
+  }
 }
