@@ -32,6 +32,8 @@
 - A fallback is sent as it's written, and can't hold an include.
 - A tag is broken if it's never closed, is too long or has an include in its fallback. That fails its
   source: a fragment gets its own fallback, and the shell ends just before the tag.
+- A tag that lacks a quote or its `>` runs on into the page. So a tag also counts as never closed if
+  there's an `<esi:include` among its attributes, or any `<` when it has no `src` that can be read.
 - If a source's last bytes could be the start of a tag, from `<` up to a bare `<esi:include`, they're
   text if it finishes there, and are dropped if it breaks off.
 - A `src` has its HTML character references decoded, and is resolved against the URL that its document

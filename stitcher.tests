@@ -116,6 +116,7 @@ test "a tag that runs on into the page doesn't pass for a whole one" {
   body = each(
     "a<esi:include src='/x/><p>Sale ends today. Don't wait<br/>b",
     `a<esi:include src="/1/><p>Terms</p><esi:include src="/2/>b`,
+    `a<esi:include src="/1/><p>Terms</p><esi:include src=/2"/>b`,
     `a<esi:include src="/x" <esi:include src="/y"/>b`,
   )
 

@@ -92,9 +92,9 @@ fn Scanner.read_text_byte(edit self, byte: u8, edit tokens: List<Token>) {
   @held.push(byte)
 }
 
-fn Scanner.read_start_tag_byte(edit self, byte: u8, edit tokens: List<Token>) {
+fn Scanner.read_start_tag_byte(edit self, byte: u8, edit tokens: List<Token>) fails BrokenTag {
   if byte == '>' and @held.strip_suffix("/") is some(start_tag) {
-    tokens.push(:include(Include { src: find_src(start_tag), fallback: [] }))
+    tokens.push(:include(read_include(start_tag, [])))
     return @leave_tag()
   }
 
@@ -110,7 +110,7 @@ fn Scanner.read_fallback_byte(edit self, byte: u8, edit tokens: List<Token>) fai
   if ends_name(@body, opener, byte) { fail :nested }
   if byte == '>' and @body.trim_end().strip_suffix(closer) is some(fallback) {
     start_tag = @held.strip_suffix(">") else panic("a fallback follows a whole start tag")
-    tokens.push(:include(Include { src: find_src(start_tag), fallback }))
+    tokens.push(:include(read_include(start_tag, fallback)))
     return @leave_tag()
   }
 
@@ -133,10 +133,19 @@ fn add_text(edit tokens: List<Token>, bytes: [u8]) {
   tokens.push(:text(bytes))
 }
 
-// Returns the `src` of a start tag that comes without its `>` or `/>`. Returns none unless there's
-// exactly one, and all the attributes have the form name="value" or name='value'.
-fn find_src(start_tag: [u8]) -> Text? {
-  var src: Text? = none, rest = (try start_tag.strip_prefix(opener)).trim()
+// A start tag that lacks a quote or its `>` runs on until some other tag seems to end it. To
+// replace all of that with a fallback would quietly lose a part of the page.
+fn read_include(start_tag: [u8], fallback: [u8]) -> Include fails BrokenTag {
+  attributes = start_tag.strip_prefix(opener) else panic("a start tag begins with its name")
+  src = find_src(attributes)
+  if attributes.contains(opener) or (src is none and attributes.has('<')) { fail :unclosed }
+  Include { src, fallback }
+}
+
+// Returns none unless there's exactly one `src`, and all the attributes have the form name="value"
+// or name='value'.
+fn find_src(attributes: [u8]) -> Text? {
+  var src: Text? = none, rest = attributes.trim()
   while not rest.is_empty() {
     (before, after) = rest.cut('=')
     name = before.trim_end()

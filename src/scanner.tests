@@ -40,6 +40,7 @@ test "a tag may have spaces and other attributes, and a quoted > doesn't end it"
     `<esi:include src="/x" />`,
     "<esi:include\n\tsrc = '/x'\r\n/>",
     `<esi:include title="a/> 'src'=b" data-src="/y" src="/x"/>`,
+    `<esi:include title="<b>" src="/x"/>`,
     `<esi:include src="/x"></esi:include >`,
   )
 

@@ -75,11 +75,18 @@ spec fn Reading.with_text(self, bytes: [u8]) -> Reading {
   Reading { ..self, marks: @marks + as_text(bytes) }
 }
 
-// The start tag is held with a last `/` or `>`.
+// The start tag is held with a last `/` or `>`. If it has taken in another include, or any other
+// tag in place of a readable `src`, it was never closed.
 spec fn Reading.with_include(self, fallback: [u8]) -> Reading {
   require fallback.size <= Size.max_items()
 
-  src = if 0 < @held.size <= Size.max_items() { find_src(@held[..@held.size - 1]) } else { none }
+  is_whole = opener.size < @held.size <= Size.max_items()
+  attributes = if is_whole { @held[opener.size..@held.size - 1] } else { [] }
+  src = find_src(attributes)
+  if attributes.contains(if src is none { "<" } else { opener }) {
+    return Reading { ..self, is_broken: true }
+  }
+
   Reading {
     max_tag_bytes: @max_tag_bytes,
     marks: @marks + [Mark.include(Include { src, fallback })],
