@@ -75,6 +75,14 @@ test "a circular include is refused, however it's spelled" {
   expect page.finish(second).output == "loop" and page.status() == :complete
 }
 
+test "a page that includes itself is refused, however its URL is escaped" {
+  (path, src) = each(("/caf%c3%a9", "/café"), ("/%7Eann", "/~ann"), ("/?a[]=1", "?a%5B%5D=1"))
+  var page = Stitcher("{site}{path}")
+  update = page.push(shell, tag(src, "loop"))
+  expect update.fetch.is_empty() and update.output == "loop"
+  expect update.failures.map(logged => logged.reason) == [Reason.circular]
+}
+
 test "the same fragment may be included twice" {
   var page = new_page()
   expect page.push(shell, tag("/a") + tag("/a")).fetch
