@@ -39,8 +39,9 @@
 - A `src` has its HTML character references decoded, and is resolved against the URL that its document
   was requested by. The library knows nothing of redirects.
 - URLs are requested and compared with the scheme and host in lowercase, and without dot segments, a
-  default port or a `#` part. A cycle through any other spelling is refused when that spelling repeats,
-  or at the depth limit.
+  default port or a `#` part. They're requested with their escapes as written, but compared with them
+  decoded, apart from delimiters such as `%2F`. A cycle through any other spelling, such as a second
+  name for the host, is refused when that spelling repeats, or at the depth limit.
 - A fragment that's included twice is requested twice.
 - Bytes that are pushed to a paused source are accepted, and it may finish or fail while it's paused.
 - A requested include counts as 512 buffered bytes, besides its content, until it has ended and the

@@ -181,6 +181,7 @@ export fn Stitcher.new(page_url: Str, options: Options = Options {}) -> Stitcher
       and result.open.get(shell) is some(source)
       and source.is_unread(options, none)
       and source.lineage.depth() == 0
+      and source.lineage.has(source.lineage.url())
       and address.of_page(page_url) == source.lineage.url()
       and result.status() == :waiting_on(shell)
   }
@@ -194,6 +195,9 @@ export fn Stitcher.new(page_url: Str, options: Options = Options {}) -> Stitcher
   }
 
   page.begin(shell, Lineage(url), [])
+
+  // This step keeps the proof quick.
+  prove page.open.get(shell) is some(source) and source.lineage.has(source.lineage.url())
   page
 }
 

@@ -14,6 +14,37 @@ pub fn of_include(base: Str, src: Str) -> Text? {
 // Returns none unless the URL is absolute.
 pub fn of_page(page_url: Str) -> Text? { normalize(try url.resolve(page_url, page_url)) }
 
+// What a URL names, whichever of its characters are escaped. It's only for comparing. A request
+// keeps its escapes, since an origin may check a signature over them.
+pub type Identity { decoded: List<u8> }
+
+// These mean something else when they're escaped.
+const delimiters = ascii_set(":/?#@!$&'()*+,;=%")
+
+// Decodes each escape, but leaves the `%` in front of a delimiter.
+pub fn identity_of(full_url: Str) -> Identity {
+  var decoded = List<u8>(), rest = full_url.bytes
+  while rest.find('%') is some(at) {
+    decoded.extend(rest[..at])
+
+    // In a query, a `%` may stand for itself.
+    (byte, size) = if escaped_byte(rest[at..]) is some(escaped) {
+      (escaped, 3)
+    } else {
+      (rest[at], 1)
+    }
+
+    if delimiters.has(byte) { decoded.push('%') }
+    decoded.push(byte)
+    rest = rest[at + size..]
+  }
+
+  decoded.extend(rest)
+  Identity { decoded }
+}
+
+fn escaped_byte(escape: [u8]) -> u8? { u8.of(try (try escape.slice(1, 3)).parse_digits(16)) }
+
 // Resolving has already removed dot segments and put the host in lowercase.
 fn normalize(resolved: Str) -> Text? {
   parts = try url.parse(resolved)

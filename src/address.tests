@@ -11,6 +11,10 @@ expect of_page("HTTP://Shop.Example:80") == "http://shop.example/"
 expect of_page("http://shop.example:443/a/../b") == "http://shop.example:443/b"
 expect of_page("/index.html") is none
 
+// A `%` that begins no escape is itself, and what's decoded isn't decoded again.
+expect identity_of("x:?off=5%") == identity_of("x:?off=5%25")
+expect identity_of("x:?%%32F") != identity_of("x:?%2F")
+
 test "the spellings of one URL come out the same" {
   src = each(
     "",

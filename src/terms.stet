@@ -118,7 +118,8 @@ spec fn Source.is_unread(self, options: Options, allowance: Size?) -> Bool {
 // The URL to request for an include, or none if it's to be refused.
 spec fn url_to_request(include: Include, parent: Lineage, options: Options) -> Text? {
   url = try address.of_include(parent.url(), try include.src)
-  is_within_limits = url.size <= options.max_url_bytes and parent.urls.size <= options.max_depth
+  is_within_limits =
+    url.size <= options.max_url_bytes and parent.documents.size <= options.max_depth
   if is_within_limits and not parent.has(url) { url } else { none }
 }
 
