@@ -66,6 +66,18 @@ fn a_fragment_that_breaks_off_leaves_only_its_fallback() {
 }
 
 #[test]
+fn a_read_that_is_interrupted_is_tried_again() {
+    let sent = page(|path| match path {
+        "" => body("[<esi:include src='a'>no a</esi:include>]"),
+        _ => {
+            let mut results = [Err(ErrorKind::Interrupted.into()), Ok(0)].into_iter();
+            Box::new(Reader(move |_: &mut [u8]| results.next().unwrap()).chain(body("a")))
+        }
+    });
+    assert_eq!(sent, ("[a]".into(), true));
+}
+
+#[test]
 fn a_fetch_that_panics_leaves_only_its_fallback() {
     let sent = page(|path| match path {
         "" => body("[<esi:include src='a'>no a</esi:include>]"),
