@@ -78,6 +78,26 @@ fn a_read_that_is_interrupted_is_tried_again() {
 }
 
 #[test]
+fn the_page_is_the_same_however_its_reads_are_cut_or_interrupted() {
+    // Each pattern is a cycle of four reads, where 0 is an interruption and the rest are sizes.
+    for pattern in 1..256 {
+        let sent = page(move |path| {
+            let mut whole = body(match path {
+                "" => "[<esi:include src='a'>no a</esi:include>]",
+                "a" => "(<esi:include src='b'/>)",
+                _ => "inner",
+            });
+            let mut sizes = (0..4).map(move |at| (pattern >> (2 * at)) & 3).cycle();
+            Box::new(Reader(move |into: &mut [u8]| match sizes.next().unwrap() {
+                0 => Err(ErrorKind::Interrupted.into()),
+                size => whole.read(&mut into[..size]),
+            }))
+        });
+        assert_eq!(sent, ("[(inner)]".into(), true), "pattern {pattern}");
+    }
+}
+
+#[test]
 fn a_fetch_that_panics_leaves_only_its_fallback() {
     let sent = page(|path| match path {
         "" => body("[<esi:include src='a'>no a</esi:include>]"),
