@@ -2,7 +2,7 @@
 
 use std::collections::HashMap;
 use std::error::Error;
-use std::io::{self, Read, Write};
+use std::io::{self, ErrorKind, Read, Write};
 use std::panic::{catch_unwind, AssertUnwindSafe};
 use std::sync::mpsc::{channel, Receiver, Sender};
 use std::sync::Arc;
@@ -153,7 +153,12 @@ fn read_source(
     let mut body = origin.open(url)?;
     for () in permits {
         let mut chunk = vec![0; CHUNK_BYTES];
-        let size = body.read(&mut chunk)?;
+        let size = loop {
+            match body.read(&mut chunk) {
+                Err(error) if error.kind() == ErrorKind::Interrupted => {}
+                result => break result?,
+            }
+        };
         if size == 0 {
             report(Event::Finished);
             break;
