@@ -31,3 +31,34 @@ fn a_file_may_have_a_space_or_an_accent_in_its_name() {
         assert_eq!(include(&site, name), name);
     }
 }
+
+#[test]
+fn any_character_of_a_name_may_be_escaped() {
+    let site = new_site("escapes");
+    for character in (' '..='~').chain(['é', '東', '🧵']).filter(|character| *character != '/')
+    {
+        let name = format!("a{character}41");
+        fs::write(site.join(&name), &name).unwrap();
+        let escaped: String = name.bytes().map(|byte| format!("%{byte:02X}")).collect();
+        assert_eq!(include(&site, &escaped), name);
+        assert_eq!(include(&site, &escaped.to_lowercase()), name);
+    }
+}
+
+#[test]
+fn no_spelling_reaches_a_file_that_is_hidden_or_outside_the_site() {
+    let site = new_site("secrets");
+    let outside = site.with_file_name("secret");
+    fs::create_dir(site.join("parts")).unwrap();
+    fs::write(site.join(".hidden"), "secret").unwrap();
+    fs::write(&outside, "secret").unwrap();
+
+    for path in ["../secret", "parts/../../secret", ".hidden", outside.to_str().unwrap()] {
+        for dot in [".", "%2e", "%252e"] {
+            for slash in ["/", "%2f", "%252f"] {
+                let src = path.replace('.', dot).replace('/', slash);
+                assert_eq!(include(&site, &src), "fallback", "{src}");
+            }
+        }
+    }
+}
