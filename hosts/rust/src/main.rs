@@ -2,7 +2,7 @@
 
 use std::fs::File;
 use std::io::{self, ErrorKind, Read};
-use std::path::PathBuf;
+use std::path::{is_separator, PathBuf};
 use std::process::ExitCode;
 use std::sync::Arc;
 use stet_stitcher::Options;
@@ -16,11 +16,28 @@ impl proxy::Origin for Folder {
         // The URL comes from the page, so it mustn't be trusted to stay on the site or in the folder.
         let path = url.strip_prefix(SITE).ok_or(ErrorKind::PermissionDenied)?;
         let path = path.split_once('?').map_or(path, |(path, _query)| path);
-        if path.split('/').any(|name| name.is_empty() || name.starts_with('.')) {
+        let path = percent_decode(path).ok_or(ErrorKind::NotFound)?;
+        if path.split(is_separator).any(|name| name.is_empty() || name.starts_with('.')) {
             return Err(ErrorKind::PermissionDenied.into());
         }
         Ok(Box::new(File::open(self.0.join(path))?))
     }
+}
+
+/// A `%` that begins no escape stands for itself. Returns `None` if the result isn't UTF-8.
+fn percent_decode(path: &str) -> Option<String> {
+    let mut parts = path.split('%');
+    let mut decoded = Vec::from(parts.next()?);
+    for part in parts {
+        match part.split_at_checked(2) {
+            Some((hex, rest)) if hex.bytes().all(|digit| digit.is_ascii_hexdigit()) => {
+                decoded.push(u8::from_str_radix(hex, 16).ok()?);
+                decoded.extend(rest.bytes());
+            }
+            _ => decoded.extend(format!("%{part}").bytes()),
+        }
+    }
+    String::from_utf8(decoded).ok()
 }
 
 fn main() -> ExitCode {
