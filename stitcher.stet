@@ -231,6 +231,9 @@ export fn Stitcher.push(edit self, source: SourceId, chunk: [u8]) -> Update fail
     result.cancel == if @open.has(source) { [] } else { [shell] }
   }
 
+  // The caller is told to drop a source that has failed, or it would go on pushing to it.
+  claim if succeeds { result.cancel.has(source) == not @open.has(source) }
+
   // A fragment sends nothing while it could still fail.
   claim if succeeds and source != shell {
     if @open.has(source) {
