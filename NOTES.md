@@ -11,6 +11,18 @@
   a tag's size, a URL's size and the depth of includes. The spec gives none, so the defaults are generous.
 - **What if the shell fails?** It has no fallback. What came before the failure is still assembled,
   and the page then ends as truncated.
+- **Should a fragment's includes be limited in number?** They aren't, since a limit would refuse some
+  real pages. But a fragment of nothing but tags can then take gigabytes (README.md has the figures).
+  A limit for each fragment would bound that, whatever the proxy does.
+- **Should a tag count inside a comment or a script?** It does. So `<!-- use <esi:include> here -->`
+  truncates a shell, and a visitor's words that an origin doesn't escape can cause a fetch. Skipping
+  them would mean parsing HTML, which not every source is.
+- **Should an include in a fallback truncate the shell?** It does, even if the outer fragment would have
+  arrived. It could be fetched when the fallback is needed instead.
+- **Is a `src` decoded as HTML or as XML?** As HTML, so `?a=1&reg_id=2` is requested with `®_id` in it,
+  as a browser would, and nothing is logged. XML's rule would only decode references that end in `;`.
+- **Should a redirect change a fragment's URL?** It can't, so a redirected fragment's relative includes
+  are resolved against its old URL. That would need a call to tell the library of the new one.
 
 ## Rules that must always hold
 1. The page comes out in document order, whichever fragment finishes first and however the bytes are

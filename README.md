@@ -55,11 +55,17 @@ that has ended or was canceled fails with `NotOpen`, and does nothing.
 A fragment is held until it has finished, and the awaited one is never paused. So on top of
 `buffer_bytes`, a page may hold one whole fragment for each level of includes that it's waiting in.
 
-The proxy has to decide which hosts and schemes it will fetch, time out slow fetches, and limit how many
-fetches a page may make. It refuses one by `abandon`. If its client is slow, it stops pushing.
+**No option limits the number of includes,** and each takes far more memory than its tag. A 64 MiB
+fragment of nothing but tags took 1 GB, or 370 MB when its fetches were refused. With tags that were
+relative to a 16 KiB URL, just 1 MiB took 1.5 GB. So push large bodies in chunks, even from a cache,
+and limit how many fetches a page may make. Refuse a fetch by `abandon`.
 
-[hosts/rust](hosts/rust/src/lib.rs) is a small threaded proxy to start from. Its command assembles a
-page from a folder:
+The proxy also has to decide which hosts and schemes it will fetch, and time out slow fetches, not
+counting the time that they're paused. If its client is slow, it stops pushing.
+
+[hosts/rust](hosts/rust/src/lib.rs) is a small threaded proxy to start from. It has no timeouts, and
+makes a page's first 1,000 fetches, so beyond that, which fragments get their fallbacks depends on
+which tags arrive first. Its command assembles a page from a folder:
 
 ```sh
 cargo run --quiet --manifest-path hosts/rust/Cargo.toml -- hosts/rust/site index.html
@@ -82,8 +88,8 @@ These hold for a new page, and for every call on it, in any order. The claims ar
   arriving, or at the end of the shell so far.
 - **Failure.** Pushing to a fragment emits nothing while it could still fail. When it does fail, the
   page goes on with its tag's fallback in its place, whatever it had delivered. A push fails its source
-  just when it has a broken tag, or is a fragment that's beyond `max_fragment_bytes`. No other source
-  is canceled unless a fragment fails.
+  just when it has a broken tag, or is a fragment that's beyond `max_fragment_bytes`, and then it
+  cancels that source. No other source is canceled unless a fragment fails.
 - **Cycles.** No request is for the URL of the document that has the tag, or of one that it's inside.
   That two spellings of a URL come out the same is only tested.
 - **Status.** `WaitingOn` names the source that the output has stopped at, which is open, and is the
@@ -99,9 +105,10 @@ The proofs are about calls that return. That each call does return is only teste
 are checked on every call, such as that the count fits in memory, and would panic if they were false.
 
 ## What's only tested
-Reading a tag's `src`, and resolving it to a URL. Which sources a failed fragment cancels. An update's
-`failures`, and which reason a push gives for truncating the page. Who is paused while the buffers are
-between half full and full. The Rust proxy, and the crate that it calls.
+Reading a tag's `src`, and resolving it to a URL. That a typo in a tag can't quietly swallow the text
+after it. Which other sources a failed fragment cancels. An update's `failures`, and which reason a push
+gives for truncating the page. Who is paused while the buffers are between half full and full. The Rust
+proxy, and the crate that it calls.
 
 Generated sites are served in random orders and chunks, with every limit in play, and with sources that
 end at any byte. After each call, a model that shares no code with the library says what the update,
