@@ -282,14 +282,16 @@ export fn Stitcher.push(edit self, source: SourceId, chunk: [u8]) -> Update fail
   // A fragment that's about to fail has no use for its includes.
   if problem is none or source == shell { @place(source, tokens, edit update) }
 
-  // This step and the next keep the proof quick.
+  // The steps here and below keep the proof quick.
   prove update.cancel.is_empty() and @spares_others(old self, source, update)
+  prove @opens_only_requested(old self, update)
 
   if problem is some(reason) {
     @close_failed(source, reason, edit update)
     update.cancel.push(source)
   }
 
+  prove @spares_others(old self, source, update) and @opens_only_requested(old self, update)
   prove if problem is none or source == shell {
     (old @open).get(source) is some(before)
       and @has_placed(old self, source, before.reading(chunk).marks, before.lineage, update)
@@ -462,6 +464,10 @@ fn Stitcher.place(edit self, source: SourceId, take tokens: List<Token>, edit up
   for at, token in take tokens {
     invariant if (old self).is_linked() { @is_linked() }
     invariant @options == old @options
+    invariant every other: SourceId {
+      other == source or @assembly.draft(other) == (old @assembly).draft(other)
+    }
+
     invariant source == shell or identical(@assembly.queue, old @assembly.queue)
     invariant every other: SourceId {
       old @last_id < Int(other) <= @last_id or identical(@open.get(other), (old @open).get(other))
