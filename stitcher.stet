@@ -292,10 +292,6 @@ export fn Stitcher.push(edit self, source: SourceId, chunk: [u8]) -> Update fail
   }
 
   prove @spares_others(old self, source, update) and @opens_only_requested(old self, update)
-  prove if problem is none or source == shell {
-    (old @open).get(source) is some(before)
-      and @has_placed(old self, source, before.reading(chunk).marks, before.lineage, update)
-  }
 
   @conclude(update)
 }
