@@ -1,28 +1,11 @@
 # Notes
 
 ## Open questions about the spec
-- **What does an include tag look like?** The spec doesn't say. It's ESI's `<esi:include src="…"/>`,
-  and the fallback is what stands between `<esi:include src="…">` and `</esi:include>`. No other part
-  of ESI is read, so `alt` and `onerror` have no effect.
-- **May a fragment be sent before it has ended?** No, since it could still fail, and then none of its
-  bytes may have been sent. Only the shell streams straight through.
-- **What bounds the source that's never paused?** A fragment is held whole, and can't be paused while
-  the output waits on it, so the buffer size alone can't. The proxy sets limits on a fragment's size,
-  a tag's size, a URL's size and the depth of includes. The spec gives none, so the defaults are generous.
-- **What if the shell fails?** It has no fallback. What came before the failure is still assembled,
-  and the page then ends as truncated.
 - **Should a fragment's includes be limited in number?** They aren't, since a limit would refuse some
   real pages. But a fragment of nothing but tags can then take gigabytes (README.md has the figures).
   A limit for each fragment would bound that, whatever the proxy does.
-- **Should a tag count inside a comment or a script?** It does. So `<!-- use <esi:include> here -->`
-  truncates a shell, and a visitor's words that an origin doesn't escape can cause a fetch. Skipping
-  them would mean parsing HTML, which not every source is.
-- **Should an include in a fallback truncate the shell?** It does, even if the outer fragment would have
-  arrived. It could be fetched when the fallback is needed instead.
 - **Is a `src` decoded as HTML or as XML?** As HTML, so `?a=1&reg_id=2` is requested with `®_id` in it,
   as a browser would, and nothing is logged. XML's rule would only decode references that end in `;`.
-- **Should a redirect change a fragment's URL?** It can't, so a redirected fragment's relative includes
-  are resolved against its old URL. That would need a call to tell the library of the new one.
 
 ## Rules that must always hold
 1. The page comes out in document order, whichever fragment finishes first and however the bytes are
@@ -37,11 +20,20 @@
    and all of the page has been sent.
 
 ## Other rules
+- An include tag is ESI's `<esi:include src="…"/>`, and its fallback is what stands between
+  `<esi:include src="…">` and `</esi:include>`. No other part of ESI is read, so `alt` and `onerror` have
+  no effect.
+- None of a fragment is sent until it has ended, since it could still fail. Only the shell streams
+  straight through.
+- The awaited source can't be paused, so the proxy sets limits on a fragment's size, a tag's size, a
+  URL's size and the depth of includes.
+- The shell has no fallback. If it fails, what came before is still assembled, and the page then ends as
+  truncated.
 - A tag's name is in lowercase, and its attributes are quoted. It counts wherever it stands, even in an
   HTML comment or a script. Anything else passes through unchanged, including a stray `</esi:include>`.
 - An include gets its fallback at once if it has no `src`, has two, has attributes that can't be read,
   or names no valid URL. A tag that closes itself has an empty fallback.
-- A fallback is sent as it's written, and can't hold an include.
+- A fallback is sent as it's written, and can't hold an include, even if it would never be needed.
 - A tag is broken if it's never closed, is too long or has an include in its fallback. That fails its
   source: a fragment gets its own fallback, and the shell ends just before the tag.
 - A tag that lacks a quote or its `>` runs on into the page. So a tag also counts as never closed if

@@ -9,6 +9,13 @@ order while the fragments arrive in any order. The proxy does all the fetching a
 <esi:include src="offers?user=7"><p>The fallback, for when this fragment fails.</p></esi:include>
 ```
 
+- **Tags count in comments and scripts too.** So `<!-- use <esi:include> here -->` truncates a shell,
+  and a visitor's words that an origin doesn't escape can cause a fetch.
+- **A fallback can't hold an include.** One that does fails the source that it's in, even if the fallback
+  would never be needed: a fragment gets its own fallback, and a shell is truncated.
+- **The library knows nothing of redirects.** If the proxy follows one, the document's relative includes
+  are still resolved against the URL that was first requested.
+
 ## Using it
 Build the crate, and add `stet_stitcher = { path = "dist/rust" }` to your dependencies.
 
