@@ -222,3 +222,24 @@ test "a tag that goes on and on ends the shell" {
 
   expect page.status() == :truncated(:tag_too_long) and page.buffered_bytes() == 0
 }
+
+test "only a numeric reference, or a whole name and its semicolon, is decoded in a src" {
+  plain = "/s?a=1&reg_id=2&lt_price=5&times[]=3&amp_id=4&copy"
+  (src, path) = each(
+    (plain, plain),
+    (
+      "/caf&eacute;?a=1&amp;b=2&#38;c=3&amp;amp;d&reg_id;e",
+      "/caf%C3%A9?a=1&b=2&c=3&amp;d&reg_id;e",
+    ),
+  )
+
+  var page = new_page()
+  expect page.push(shell, tag(src)) == Update { fetch: [request(first, path)] }
+}
+
+test "a page that includes itself is refused, though its query looks like a reference" {
+  path = "/s?a=1&reg_id=2"
+  var page = Stitcher("{site}{path}")
+  expect page.push(shell, tag(path, "no"))
+    == Update { output: "no", failures: [failure(path, :circular)] }
+}
