@@ -4,8 +4,6 @@
 - **Should a fragment's includes be limited in number?** They aren't, since a limit would refuse some
   real pages. But a fragment of nothing but tags can then take gigabytes (README.md has the figures).
   A limit for each fragment would bound that, whatever the proxy does.
-- **Is a `src` decoded as HTML or as XML?** As HTML, so `?a=1&reg_id=2` is requested with `®_id` in it,
-  as a browser would, and nothing is logged. XML's rule would only decode references that end in `;`.
 
 ## Rules that must always hold
 1. The page comes out in document order, whichever fragment finishes first and however the bytes are
@@ -18,6 +16,8 @@
    sent as soon as all before them have been.
 7. The page never waits on a source that can't deliver, and is only complete once the shell has finished
    and all of the page has been sent.
+8. A query's parameters reach the origin as the template wrote them. Only a numeric reference, or a
+   named one that ends in `;`, is decoded.
 
 ## Other rules
 - An include tag is ESI's `<esi:include src="…"/>`, and its fallback is what stands between
@@ -40,8 +40,11 @@
   there's an `<esi:include` among its attributes, or any `<` when it has no `src` that can be read.
 - If a source's last bytes could be the start of a tag, from `<` up to a bare `<esi:include`, they're
   text if it finishes there, and are dropped if it breaks off.
-- A `src` has its HTML character references decoded, and is resolved against the URL that its document
-  was requested by. The library knows nothing of redirects.
+- A named reference in a `src` is one of HTML's names, whole, with its `;`. A numeric one is read as in
+  HTML, so it needs no `;`. Any other `&` stays as written, and nothing is decoded twice. A character
+  that a URL can't hold, such as a space, is percent-encoded.
+- A `src` is resolved against the URL that its document was requested by. The library knows nothing of
+  redirects.
 - URLs are requested and compared with the scheme and host in lowercase, and without dot segments, a
   default port or a `#` part. They're requested with their escapes as written, but compared with them
   decoded, apart from delimiters such as `%2F`. A cycle through any other spelling, such as a second

@@ -9,6 +9,8 @@ order while the fragments arrive in any order. The proxy does all the fetching a
 <esi:include src="offers?user=7"><p>The fallback, for when this fragment fails.</p></esi:include>
 ```
 
+- **A query is requested as it's written,** so `?a=1&reg_id=2` needs no escaping. Only a numeric character
+  reference, or a named one that ends in `;`, such as `&amp;`, is decoded.
 - **Tags count in comments and scripts too.** So `<!-- use <esi:include> here -->` truncates a shell,
   and a visitor's words that an origin doesn't escape can cause a fetch.
 - **A fallback can't hold an include.** One that does fails the source that it's in, even if the fallback

@@ -8,7 +8,26 @@ must only panic explicitly
 
 // Returns the URL that a tag's `src` names in the document at `base`, or none if it names none.
 pub fn of_include(base: Str, src: Str) -> Text? {
-  normalize(try url.resolve(base, html.unescape_attribute(src).trim()))
+  normalize(try url.resolve(base, decode_references(src).trim()))
+}
+
+fn decode_references(src: Str) -> Text {
+  var decoded = "", rest = src
+  while rest.cut('&') is (before, some(after)) {
+    decoded.add(before)
+    (text, size) = reference_at(after) else ("&", 0)
+    decoded.add(text)
+    rest = after[size..]
+  }
+
+  decoded + rest
+}
+
+// Reads what follows an `&`, and returns the reference's text and its size. HTML also takes some
+// names without their `;`, which would make `®_id` of a query's `&reg_id`.
+fn reference_at(after: Str) -> (Text, Int)? {
+  (text, size) = try html.parse_reference(after, in_attribute: true)
+  if after.starts_with("#") or after[size - 1] == ';' { (text, size) } else { none }
 }
 
 // Returns none unless the URL is absolute.

@@ -15,6 +15,12 @@ expect of_page("/index.html") is none
 expect identity_of("x:?off=5%") == identity_of("x:?off=5%25")
 expect identity_of("x:?%%32F") != identity_of("x:?%2F")
 
+test "a numeric reference is decoded as in HTML" {
+  number = each("", "0", "38", "0038", "128", "x", "x26", "XE9", "xD800", "x1F600", "99999999999")
+  src = "é&#{number}{each("", ";", ";;", "=", "z", "é", "&", "&#38")}"
+  expect decode_references(src) == html.unescape_attribute(src)
+}
+
 test "the spellings of one URL come out the same" {
   src = each(
     "",
