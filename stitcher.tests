@@ -197,6 +197,28 @@ test "a fragment may be as long as the limit, and the shell longer" {
     == Update { output: "no b", cancel: [second], failures: [failure("/b", :too_large)] }
 }
 
+// The shell has finished, and the output is waiting on its only fragment, /f.
+fn page_awaiting_fragment(options: Options = Options {}) -> Stitcher {
+  var page = Stitcher("{site}/", options)
+  expect page.deliver(shell, "[{tag("/f", "no")}]") == "["
+  page
+}
+
+test "by default, a fragment may have 1,000 includes" {
+  var page = page_awaiting_fragment()
+  requests = page.push(first, `<esi:include src="/b"/>`.repeat(1000)).fetch
+  var output = page.finish(first).output
+  for inner in requests { output += page.deliver(inner.source, "B") }
+  expect output == "B".repeat(1000) + "]" and page.status() == :complete
+}
+
+test "by default, a fragment with 1,001 includes gets its fallback" {
+  var page = page_awaiting_fragment()
+  update = page.push(first, `<esi:include src="/b"/>`.repeat(1001))
+  expect update.fetch.size == 0
+  expect update.output == "no]" and page.status() == :complete
+}
+
 test "a chain that never repeats a URL ends at the depth limit" {
   var page = Stitcher("{site}/", Options { max_depth: 2 })
   _ = page.deliver(shell, tag("?n=1"))
