@@ -37,6 +37,9 @@ pub data Options {
   // An include that's deeper is refused, where the shell's own are at depth 1. This ends a chain
   // that never repeats a URL, such as one that counts up in its query.
   max_depth: Size = 32,
+  // A fragment with more include tags of its own fails, whether or not they'd be requested. Each
+  // takes far more memory than its bytes do. The shell may have any number.
+  max_fragment_includes: Size = 1000,
 }
 
 // What the caller has to do after a call, in this order.
@@ -74,6 +77,7 @@ pub table Reason | description: Str {
   url_too_long   | "an include's URL is longer than max_url_bytes"
   too_deep       | "the include is deeper than max_depth"
   too_large      | "the fragment is longer than max_fragment_bytes"
+  too_many_includes | "the fragment has more includes than max_fragment_includes"
 }
 
 Reason is Shown {

@@ -109,6 +109,12 @@ fn Site.read_to_end(self, name: Name) -> Reading {
   Reading { ..reading, text: reading.text + reading.held, held: "" }
 }
 
+// Whether a fragment's first bytes have too many whole tags, whatever becomes of each.
+fn Site.has_too_many_includes(self, name: Name, size: Int) -> Bool {
+  whole = @documents[name].items[..@read(name, size).whole_items]
+  whole.count(item => item is not :text(_)) > @options.max_fragment_includes
+}
+
 type Verdict = wanted(Name) | refused(Failure)
 
 // What becomes of an include, given the path from the shell to the document that it's in.
@@ -135,7 +141,8 @@ fn Site.render(self, path: [Name]) -> Text {
       page.add(@markup(name, at))
     } else if @judge(path, at) is :wanted(child)
         and @read_to_end(child).broken is none
-        and @body(child).size <= @options.max_fragment_bytes {
+        and @body(child).size <= @options.max_fragment_bytes
+        and not @has_too_many_includes(child, @body(child).size) {
       page.add(@render(path + [child]))
     } else {
       page.add(@fallback(name, at))
@@ -191,6 +198,8 @@ fn Proxy.advance(edit self, source: SourceId, chunk_size: Int) {
   var reading = if chunk.is_empty() { @site.read_to_end(name) } else { @site.read(name, delivered) }
   if source != shell and delivered > @site.options.max_fragment_bytes {
     reading.broken = :too_large
+  } else if source != shell and @site.has_too_many_includes(name, delivered) {
+    reading.broken = :too_many_includes
   }
 
   @fetches[source].reading = reading
@@ -371,12 +380,13 @@ fn random_site(seed: u64) -> Site {
     }
   }
 
+  if rng.below(3) == 0 { site.options.max_fragment_includes = Size(rng.below(4)) }
   site
 }
 
 test "a page agrees with the model after every call" {
   var reasons = Set<Reason>()
-  for seed in 0..8000 {
+  for seed in 0..12_000 {
     reasons.add_all(serve(random_site(u64(seed)), u64(seed), obeys: seed % 4 != 0))
   }
 
