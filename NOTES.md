@@ -1,9 +1,7 @@
 # Notes
 
 ## Open questions about the spec
-- **Should a fragment's includes be limited in number?** They aren't, since a limit would refuse some
-  real pages. But a fragment of nothing but tags can then take gigabytes (README.md has the figures).
-  A limit for each fragment would bound that, whatever the proxy does.
+None.
 
 ## Rules that must always hold
 1. The page comes out in document order, whichever fragment finishes first and however the bytes are
@@ -18,6 +16,9 @@
    and all of the page has been sent.
 8. A query's parameters reach the origin as the template wrote them. Only a numeric reference, or a
    named one that ends in `;`, is decoded.
+9. No fragment has more of its own includes requested than `max_fragment_includes`. One with too many
+   gives its fallback and none of its bytes, however it's cut into chunks and whichever source finishes
+   first.
 
 ## Other rules
 - An include tag is ESI's `<esi:include src="…"/>`, and its fallback is what stands between
@@ -25,8 +26,12 @@
   no effect.
 - None of a fragment is sent until it has ended, since it could still fail. Only the shell streams
   straight through.
-- The awaited source can't be paused, so the proxy sets limits on a fragment's size, a tag's size, a
-  URL's size and the depth of includes.
+- The awaited source can't be paused, so the proxy sets limits on a fragment's size and its number of
+  includes, a tag's size, a URL's size and the depth of includes.
+- `max_fragment_includes` counts the complete tags in one fragment's own bytes, whether they're requested
+  or get their fallbacks at once. It may be 0, and doesn't apply to the shell.
+- The push that takes a fragment beyond a limit requests nothing, and cancels the fragment and whatever
+  is still open inside it. If it fails the fragment for several reasons, `failures` gives just one.
 - The shell has no fallback. If it fails, what came before is still assembled, and the page then ends as
   truncated.
 - A tag's name is in lowercase, and its attributes are quoted. It counts wherever it stands, even in an

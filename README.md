@@ -57,6 +57,7 @@ that has ended or was canceled fails with `NotOpen`, and does nothing.
 |-|-|-|
 | `buffer_bytes` | 1 MiB | Later sources are paused, until the buffers are half empty |
 | `max_fragment_bytes` | 64 MiB | The fragment fails |
+| `max_fragment_includes` | 1,000 | The fragment fails. All of its own tags count, even those that aren't requested. The shell has no limit |
 | `max_tag_bytes` | 1 MiB | The source that the tag is in fails. A tag's size includes its fallback |
 | `max_url_bytes` | 16 KiB | The include gets its fallback |
 | `max_depth` | 32 | The include gets its fallback |

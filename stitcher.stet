@@ -67,16 +67,16 @@ pub data Request { source: SourceId, url: Text }
 // that of the document that it's in.
 pub data Failure { url: Text, reason: Reason }
 
-pub table Reason | description: Str {
-  fetch_failed   | "the fetch failed"
-  bad_src        | "an include has no usable src"
-  circular       | "the include is circular"
-  unclosed_tag   | "an include tag is never closed"
-  nested_tag     | "a fallback has an include tag in it"
-  tag_too_long   | "an include tag is longer than max_tag_bytes"
-  url_too_long   | "an include's URL is longer than max_url_bytes"
-  too_deep       | "the include is deeper than max_depth"
-  too_large      | "the fragment is longer than max_fragment_bytes"
+pub table Reason    | description: Str {
+  fetch_failed      | "the fetch failed"
+  bad_src           | "an include has no usable src"
+  circular          | "the include is circular"
+  unclosed_tag      | "an include tag is never closed"
+  nested_tag        | "a fallback has an include tag in it"
+  tag_too_long      | "an include tag is longer than max_tag_bytes"
+  url_too_long      | "an include's URL is longer than max_url_bytes"
+  too_deep          | "the include is deeper than max_depth"
+  too_large         | "the fragment is longer than max_fragment_bytes"
   too_many_includes | "the fragment has more includes than max_fragment_includes"
 }
 
@@ -183,7 +183,7 @@ export fn Stitcher.new(page_url: Str, options: Options = Options {}) -> Stitcher
       and result.shell_failure is none
       and result.open.size == 1
       and result.open.get(shell) is some(source)
-      and source.is_unread(options, none)
+      and source.is_unread(options, is_shell: true)
       and source.lineage.depth() == 0
       and source.lineage.has(source.lineage.url())
       and address.of_page(page_url) == source.lineage.url()
@@ -213,7 +213,7 @@ export fn Stitcher.push(edit self, source: SourceId, chunk: [u8]) -> Update fail
   claim if succeeds { @opens_only_requested(old self, result) }
 
   claim if succeeds and (old @open).get(source) is some(before) {
-    // It only fails if it's too long or has a broken tag.
+    // It only fails if it's too long, or has a tag that's broken or one too many.
     if @open.get(source) is some(after) {
       before.can_take(chunk) and after.has_taken(before, chunk)
     } else {
@@ -429,6 +429,7 @@ table reason_for(broken: BrokenTag) -> Reason {
   :unclosed => :unclosed_tag
   :nested   => :nested_tag
   :too_long => :tag_too_long
+  :too_many => :too_many_includes
 }
 
 fn Stitcher.place(edit self, source: SourceId, take tokens: List<Token>, edit update: Update) {
@@ -542,7 +543,7 @@ fn Stitcher.place_include(edit self, parent: SourceId, take include: Include, ed
         and @open.get(SourceId(@last_id)) is some(child)
         and child.lineage.is_child(outer.lineage, url)
         and child.fallback == include.fallback
-        and child.is_unread(@options, @options.max_fragment_bytes)
+        and child.is_unread(@options, is_shell: false)
         and every outcome: Outcome {
           @unsent(parent, outcome)
             == (old self).unsent(parent, outcome) + (outcome.get(SourceId(@last_id)) else [])
@@ -591,7 +592,9 @@ fn Stitcher.begin(edit self, source: SourceId, take lineage: Lineage, take fallb
     and 0 <= Int(source) <= @last_id
 
   allowance = if source == shell { none } else { some(@options.max_fragment_bytes) }
-  opened = Source { lineage, scanner: Scanner(@options.max_tag_bytes), fallback, allowance }
+  max_includes = if source == shell { none } else { some(@options.max_fragment_includes) }
+  scanner = Scanner(@options.max_tag_bytes, max_includes)
+  opened = Source { lineage, scanner, fallback, allowance }
   @open_size.add(opened.size())
   @open[source] = opened
   @throttle.add(source)

@@ -219,6 +219,61 @@ test "by default, a fragment with 1,001 includes gets its fallback" {
   expect update.output == "no]" and page.status() == :complete
 }
 
+const two_includes = `x<esi:include src="/a"/><esi:include src="/b"/>`
+
+test "a fragment's includes count only toward that fragment" {
+  var page = page_awaiting_fragment(Options { max_fragment_includes: 2 })
+  var updates: List<Update> = [page.push(first, two_includes), page.finish(first)]
+  updates += [
+    page.push(second, `A<esi:include src="/b"/><esi:include src="/b"/>`),
+    page.finish(second),
+  ]
+  for id in 3..=5 {
+    updates += [page.push(SourceId(id), "B"), page.finish(SourceId(id))]
+  }
+
+  expect updates.flat_map(update => update.output) == "xABBB]" and page.status() == :complete
+  expect updates.all(update => update.failures.is_empty())
+}
+
+test "one include too many fails a fragment, even if it wouldn't be requested" {
+  var page = page_awaiting_fragment(Options { max_fragment_includes: 2 })
+  _ = page.push(first, two_includes)
+  expect page.deliver(second, "A") == ""
+  expect page.push(first, each("<esi:include/>", tag("/f"), tag("/c"))) == Update {
+    output: "no]",
+    cancel: [third, first],
+    failures: [failure("/f", :too_many_includes)],
+  }
+
+  expect page.status() == :complete
+}
+
+test "a push with too many includes requests none of them" {
+  var page = page_awaiting_fragment(Options { max_fragment_includes: 2 })
+  expect page.push(first, "{two_includes}<esi:include/>")
+    == Update { output: "no]", cancel: [first], failures: [failure("/f", :too_many_includes)] }
+
+  expect page.status() == :complete
+}
+
+test "an include only counts once its tag is complete" {
+  var page = page_awaiting_fragment(Options { max_fragment_includes: 0 })
+  expect page.push(first, tag("/a").trim_suffix(">")) == Update {}
+  expect page.push(first, ">").failures == [failure("/f", :too_many_includes)]
+}
+
+test "the shell may have any number of includes" {
+  var page = Stitcher("{site}/", Options { max_fragment_includes: 0 })
+  fragments = [first, second, third]
+  expect page.push(shell, `<esi:include src="/b"/>`.repeat(3))
+    == Update { fetch: fragments.map(source => request(source, "/b")) }
+
+  _ = page.finish(shell)
+  for source in fragments { expect page.deliver(source, "B") == "B" }
+  expect page.status() == :complete
+}
+
 test "a chain that never repeats a URL ends at the depth limit" {
   var page = Stitcher("{site}/", Options { max_depth: 2 })
   _ = page.deliver(shell, tag("?n=1"))

@@ -8,8 +8,8 @@ must only panic explicitly
 pub data Include { src: Text?, fallback: List<u8> }
 pub type Token = text(List<u8>) | include(Include)
 
-// Why there's no telling where a tag ends, so that the rest of its source can't be read.
-pub type BrokenTag = unclosed | nested | too_long
+// Why a source can't be read past a tag: there's no telling where it ends, or it's one too many.
+pub type BrokenTag = unclosed | nested | too_long | too_many
 
 const opener = "<esi:include"
 const closer = "</esi:include"
@@ -18,6 +18,9 @@ type State = text | start_tag | quoted(u8) | fallback
 
 pub type Scanner {
   max_tag_bytes: Size,
+  // How many more tags the source may have, or none for any number. They're counted here, so that
+  // a huge chunk of them is never turned into tokens.
+  includes_left: Size?,
   state: State = :text,
   // The start tag so far. In text, it's the last few bytes if they could be the start of one.
   held: List<u8> = [],
@@ -25,7 +28,9 @@ pub type Scanner {
   body: List<u8> = [],
 }
 
-pub fn Scanner.new(max_tag_bytes: Size) -> Scanner { Scanner { max_tag_bytes } }
+pub fn Scanner.new(max_tag_bytes: Size, max_includes: Size? = none) -> Scanner {
+  Scanner { max_tag_bytes, includes_left: max_includes }
+}
 
 // How many bytes are waiting for the rest of their tag.
 pub fn Scanner.size(self) -> Size { @held.size + @body.size }
@@ -94,8 +99,7 @@ fn Scanner.read_text_byte(edit self, byte: u8, edit tokens: List<Token>) {
 
 fn Scanner.read_start_tag_byte(edit self, byte: u8, edit tokens: List<Token>) fails BrokenTag {
   if byte == '>' and @held.strip_suffix("/") is some(start_tag) {
-    tokens.push(:include(read_include(start_tag, [])))
-    return @leave_tag()
+    return @complete_tag(read_include(start_tag, []), edit tokens)
   }
 
   @held.push(byte)
@@ -110,15 +114,20 @@ fn Scanner.read_fallback_byte(edit self, byte: u8, edit tokens: List<Token>) fai
   if ends_name(@body, opener, byte) { fail :nested }
   if byte == '>' and @body.trim_end().strip_suffix(closer) is some(fallback) {
     start_tag = @held.strip_suffix(">") else panic("a fallback follows a whole start tag")
-    tokens.push(:include(read_include(start_tag, fallback)))
-    return @leave_tag()
+    return @complete_tag(read_include(start_tag, fallback), edit tokens)
   }
 
   @body.push(byte)
 }
 
-// Starting afresh also frees the memory that a long tag took.
-fn Scanner.leave_tag(edit self) { self = Scanner(@max_tag_bytes) }
+fn Scanner.complete_tag(edit self, take include: Include, edit tokens: List<Token>)
+    fails BrokenTag {
+  if @includes_left is some(left) { @includes_left = Size.of(left - 1) else fail :too_many }
+  tokens.push(:include(include))
+
+  // Starting afresh also frees the memory that a long tag took.
+  self = Scanner(@max_tag_bytes, @includes_left)
+}
 
 // Whether `bytes` end with all of a tag's name, as `<esi:include` doesn't in `<esi:included>`.
 fn ends_name(bytes: [u8], name: Str, next: u8) -> Bool {

@@ -110,9 +110,11 @@ spec fn Source.has_taken(self, before: Source, chunk: [u8]) -> Bool {
     }
 }
 
-spec fn Source.is_unread(self, options: Options, allowance: Size?) -> Bool {
-  @scanner.reading([]) == Reading { max_tag_bytes: options.max_tag_bytes, marks: [] }
-    and @allowance == allowance
+// It's at its start. The shell has no limit on its bytes or its includes.
+spec fn Source.is_unread(self, options: Options, is_shell: Bool) -> Bool {
+  includes_left = if is_shell { none } else { some(options.max_fragment_includes) }
+  @scanner.reading([]) == Reading { max_tag_bytes: options.max_tag_bytes, includes_left, marks: [] }
+    and @allowance == if is_shell { none } else { some(options.max_fragment_bytes) }
 }
 
 // The URL to request for an include, or none if it's to be refused.
@@ -175,7 +177,7 @@ spec fn Stitcher.has_requested(
         and @open.get(request.source) is some(child)
         and child.fallback == wanted[at].fallback
         and child.lineage.is_child(parent, request.url)
-        and child.is_unread(@options, @options.max_fragment_bytes)
+        and child.is_unread(@options, is_shell: false)
     }
 }
 

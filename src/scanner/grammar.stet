@@ -7,6 +7,7 @@ pub spec type Mark = byte(u8) | include(Include)
 // A source that has been read up to some byte.
 pub spec data Reading {
   max_tag_bytes: Int,
+  includes_left: Size?,
   marks: List<Mark>,
   state: State = :text,
   held: List<u8> = [],
@@ -17,6 +18,7 @@ pub spec data Reading {
 pub spec fn Scanner.reading(self, tokens: [Token]) -> Reading {
   Reading {
     max_tag_bytes: @max_tag_bytes,
+    includes_left: @includes_left,
     marks: marks_of(tokens),
     state: @state,
     held: @held,
@@ -87,8 +89,10 @@ spec fn Reading.with_include(self, fallback: [u8]) -> Reading {
     return Reading { ..self, is_broken: true }
   }
 
+  if @includes_left == 0 { return Reading { ..self, is_broken: true } }
   Reading {
     max_tag_bytes: @max_tag_bytes,
+    includes_left: if @includes_left is some(left) { Size.of(left - 1) } else { none },
     marks: @marks + [Mark.include(Include { src, fallback })],
   }
 }

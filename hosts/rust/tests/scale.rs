@@ -17,7 +17,11 @@ struct Run {
 
 impl Run {
     fn new() -> Run {
-        let page = Stitcher::new("https://site.example/", &Options::with_defaults()).unwrap();
+        Run::with_options(&Options::with_defaults())
+    }
+
+    fn with_options(options: &Options) -> Run {
+        let page = Stitcher::new("https://site.example/", options).unwrap();
         Run { page, requested: Vec::new(), pushed: 0, sent: 0, start: Instant::now() }
     }
 
@@ -90,8 +94,9 @@ fn the_longest_tag_is_read_a_byte_at_a_time() {
 #[test]
 fn many_fragments_finish_in_either_order() {
     const COUNT: usize = 200_000;
+    let options = Options { max_fragment_includes: COUNT, ..Options::with_defaults() };
     for last_first in [false, true] {
-        let mut run = Run::new();
+        let mut run = Run::with_options(&options);
         run.deliver(SHELL, "<esi:include src='list'/>");
         run.deliver(run.requested[0], &"<esi:include src='item'/>".repeat(COUNT));
         let mut items = run.requested.split_off(1);
@@ -102,6 +107,32 @@ fn many_fragments_finish_in_either_order() {
             run.deliver(item, HTML);
         }
         run.expect_complete("many fragments", COUNT * HTML.len());
+    }
+}
+
+#[test]
+fn a_fragment_of_nothing_but_tags_gets_its_fallback() {
+    let options = Options::with_defaults();
+    let tags = repeat_to("<esi:include src=\"a\"/>", options.max_fragment_bytes);
+    for folder_size in [1, 16_000] {
+        for chunk_size in [1, CHUNK_BYTES, tags.len()] {
+            let mut run = Run::new();
+            let folder = "f".repeat(folder_size);
+            run.deliver(SHELL, &format!("<esi:include src='{folder}/'>no</esi:include>"));
+            let (fragment, mut requests) = (run.requested[0], 0);
+            let mut chunks = tags.as_bytes().chunks(chunk_size);
+            let last = loop {
+                let update = run.page.push(fragment, chunks.next().unwrap()).unwrap();
+                requests += update.fetch.len();
+                assert!(requests <= options.max_fragment_includes);
+                if update.cancel.contains(&fragment) {
+                    break update;
+                }
+            };
+            assert_eq!(last.failures[0].reason, Reason::TooManyIncludes);
+            assert_eq!((last.output, last.cancel.len()), (b"no".to_vec(), requests + 1));
+            assert_eq!(run.page.status().unwrap(), Status::Complete);
+        }
     }
 }
 
