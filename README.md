@@ -98,8 +98,12 @@ These hold for a new page, and for every call on it, in any order. The claims ar
   arriving, or at the end of the shell so far.
 - **Failure.** Pushing to a fragment emits nothing while it could still fail. When it does fail, the
   page goes on with its tag's fallback in its place, whatever it had delivered. A push fails its source
-  just when it has a broken tag, or is a fragment that's beyond `max_fragment_bytes`, and then it
-  cancels that source. No other source is canceled unless a fragment fails.
+  just when it has a broken tag, or is a fragment that's beyond `max_fragment_bytes` or
+  `max_fragment_includes`, and then it cancels that source. No other source is canceled unless a fragment
+  fails.
+- **Includes.** No fragment has more of its own includes requested than `max_fragment_includes`, however
+  it's cut. The push that completes one tag more fails it, and requests nothing. A fragment with no more
+  than that is read as if there were no limit, and so is the shell.
 - **Cycles.** No request is for the URL of the document that has the tag, or of one that it's inside.
   That two spellings of a URL come out the same is only tested.
 - **Status.** `WaitingOn` names the source that the output has stopped at, which is open, and is the
@@ -115,10 +119,11 @@ The proofs are about calls that return. That each call does return is only teste
 are checked on every call, such as that the count fits in memory, and would panic if they were false.
 
 ## What's only tested
-Reading a tag's `src`, and resolving it to a URL. That a typo in a tag can't quietly swallow the text
-after it. Which other sources a failed fragment cancels. An update's `failures`, and which reason a push
-gives for truncating the page. Who is paused while the buffers are between half full and full. The Rust
-proxy, and the crate that it calls.
+Reading a tag's `src`, decoding its references and resolving it to a URL, and so that a query is
+requested as it's written. That a typo in a tag can't quietly swallow the text after it. Which other
+sources a failed fragment cancels. An update's `failures`, and which reason a push gives for truncating
+the page. Who is paused while the buffers are between half full and full. The Rust proxy, and the crate
+that it calls.
 
 Generated sites are served in random orders and chunks, with every limit in play, and with sources that
 end at any byte. After each call, a model that shares no code with the library says what the update,

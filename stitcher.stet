@@ -10,7 +10,10 @@ part src/terms, proofs/stitcher
 import ./src/address
 import ./src/assembly { Assembly, Outcome, rendered }
 import ./src/lineage { Lineage }
-import ./src/scanner { BrokenTag, Include, Mark, Reading, Scanner, Token, as_text, marks_of }
+import ./src/scanner {
+  BrokenTag, Include, Mark, Reading, Scanner, Token, as_text, include_count, includes_are_limited,
+  marks_of,
+}
 import ./src/tally { Tally }
 import ./src/throttle { Throttle }
 
@@ -230,6 +233,18 @@ export fn Stitcher.push(edit self, source: SourceId, chunk: [u8]) -> Update fail
     }
   }
 
+  // Each request uses up one of a fragment's includes, so all its pushes together can't request
+  // more than it began with. The shell never comes to have a limit.
+  claim if succeeds
+      and (old @open).get(source) is some(before)
+      and @open.get(source) is some(after) {
+    if before.includes_left() is some(limit) {
+      after.includes_left() is some(left) and result.fetch.size + left <= limit
+    } else {
+      after.includes_left() is none
+    }
+  }
+
   // Only a fragment that fails takes others with it.
   claim if succeeds and (source == shell or @open.has(source)) {
     result.cancel == if @open.has(source) { [] } else { [shell] }
@@ -278,6 +293,7 @@ export fn Stitcher.push(edit self, source: SourceId, chunk: [u8]) -> Update fail
   }
 
   edit reading = @open.get(source) else fail NotOpen { source }
+  proof includes_are_limited(reading.scanner.reading([]), chunk)
   var tokens = List<Token>(), update = Update {}
   @open_size.subtract(reading.size())
   problem = reading.read(chunk, edit tokens)

@@ -94,6 +94,8 @@ spec fn Source.weight(self) -> Int { @lineage.url().size + @fallback.size + @sca
 // What's found in a source's next chunk.
 spec fn Source.reading(self, chunk: [u8]) -> Reading { @scanner.reading([]).read(chunk) }
 
+spec fn Source.includes_left(self) -> Size? { @scanner.reading([]).includes_left }
+
 spec fn Source.can_take(self, chunk: [u8]) -> Bool {
   chunk.size <= (@allowance else chunk.size) and not @reading(chunk).is_broken
 }
@@ -128,6 +130,8 @@ spec fn url_to_request(include: Include, parent: Lineage, options: Options) -> T
 spec data Wanted { url: Text, fallback: List<u8> }
 
 spec fn wanted_in(marks: [Mark], parent: Lineage, options: Options) -> [Wanted] {
+  claim result.size <= include_count(marks)
+
   last = marks.last() else return []
   earlier = wanted_in(marks[..marks.size - 1], parent, options)
   if last is :include(include) and url_to_request(include, parent, options) is some(url) {

@@ -36,6 +36,8 @@ pub spec fn marks_of(tokens: [Token]) -> [Mark] {
 
 pub spec fn as_text(bytes: [u8]) -> [Mark] { bytes.map(byte => Mark.byte(byte)) }
 
+pub spec fn include_count(marks: [Mark]) -> Int { marks.count(mark => mark is :include(_)) }
+
 pub spec fn Reading.read(self, bytes: [u8]) -> Reading {
   decreases bytes.size
 
@@ -105,6 +107,31 @@ pub proof fn cuts_make_no_difference(start: Reading, first: [u8], second: [u8]) 
 
   reads_in_turn(start, first, second)
   keeps_earlier_marks(halfway.marks, Reading { ..halfway, marks: [] }, second)
+}
+
+// A limit on includes only breaks a source that has more than that. Any other reads just as it
+// would with no limit, and each of its includes is counted.
+pub proof fn includes_are_limited(start: Reading, bytes: [u8]) {
+  end = start.read(bytes)
+  unlimited = Reading { ..start, includes_left: none }.read(bytes)
+  found = include_count(unlimited.marks) - include_count(start.marks)
+  claim found >= 0 and unlimited.includes_left is none
+  claim if start.includes_left is some(limit) {
+    if found > limit {
+      end.is_broken
+    } else {
+      Reading { ..end, includes_left: none } == unlimited
+        and end.includes_left is some(left)
+        and left == limit - found
+    }
+  }
+
+  decreases bytes.size
+
+  if bytes.size > 0 and not start.is_broken {
+    includes_are_limited(start.step(bytes[0]), bytes[1..])
+    includes_are_limited(Reading { ..start, includes_left: none }.step(bytes[0]), bytes[1..])
+  }
 }
 
 // Text with no tag in it is never lost, changed or refused. At most an opener's worth is held back.
