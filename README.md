@@ -62,24 +62,42 @@ that has ended or was canceled fails with `NotOpen`, and does nothing.
 | `max_url_bytes` | 16 KiB | The include gets its fallback |
 | `max_depth` | 32 | The include gets its fallback |
 
-A fragment is held until it has finished, and the awaited one is never paused. So on top of
-`buffer_bytes`, a page may hold one whole fragment for each level of includes that it's waiting in.
-
-**No option limits the number of includes,** and each takes far more memory than its tag. A 64 MiB
-fragment of nothing but tags took 1 GB, or 370 MB when its fetches were refused. With tags that were
-relative to a 16 KiB URL, just 1 MiB took 1.5 GB. So push large bodies in chunks, even from a cache,
-and limit how many fetches a page may make. Refuse a fetch by `abandon`.
-
-The proxy also has to decide which hosts and schemes it will fetch, and time out slow fetches, not
-counting the time that they're paused. If its client is slow, it stops pushing.
-
 [hosts/rust](hosts/rust/src/lib.rs) is a small threaded proxy to start from. It has no timeouts, and
-makes a page's first 1,000 fetches, so beyond that, which fragments get their fallbacks depends on
-which tags arrive first. Its command assembles a page from a folder:
+makes a page's first 1,000 fetches, counting the shell's and any that it cancels. Beyond that, which
+fragments get their fallbacks depends on which tags arrive first. Its command assembles a page from a
+folder:
 
 ```sh
 cargo run --quiet --manifest-path hosts/rust/Cargo.toml -- hosts/rust/site index.html
 ```
+
+## What bounds memory
+A fragment is held until it has finished, and the awaited one is never paused. So on top of
+`buffer_bytes`, a page may hold one whole fragment for each level of includes that it's waiting in, up to
+`max_depth`. Each has at most `max_fragment_bytes` of its own, and `max_fragment_includes` open includes.
+An open include takes under 1 KB and two copies of its URL, which `max_url_bytes` limits.
+
+These are a whole process's peaks, with the default options. The awaited fragment was nothing but
+`<esi:include src="a"/>`, pushed in 16 KiB chunks.
+
+| Fragment | Requests | Memory | Result |
+|-|-|-|-|
+| 64 MiB | 744 | 3 MB | Its fallback, on the second push |
+| 1 MiB, in a folder whose name is 16,000 bytes | 744 | 50 MB | Its fallback, on the second push |
+
+The limits are for each fragment, so they multiply. In that long folder, 32 nested fragments with 1,000
+includes each were all accepted, and took 1 GB. With short URLs they took 23 MB. As many
+levels of the largest fragments would hold 2 GiB. So lower the limits to what your pages need.
+
+## What's left to the proxy
+- Limit how many fetches a page may make in all, and how many pages are served at once. Refuse a fetch
+  by `abandon`.
+- Push large bodies in chunks, even from a cache. The shell may have any number of includes, and all
+  those in a chunk are requested before it can be paused.
+- Stop reading a paused source, since what's pushed to it is still held. If the client is slow, stop
+  pushing altogether.
+- Decide which hosts and schemes to fetch, and time out slow fetches, not counting the time that they're
+  paused.
 
 ## What's proved
 These hold for a new page, and for every call on it, in any order. The claims are in
