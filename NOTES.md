@@ -1,12 +1,16 @@
 # Notes
 
 ## Open questions about the spec
-None.
+- Is a `src` that isn't UTF-8 refused, or an attribute that can't be read? It's taken as refused, like any
+  other that names no valid URL, so its `alt` is tried.
+- Is an `<esi:remove>` in a fallback a removed part, of which no byte may be sent? It's taken not to be,
+  since a fallback is sent exactly as written. So a visitor can see it, and an `<esi:comment>` too.
 
 ## Rules that must always hold
 1. The page comes out in document order, whichever fragment finishes first and however the bytes are
    cut into chunks.
-2. A failed fragment contributes its fallback, and none of its own bytes or those of what it includes.
+2. A failed fragment gives way to its backup or its fallback, and contributes none of its own bytes or
+   those of what it includes.
 3. A fragment that would include itself, directly or through others, is never requested again.
 4. The source that the output is waiting on is never paused.
 5. When the buffers are full, every other source is paused.
@@ -17,34 +21,53 @@ None.
 8. A query's parameters reach the origin as the template wrote them. Only a numeric reference, or a
    named one that ends in `;`, is decoded.
 9. No fragment has more of its own includes requested than `max_fragment_includes`. One with too many
-   gives its fallback and none of its bytes, however it's cut into chunks and whichever source finishes
-   first.
+   fails, however it's cut into chunks and whichever source finishes first. A tag counts once, even if
+   both its URLs are requested.
+10. An include gives exactly one of its `src`'s fragment, its `alt`'s fragment and its fallback: the first
+    that doesn't fail. Its `alt` is requested at most once, and only after its `src` has failed or been
+    refused.
+11. No byte of a removed part is sent, and nothing in it is requested, however the source is cut into
+    chunks and wherever it ends.
 
 ## Other rules
 - An include tag is ESI's `<esi:include src="…"/>`, and its fallback is what stands between
-  `<esi:include src="…">` and `</esi:include>`. No other part of ESI is read, so `alt` and `onerror` have
-  no effect.
+  `<esi:include src="…">` and `</esi:include>`. Its `alt` names its backup.
+- A backup is requested as a new source, by the very call in which the `src` fails or is refused. If it
+  fails too, both are logged, the `src` first. A fragment that's canceled gets no backup.
+- An `alt` is decoded, resolved and refused as a `src` in the same tag would be, but only once it's needed.
+  It may name the URL that failed. One that's given twice is ignored.
+- A removed part is an `<esi:remove>` or an `<esi:comment>`. It closes itself, or runs through the first
+  end tag of its own name. Its attributes are ignored, and nothing inside it is read as a tag.
+- All of a removed part counts toward `max_fragment_bytes`. Only its start tag counts toward
+  `max_tag_bytes`, or as buffered bytes, and only until that tag has been read.
+- `<!--esi` begins a hidden block if white space or `<` follows it. The block ends at the first `-->` in
+  the same source that's outside any include or removed part, or else with the source. Just those two
+  markers are dropped. Inside a block `<!--esi` is text, and outside one `-->` is.
 - None of a fragment is sent until it has ended, since it could still fail. Only the shell streams
   straight through.
 - The awaited source can't be paused, so the proxy sets limits on a fragment's size and its number of
   includes, a tag's size, a URL's size and the depth of includes.
 - `max_fragment_includes` counts the complete tags in one fragment's own bytes, whether they're requested
   or get their fallbacks at once. It may be 0, and doesn't apply to the shell.
-- The push that takes a fragment beyond a limit requests nothing, and cancels the fragment and whatever
-  is still open inside it. If it fails the fragment for several reasons, `failures` gives just one.
+- The push that takes a fragment beyond a limit requests nothing but its backup, and cancels the fragment
+  and whatever is still open inside it. If it fails the fragment for several reasons, `failures` gives
+  just one.
 - The shell has no fallback. If it fails, what came before is still assembled, and the page then ends as
   truncated.
 - A tag's name is in lowercase, and its attributes are quoted. It counts wherever it stands, even in an
-  HTML comment or a script. Anything else passes through unchanged, including a stray `</esi:include>`.
-- An include gets its fallback at once if it has no `src`, has two, has attributes that can't be read,
-  or names no valid URL. A tag that closes itself has an empty fallback.
-- A fallback is sent as it's written, and can't hold an include, even if it would never be needed.
+  HTML comment or a script. Anything else passes through unchanged, including a stray end tag.
+- An include gets its fallback at once if it has no `src`, has two, or has attributes that can't be read,
+  whatever its `alt`. A tag that closes itself has an empty fallback.
+- A fallback is sent as it's written, with any markup in it. It can't hold an include, even if it would
+  never be needed.
 - A tag is broken if it's never closed, is too long or has an include in its fallback. That fails its
   source: a fragment gets its own fallback, and the shell ends just before the tag.
-- A tag that lacks a quote or its `>` runs on into the page. So a tag also counts as never closed if
-  there's an `<esi:include` among its attributes, or any `<` when it has no `src` that can be read.
-- If a source's last bytes could be the start of a tag, from `<` up to a bare `<esi:include`, they're
-  text if it finishes there, and are dropped if it breaks off.
+- A tag that lacks a quote or its `>` runs on into the page. So an include also counts as never closed
+  if there's an `<esi:include` among its attributes, or any `<` when it has no `src` that can be read. A
+  removed part's start tag does only if its attributes can't be read and have a `<` among them.
+- If a source's last bytes could be the start of a tag or a marker, they're text if it finishes there, and
+  are dropped if it breaks off. That's from `<` up to a bare name such as `<esi:remove`, or up to
+  `<!--esi` outside a hidden block, and `-` or `--` inside one.
 - A named reference in a `src` is one of HTML's names, whole, with its `;`. A numeric one is read as in
   HTML, so it needs no `;`. Any other `&` stays as written, and nothing is decoded twice. A character
   that a URL can't hold, such as a space, is percent-encoded.
@@ -57,5 +80,6 @@ None.
 - A fragment that's included twice is requested twice.
 - Bytes that are pushed to a paused source are accepted, and it may finish or fail while it's paused.
 - A requested include counts as 512 buffered bytes, besides its content, until it has ended and the
-  output has reached it. While a source is arriving, its URL, its fallback and any tag that it's in the
-  middle of count too.
+  output has reached it, and a backup adds no second 512. While a source is arriving, its URL, its
+  fallback and any tag that it's in the middle of count too. So does the `alt` of a `src` that's arriving,
+  at its written length.
