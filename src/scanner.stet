@@ -4,8 +4,9 @@ part scanner/grammar, scanner/lemmas
 
 must only panic explicitly
 
-// `src` is as it was written, or none if the tag has no `src` that can be read.
-pub data Include { src: Text?, fallback: List<u8> }
+// `src` is as it was written, or none if the tag has no `src` that can be read. `alt` is as it
+// was written too, and needn't be UTF-8. Only a tag with just one of each has an `alt`.
+pub data Include { src: Text?, alt: List<u8>? = none, fallback: List<u8> }
 pub type Token = text(List<u8>) | include(Include)
 
 // Why a source can't be read past a tag: there's no telling where it ends, or it's one too many.
@@ -146,15 +147,29 @@ fn add_text(edit tokens: List<Token>, bytes: [u8]) {
 // replace all of that with a fallback would quietly lose a part of the page.
 fn read_include(start_tag: [u8], fallback: [u8]) -> Include fails BrokenTag {
   attributes = start_tag.strip_prefix(opener) else panic("a start tag begins with its name")
-  src = find_src(attributes)
+  (src, alt) = find_urls(attributes)
   if attributes.contains(opener) or (src is none and attributes.has('<')) { fail :unclosed }
-  Include { src, fallback }
+  Include { src, alt, fallback }
 }
 
-// Returns none unless there's exactly one `src`, and all the attributes have the form name="value"
-// or name='value'.
-fn find_src(attributes: [u8]) -> Text? {
-  var src: Text? = none, rest = attributes.trim()
+// Returns an include's `src` and its `alt`.
+fn find_urls(attributes: [u8]) -> (Text?, List<u8>?) {
+  found = read_attributes(attributes) else return (none, none)
+  :once(src) = found.src else return (none, none)
+  :once(alt) = found.alt else return (src.utf8(), none)
+  (src.utf8(), alt)
+}
+
+type Attribute = missing | once([u8]) | repeated
+data Attributes { src: Attribute = :missing, alt: Attribute = :missing }
+
+fn Attribute.given(self, value: [u8]) -> Attribute {
+  if self is :missing { :once(value) } else { :repeated }
+}
+
+// Returns none unless all the attributes have the form name="value" or name='value'.
+fn read_attributes(attributes: [u8]) -> Attributes? {
+  var found = Attributes {}, rest = attributes.trim()
   while not rest.is_empty() {
     (before, after) = rest.cut('=')
     name = before.trim_end()
@@ -166,10 +181,9 @@ fn find_src(attributes: [u8]) -> Text? {
     (value, tail) = quoted[1..].cut(quote)
     rest = (try tail).trim_start()
 
-    if name != "src" { continue }
-    if src is not none { return none }
-    src = try value.utf8()
+    if name == "src" { found.src = found.src.given(value) }
+    if name == "alt" { found.alt = found.alt.given(value) }
   }
 
-  src
+  found
 }

@@ -57,6 +57,8 @@ test "a tag whose src can't be read still has its fallback" {
     ` src="/x" defer`,
     ` a b="c" src="/x"`,
     ` ="c" src="/x"`,
+    ` src="/x" alt="/z" src="/y"`,
+    ` src="/x" alt="/z" defer`,
   )
 
   expect scan("<esi:include{attributes}>f</esi:include>") == Scan { tokens: [include(none, "f")] }
@@ -65,6 +67,18 @@ test "a tag whose src can't be read still has its fallback" {
 test "text needn't be UTF-8, but a src must" {
   source = concat([[0xff], "<esi:include src='", [0xff], "'>", [0xfe], "</esi:include>"])
   expect scan(source) == Scan { tokens: [text([0xff]), include(none, [0xfe])] }
+}
+
+test "an alt is kept as it was written, even if it isn't UTF-8" {
+  alt: List<u8> = each(copy "/y?a&amp;b".bytes, [], [0xff])
+  (before, after) = each((" src='/x'", ""), ("", " src='/x'"))
+  expect scan(concat(["<esi:include{before} alt='", alt, "'{after}/>"]))
+    == Scan { tokens: [:include(Include { src: "/x", alt, fallback: [] })] }
+}
+
+test "an alt that's given more than once is ignored" {
+  alts = " alt='/y'".repeat(each(2, 3))
+  expect scan("<esi:include src='/x'{alts}/>") == Scan { tokens: [include("/x")] }
 }
 
 test "what only looks like a tag is text" {

@@ -86,7 +86,7 @@ spec fn Reading.with_include(self, fallback: [u8]) -> Reading {
 
   is_whole = opener.size < @held.size <= Size.max_items()
   attributes = if is_whole { @held[opener.size..@held.size - 1] } else { [] }
-  src = find_src(attributes)
+  (src, alt) = find_urls(attributes)
   if attributes.contains(if src is none { "<" } else { opener }) {
     return Reading { ..self, is_broken: true }
   }
@@ -95,7 +95,7 @@ spec fn Reading.with_include(self, fallback: [u8]) -> Reading {
   Reading {
     max_tag_bytes: @max_tag_bytes,
     includes_left: if @includes_left is some(left) { Size.of(left - 1) } else { none },
-    marks: @marks + [Mark.include(Include { src, fallback })],
+    marks: @marks + [Mark.include(Include { src, alt, fallback })],
   }
 }
 
