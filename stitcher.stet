@@ -653,7 +653,7 @@ fn Stitcher.close_failed(edit self, source: SourceId, reason: Reason, edit updat
     return
   }
 
-  dropped = @assembly.reject(source, failed.fallback)
+  dropped = @assembly.reject(source, :text(failed.fallback))
   prove if (old self).is_linked() {
     every other: SourceId {
       if dropped.has(other) {

@@ -1,8 +1,9 @@
 // Puts the pieces of a page in document order.
 //
 // The shell's pieces join a queue. A fragment's collect in a draft, which the output never reads,
-// until the fragment is settled: as its draft if it finished, or as its fallback if it failed. When
-// a settled fragment's slot reaches the front of the queue, its pieces take the slot's place.
+// until the fragment is settled: as its draft if it finished, or as its backup or its fallback if
+// it failed. When a settled fragment's slot reaches the front of the queue, its pieces take the
+// slot's place.
 
 import ./tally { Tally }
 
@@ -13,8 +14,13 @@ pub type SourceId = distinct Int
 
 pub const shell = SourceId(0)
 
-// A slot is where a fragment goes.
-pub type Piece = text(List<u8>) | slot(SourceId)
+pub type Piece =
+  | text(List<u8>)
+  // Where a fragment goes.
+  | slot(SourceId)
+  // A slot that fills the slot of a failed fragment. It has no size, so an include counts just
+  // once.
+  | backup(SourceId)
 
 // About what it takes to keep track of a fragment. Without it, a shell made of nothing but include
 // tags would never fill the buffers.
@@ -24,6 +30,7 @@ fn Piece.size(self) -> Size {
   match self {
     :text(bytes) => bytes.size
     :slot(_) => slot_size
+    :backup(_) => 0
   }
 }
 
@@ -41,13 +48,17 @@ pub type Assembly {
 
 pub spec fn are_newer(pieces: [Piece], parent: SourceId) -> Bool {
   every piece in pieces {
-    if piece is :slot(child) { child > parent }
+    if piece is :slot(child) | :backup(child) { child > parent }
   }
 }
 
 // What pieces count for in the buffers, by the rule in NOTES.md.
 spec fn weight(pieces: [Piece]) -> Int {
-  pieces.sum(piece => if piece is :text(bytes) { bytes.size } else { 512 })
+  pieces.sum(piece => match piece {
+    :text(bytes) => bytes.size
+    :slot(_) => 512
+    :backup(_) => 0
+  })
 }
 
 pub spec fn Assembly.total_weight(self) -> Int {
@@ -68,7 +79,7 @@ pub spec fn Assembly.unfilled(self, fragment: SourceId) -> Int {
 }
 
 pub spec fn slots_in(pieces: [Piece], fragment: SourceId) -> Int {
-  pieces.count(piece => piece is :slot(other) and other == fragment)
+  pieces.count(piece => piece is :slot(other) | :backup(other) and other == fragment)
 }
 
 // What each fragment turns out to contribute to the page. The claims hold for every such outcome
@@ -79,7 +90,7 @@ pub type Outcome = Map<SourceId, List<u8>>
 pub spec fn rendered(pieces: [Piece], outcome: Outcome) -> [u8] {
   pieces.flat_map(piece => match piece {
     :text(bytes) => bytes
-    :slot(fragment) => outcome.get(fragment) else []
+    :slot(fragment) | :backup(fragment) => outcome.get(fragment) else []
   })
 }
 
@@ -111,7 +122,7 @@ pub fn Assembly.size(self) -> Size { @held.bytes }
 // Adds a piece to the end of the shell, or of a fragment that isn't settled yet. Text joins the
 // text before it, so that tiny chunks take no more memory than large ones.
 pub fn Assembly.add(edit self, source: SourceId, take piece: Piece) {
-  proved require if piece is :slot(child) { child > source }
+  proved require piece is :text(_) or (piece is :slot(child) and child > source)
   claim every outcome: Outcome {
     if source == shell {
       @rest(outcome) == (old self).rest(outcome) + rendered([piece], outcome)
@@ -153,18 +164,21 @@ pub fn Assembly.accept(edit self, fragment: SourceId) {
   @settled[fragment] = @drafts.swap_remove(fragment) else []
 }
 
-// Settles a fragment as its fallback. Returns the fragments that were inside it, at any depth,
-// which are forgotten too.
-pub fn Assembly.reject(edit self, fragment: SourceId, take fallback: List<u8>) -> List<SourceId> {
-  proved require not @settled.has(fragment)
-  claim @settled.get(fragment) is some([:text(bytes)]) and bytes == fallback
+// Settles a fragment as its backup or its fallback. Returns the fragments that were inside it, at
+// any depth, which are forgotten too.
+pub fn Assembly.reject(edit self, fragment: SourceId, take substitute: Piece) -> List<SourceId> {
+  proved require not @settled.has(fragment) and are_newer([substitute], fragment)
+  claim @settled.get(fragment) is some([only]) and only == substitute
   claim every other: SourceId {
     @drafts.has(other) == ((old @drafts).has(other) and other != fragment and not result.has(other))
   }
 
   claim every inside in result { inside > fragment }
   claim every outcome: Outcome {
-    if (old self).fits(outcome) and (outcome.get(fragment) else []) == fallback { @fits(outcome) }
+    if (old self).fits(outcome)
+        and (outcome.get(fragment) else []) == rendered([substitute], outcome) {
+      @fits(outcome)
+    }
   }
 
   claim every other: SourceId {
@@ -172,7 +186,8 @@ pub fn Assembly.reject(edit self, fragment: SourceId, take fallback: List<u8>) -
   }
 
   claim every other: SourceId {
-    @slots(other) == (old self).slots(other) - result.count_of(other)
+    @slots(other)
+        == (old self).slots(other) - result.count_of(other) + slots_in([substitute], other)
       and @settled.has(other)
         == (other == fragment or ((old @settled).has(other) and not result.has(other)))
   }
@@ -200,14 +215,14 @@ pub fn Assembly.reject(edit self, fragment: SourceId, take fallback: List<u8>) -
     }
 
     @held.subtract(piece.size())
-    :slot(child) = piece else continue
+    (:slot(child) | :backup(child)) = piece else continue
     inside.push(child)
     if @drafts.swap_remove(child) is some(pieces) { dropped.append(pieces) }
     if @settled.swap_remove(child) is some(pieces) { dropped.append(pieces) }
   }
 
-  @held.add(fallback.size)
-  @settled[fragment] = [:text(fallback)]
+  @held.add(substitute.size())
+  @settled[fragment] = [substitute]
   inside
 }
 
@@ -250,6 +265,11 @@ pub fn Assembly.take_ready(edit self) -> List<u8> {
 
         @held.subtract(slot_size)
         prepend(edit @queue, pieces)
+      }
+      // The slot that it filled has just gone, so now it's the one that counts.
+      :backup(fragment) => {
+        @held.add(slot_size)
+        @queue.push_front(:slot(fragment))
       }
     }
   }

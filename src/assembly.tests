@@ -1,6 +1,7 @@
 const a = SourceId(1)
 const b = SourceId(2)
 const c = SourceId(3)
+const d = SourceId(4)
 
 fn Assembly.add_text(edit self, source: SourceId, text: [u8]) { @add(source, :text(text)) }
 
@@ -45,7 +46,30 @@ test "the output stops at the first fragment that isn't settled" {
 test "a rejected fragment leaves only its fallback, and nothing of what was inside it" {
   var assembly = page()
   if each(true, false) { assembly.accept(c) }
-  expect assembly.reject(a, copy "sorry".bytes) == [c]
+  expect assembly.reject(a, :text("sorry")) == [c]
+  assembly.accept(b)
+  expect assembly.take_ready() == "<sorry|b>"
+  expect assembly == Assembly()
+}
+
+test "a backup takes a rejected fragment's place, and the two count as one slot" {
+  var assembly = page()
+  expect assembly.reject(a, :backup(d)) == [c]
+  expect assembly.size() == 4 + 2 * slot_size
+  expect assembly.take_ready() == "<" and assembly.awaited() == d
+  expect assembly.size() == 3 + 2 * slot_size
+  assembly.add_text(d, "d")
+  assembly.accept(d)
+  assembly.accept(b)
+  expect assembly.take_ready() == "d|b>"
+  expect assembly == Assembly()
+}
+
+test "a backup is forgotten with the fragment that its include is in" {
+  var assembly = page()
+  _ = assembly.reject(c, :backup(d))
+  assembly.add_text(d, "d")
+  expect assembly.reject(a, :text("sorry")) == [c, d]
   assembly.accept(b)
   expect assembly.take_ready() == "<sorry|b>"
   expect assembly == Assembly()
@@ -65,7 +89,7 @@ test "the size counts what's held, in drafts and settled fragments too" {
   assembly.accept(b)
   _ = assembly.take_ready()
   expect assembly.size() == 6 + 3 * slot_size
-  _ = assembly.reject(a, copy "sorry".bytes)
+  _ = assembly.reject(a, :text("sorry"))
   expect assembly.size() == 8 + 2 * slot_size
 }
 
