@@ -8,7 +8,7 @@ pub module
 part src/terms, proofs/stitcher
 
 import ./src/address
-import ./src/assembly { Assembly, Outcome, rendered }
+import ./src/assembly { Assembly, Outcome, Piece, rendered }
 import ./src/lineage { Lineage }
 import ./src/scanner {
   BrokenTag, Include, Mark, Reading, Scanner, Token, as_text, include_count, includes_are_limited,
@@ -72,7 +72,7 @@ pub data Failure { url: Text, reason: Reason }
 
 pub table Reason    | description: Str {
   fetch_failed      | "the fetch failed"
-  bad_src           | "an include has no usable src"
+  bad_src           | "an include's src or alt isn't usable"
   circular          | "the include is circular"
   unclosed_tag      | "an include tag is never closed"
   nested_tag        | "a fallback has an include tag in it"
@@ -110,16 +110,24 @@ NotOpen is Shown {
   fn text(self) -> Text { "source {Int(@source)} isn't open" }
 }
 
+// An include's `alt`, as it was written. `parent` is the document that has the tag, which may have
+// finished by the time that the backup is needed.
+type Backup { alt: List<u8>, parent: Lineage }
+
 // A source that's still arriving.
 type Source {
   lineage: Lineage,
   scanner: Scanner,
+  // What to try if it fails. A backup has none of its own.
+  backup: Backup?,
   fallback: List<u8>,
   // How many more bytes it may deliver, or none for the shell.
   allowance: Size?,
 }
 
-fn Source.size(self) -> Size { @lineage.url().size + @scanner.size() + @fallback.size }
+fn Source.size(self) -> Size {
+  @lineage.url().size + @scanner.size() + (@backup?.alt.size else 0) + @fallback.size
+}
 
 // Adds the tokens that the chunk completes. Returns why the source has failed, if it has.
 fn Source.read(edit self, chunk: [u8], edit tokens: List<Token>) -> Reason? {
@@ -130,7 +138,7 @@ fn Source.read(edit self, chunk: [u8], edit tokens: List<Token>) -> Reason? {
     marks_of(tokens) == (old self).reading(chunk).marks
   }
 
-  claim @lineage == old @lineage and @fallback == old @fallback
+  claim @lineage == old @lineage and @backup == old @backup and @fallback == old @fallback
   claim (@allowance is none) == (old @allowance is none)
 
   if @allowance is some(left) {
@@ -201,7 +209,7 @@ export fn Stitcher.new(page_url: Str, options: Options = Options {}) -> Stitcher
     throttle: Throttle(options.buffer_bytes),
   }
 
-  page.begin(shell, Lineage(url), [])
+  page.begin(shell, Lineage(url), none, [])
 
   // This step keeps the proof quick.
   prove page.open.get(shell) is some(source) and source.lineage.has(source.lineage.url())
@@ -228,8 +236,6 @@ export fn Stitcher.push(edit self, source: SourceId, chunk: [u8]) -> Update fail
   claim if succeeds and (old @open).get(source) is some(before) {
     if source == shell or @open.has(source) {
       @has_placed(old self, source, before.reading(chunk).marks, before.lineage, result)
-    } else {
-      result.fetch.is_empty()
     }
   }
 
@@ -258,7 +264,7 @@ export fn Stitcher.push(edit self, source: SourceId, chunk: [u8]) -> Update fail
     if @open.has(source) {
       if (old @assembly).is_drained() { result.output.is_empty() }
     } else {
-      @falls_back(old self, source, result)
+      @gives_way(old self, source, result)
     }
   }
 
@@ -287,9 +293,15 @@ export fn Stitcher.push(edit self, source: SourceId, chunk: [u8]) -> Update fail
     @shell_failure == old @shell_failure
   }
 
-  // Nothing is requested that the source is itself a part of.
-  claim if succeeds and (old @open).get(source) is some(parent) {
-    every request in result.fetch { not parent.lineage.has(request.url) }
+  // Nothing is requested that the document with the tag is itself a part of.
+  claim if succeeds and (old @open).get(source) is some(before) {
+    every request in result.fetch {
+      if source == shell or @open.has(source) {
+        not before.lineage.has(request.url)
+      } else {
+        before.backup is some(backup) and not backup.parent.has(request.url)
+      }
+    }
   }
 
   edit reading = @open.get(source) else fail NotOpen { source }
@@ -321,22 +333,23 @@ export fn Stitcher.finish(edit self, source: SourceId) -> Update fails NotOpen {
   claim fails == not (old @open).has(source)
   claim if fails { identical(self, old self) } else { @is_told_by(result, old self) }
   claim if succeeds { @spares_others(old self, source, result) }
-  claim if succeeds {
-    @opens_only_requested(old self, result) and result.fetch.is_empty()
-  }
+  claim if succeeds { @opens_only_requested(old self, result) }
 
   // The page goes on with what the fragment delivered in its place, unless it ended inside a tag.
   claim if succeeds and source != shell and (old @open).get(source) is some(ended) {
     if ended.scanner.finish() returns tail {
-      not @open.has(source) and result.cancel.is_empty() and every outcome: Outcome {
-        if (old @assembly).fits(outcome)
-            and (outcome.get(source) else [])
-              == rendered((old @assembly).draft(source), outcome) + tail {
-          @continues(old self, result, outcome)
+      not @open.has(source)
+        and result.cancel.is_empty()
+        and result.fetch.is_empty()
+        and every outcome: Outcome {
+          if (old @assembly).fits(outcome)
+              and (outcome.get(source) else [])
+                == rendered((old @assembly).draft(source), outcome) + tail {
+            @continues(old self, result, outcome)
+          }
         }
-      }
     } else {
-      @falls_back(old self, source, result)
+      @gives_way(old self, source, result)
     }
   }
 
@@ -350,7 +363,7 @@ export fn Stitcher.finish(edit self, source: SourceId) -> Update fails NotOpen {
   }
 
   claim if succeeds and source == shell {
-    result.cancel.is_empty()
+    result.cancel.is_empty() and result.fetch.is_empty()
   } else {
     @shell_failure == old @shell_failure
   }
@@ -386,21 +399,20 @@ export fn Stitcher.finish(edit self, source: SourceId) -> Update fails NotOpen {
   @conclude(update)
 }
 
-// Says that a source couldn't be fetched, or broke off. A fragment is replaced by its fallback. The
-// shell has none, so the page ends where the shell did.
+// Says that a source couldn't be fetched, or broke off. A fragment is replaced by its backup, or
+// else its fallback. The shell has neither, so the page ends where the shell did.
 export fn Stitcher.abandon(edit self, source: SourceId) -> Update fails NotOpen {
   claim fails == not (old @open).has(source)
   claim if fails { identical(self, old self) } else { @is_told_by(result, old self) }
   claim if succeeds { @spares_others(old self, source, result) }
-  claim if succeeds {
-    @opens_only_requested(old self, result) and result.fetch.is_empty()
-  }
+  claim if succeeds { @opens_only_requested(old self, result) }
 
-  claim if succeeds and source != shell { @falls_back(old self, source, result) }
+  claim if succeeds and source != shell { @gives_way(old self, source, result) }
   claim if succeeds and source == shell {
     @ends_shell(old self, [], result)
       and @shell_failure == :fetch_failed
       and result.cancel.is_empty()
+      and result.fetch.is_empty()
   } else {
     @shell_failure == old @shell_failure
   }
@@ -558,6 +570,7 @@ fn Stitcher.place_include(edit self, parent: SourceId, take include: Include, ed
         and @last_id == old @last_id + 1
         and @open.get(SourceId(@last_id)) is some(child)
         and child.lineage.is_child(outer.lineage, url)
+        and child.backup == backup_to_keep(include, outer.lineage, @options)
         and child.fallback == include.fallback
         and child.is_unread(@options, is_shell: false)
         and every outcome: Outcome {
@@ -572,26 +585,63 @@ fn Stitcher.place_include(edit self, parent: SourceId, take include: Include, ed
   }
 
   including = @open.get(parent) else panic("only an open source is read")
-  lineage = admit(including.lineage, include, @options) catch refusal {
-    update.failures.push(refusal)
-    return @assembly.add(parent, :text(include.fallback))
-  }
+  choice = choose(including.lineage, include, @options, edit update.failures)
+    else return @assembly.add(parent, :text(include.fallback))
 
-  @last_id = Size.of(@last_id + 1) else panic("a page has fewer than 2^56 includes")
-  source = SourceId(@last_id)
-  update.fetch.push(Request { source, url: lineage.url() })
-  @begin(source, lineage, include.fallback)
+  source = @new_id()
+  update.fetch.push(Request { source, url: choice.lineage.url() })
+  @begin(source, choice.lineage, choice.backup, include.fallback)
   @assembly.add(parent, :slot(source))
 }
 
-// Decides whether an include is fetched.
-fn admit(parent: Lineage, include: Include, options: Options) -> Lineage fails Failure {
-  claim succeeds == (url_to_request(include, parent, options) is not none)
-  claim if succeeds {
-    url_to_request(include, parent, options) is some(url) and result.is_child(parent, url)
+fn Stitcher.new_id(edit self) -> SourceId {
+  @last_id = Size.of(@last_id + 1) else panic("a page makes fewer than 2^56 requests")
+  SourceId(@last_id)
+}
+
+// The fragment to fetch for an include, and what's left to try if it fails.
+type Choice { lineage: Lineage, backup: Backup? }
+
+// Returns none if the include gets its fallback at once.
+fn choose(
+  parent: Lineage,
+  include: Include,
+  options: Options,
+  edit failures: List<Failure>,
+) -> Choice? {
+  claim if url_to_request(include, parent, options) is some(url) {
+    result is some(choice)
+      and choice.lineage.is_child(parent, url)
+      and choice.backup == backup_to_keep(include, parent, options)
+  } else {
+    result is none
   }
 
-  written = include.src else fail Failure { url: parent.url(), reason: :bad_src }
+  backup = if include.alt is some(alt) { some(Backup { alt, parent }) } else { none }
+  lineage = admit(parent, include.src, options) catch refusal {
+    failures.push(refusal)
+    return Choice { lineage: try admit_backup(backup, options, edit failures), backup: none }
+  }
+
+  Choice { lineage, backup }
+}
+
+fn admit_backup(backup: Backup?, options: Options, edit failures: List<Failure>) -> Lineage? {
+  needed = try backup
+  admit(needed.parent, needed.alt.utf8(), options) catch refusal {
+    failures.push(refusal)
+    return none
+  }
+}
+
+// Decides whether a `src` or an `alt` is fetched.
+fn admit(parent: Lineage, attribute: Str?, options: Options) -> Lineage fails Failure {
+  claim succeeds == (admitted_url(attribute, parent, options) is not none)
+  claim if succeeds {
+    admitted_url(attribute, parent, options) is some(url) and result.is_child(parent, url)
+  }
+
+  written = attribute else fail Failure { url: parent.url(), reason: :bad_src }
   url = address.of_include(parent.url(), written)
     else fail Failure { url: parent.url(), reason: :bad_src }
 
@@ -602,7 +652,13 @@ fn admit(parent: Lineage, include: Include, options: Options) -> Lineage fails F
   child
 }
 
-fn Stitcher.begin(edit self, source: SourceId, take lineage: Lineage, take fallback: List<u8>) {
+fn Stitcher.begin(
+  edit self,
+  source: SourceId,
+  take lineage: Lineage,
+  take backup: Backup?,
+  take fallback: List<u8>,
+) {
   proved require not @open.has(source)
     and not @assembly.settled.has(source)
     and 0 <= Int(source) <= @last_id
@@ -610,7 +666,7 @@ fn Stitcher.begin(edit self, source: SourceId, take lineage: Lineage, take fallb
   allowance = if source == shell { none } else { some(@options.max_fragment_bytes) }
   max_includes = if source == shell { none } else { some(@options.max_fragment_includes) }
   scanner = Scanner(@options.max_tag_bytes, max_includes)
-  opened = Source { lineage, scanner, fallback, allowance }
+  opened = Source { lineage, scanner, backup, fallback, allowance }
   @open_size.add(opened.size())
   @open[source] = opened
   @throttle.add(source)
@@ -625,15 +681,20 @@ fn Stitcher.close(edit self, source: SourceId) -> Source {
 
 fn Stitcher.close_failed(edit self, source: SourceId, reason: Reason, edit update: Update) {
   claim if (old self).is_linked() { @is_linked() }
-  claim not @open.has(source) and update.fetch == old update.fetch
-  claim @options == old @options and @last_id == old @last_id
-  claim every other, _ in @open { (old @open).has(other) }
-  claim if source != shell and (old @open).get(source) is some(failed) {
-    every outcome: Outcome {
-      if (old @assembly).fits(outcome) and (outcome.get(source) else []) == failed.fallback {
-        @assembly.fits(outcome)
+  claim not @open.has(source) and @options == old @options
+  claim if source == shell {
+    update.fetch == old update.fetch
+      and @last_id == old @last_id
+      and every other, _ in @open { (old @open).has(other) }
+  } else if (old update.fetch).is_empty() and (old @open).get(source) is some(failed) {
+    @opens_only_requested(old self, update)
+      and @requests_backup(failed, update)
+      and every outcome: Outcome {
+        if (old @assembly).fits(outcome)
+            and (outcome.get(source) else []) == failed.substitute(update, outcome) {
+          @assembly.fits(outcome)
+        }
       }
-    }
   }
 
   claim identical(@assembly.queue, old @assembly.queue)
@@ -653,17 +714,23 @@ fn Stitcher.close_failed(edit self, source: SourceId, reason: Reason, edit updat
     return
   }
 
-  dropped = @assembly.reject(source, :text(failed.fallback))
-  prove if (old self).is_linked() {
-    every other: SourceId {
-      if dropped.has(other) {
-        other != source and @assembly.slots(other) == 0
-      } else {
-        @assembly.slots(other) == (old @assembly).slots(other)
-      }
-    }
-  }
+  lineage = admit_backup(failed.backup, @options, edit update.failures)
+    else return @discard(source, :text(failed.fallback), edit update.cancel)
 
+  backup = @new_id()
+  @discard(source, :backup(backup), edit update.cancel)
+  update.fetch.push(Request { source: backup, url: lineage.url() })
+  @begin(backup, lineage, none, failed.fallback)
+}
+
+// Puts a substitute in a failed fragment's place, and cancels whatever is still open inside it.
+fn Stitcher.discard(
+  edit self,
+  fragment: SourceId,
+  take substitute: Piece,
+  edit cancel: List<SourceId>,
+) {
+  dropped = @assembly.reject(fragment, substitute)
   for at, inside in dropped {
     invariant every other: SourceId {
       @is_paused(other) == ((old self).is_paused(other) and @open.has(other))
@@ -671,18 +738,14 @@ fn Stitcher.close_failed(edit self, source: SourceId, reason: Reason, edit updat
 
     invariant every other: SourceId {
       is_dropped = dropped[..at].has(other)
-      identical(
-        @open.get(other),
-        if is_dropped or other == source { none } else { (old @open).get(other) },
-      )
-        and update.cancel.has(other)
-          == ((old update.cancel).has(other)
-            or (is_dropped and other != source and (old @open).has(other)))
+      identical(@open.get(other), if is_dropped { none } else { (old @open).get(other) })
+        and cancel.has(other)
+          == ((old cancel).has(other) or (is_dropped and (old @open).has(other)))
     }
 
     if not @open.has(inside) { continue }
     _ = @close(inside)
-    update.cancel.push(inside)
+    cancel.push(inside)
   }
 }
 

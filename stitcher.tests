@@ -320,3 +320,123 @@ test "a page that includes itself is refused, though its query looks like a refe
   expect page.push(shell, tag(path, "no"))
     == Update { output: "no", failures: [failure(path, :circular)] }
 }
+
+fn backed(src: Str, alt: Str) -> Text {
+  "<esi:include src=\"{src}\" alt=\"{alt}\">no</esi:include>"
+}
+
+// The shell has finished, and the output is waiting on the src of its only include.
+fn page_with_backup(src: Str, alt: Str, options: Options = Options {}) -> Stitcher {
+  var page = Stitcher("{site}/", options)
+  expect page.push(shell, "[{backed(src, alt)}]")
+    == Update { output: "[", fetch: [request(first, src)] }
+  expect page.finish(shell) == Update {}
+  page
+}
+
+test "an alt that isn't needed is never requested or logged" {
+  var page = page_with_backup("/a", each("/b", "/", "https://bad host/"))
+  expect page.push(first, "A") == Update {}
+  expect page.finish(first) == Update { output: "A]" } and page.status() == :complete
+}
+
+test "a failed src gives way to its alt, and a failed alt to the fallback" {
+  alt = each("/b", "/a")
+  var page = page_with_backup("/a", alt)
+  _ = page.push(first, "A")
+  expect page.abandon(first)
+    == Update { fetch: [request(second, alt)], failures: [failure("/a", :fetch_failed)] }
+
+  if each(true, false) {
+    expect page.deliver(second, "B") == "B]"
+  } else {
+    expect page.abandon(second) == Update { output: "no]", failures: [failure(alt, :fetch_failed)] }
+  }
+
+  expect page.status() == :complete
+}
+
+test "a fragment that finishes inside a tag gives way to its alt" {
+  var page = page_with_backup("/a", "/b")
+  _ = page.push(first, "A<esi:include ")
+  expect page.finish(first)
+    == Update { fetch: [request(second, "/b")], failures: [failure("/a", :unclosed_tag)] }
+}
+
+test "a refused src gives way at once, and its alt is decoded and refused as a src is" {
+  var page = new_page()
+  _ = page.deliver(shell, `[<esi:include src="/d/f"/>]`)
+  refusal = failure("/d/f", :circular)
+  if each(true, false) {
+    expect page.push(first, backed("f", "g?x=1&amp;y=2&reg_id=3"))
+      == Update { fetch: [request(second, "/d/g?x=1&y=2&reg_id=3")], failures: [refusal] }
+  } else {
+    expect page.push(first, backed("f", "/"))
+      == Update { failures: [refusal, failure("/", :circular)] }
+    expect page.finish(first).output == "no]"
+  }
+}
+
+test "a src or an alt that names no URL is refused" {
+  bad: List<u8> = each(copy "https://bad host/".bytes, [0xff])
+  refusal = failure("/", :bad_src)
+  var page = new_page()
+  expect page.push(shell, concat(["<esi:include src='/a' alt='", bad, "'>no</esi:include>"]))
+    == Update { fetch: [request(first, "/a")] }
+
+  expect page.abandon(first)
+    == Update { output: "no", failures: [failure("/a", :fetch_failed), refusal] }
+  expect page.push(shell, concat(["<esi:include src='", bad, "' alt='/b'/>"]))
+    == Update { fetch: [request(second, "/b")], failures: [refusal] }
+}
+
+test "a tag without just one src that can be read gets no backup" {
+  attributes = each("", "src='/a' src='/a'", "src=/a")
+  var page = new_page()
+  expect page.push(shell, "<esi:include alt='/b' {attributes}>no</esi:include>")
+    == Update { output: "no", failures: [failure("/", :bad_src)] }
+}
+
+test "a backup is inside the document that has its tag, even once that has finished" {
+  var page = Stitcher("{site}/", Options { max_depth: 2 })
+  _ = page.deliver(shell, `[<esi:include src="/d/f"/>]`)
+  _ = page.deliver(first, `<esi:include src="/x/a" alt="b"/>`)
+  expect page.abandon(second).fetch == [request(third, "/d/b")]
+  expect page.push(third, `B<esi:include src="/x/a" alt="/c">deep</esi:include>`)
+    == Update { failures: [failure("/x/a", :too_deep), failure("/c", :too_deep)] }
+
+  expect page.finish(third).output == "Bdeep]"
+}
+
+test "a canceled fragment gets no backup, and a tag with an alt counts once" {
+  inner = `<esi:include src="/a" alt="/b"/>`
+  var page = page_with_backup("/f", "/g", Options { max_fragment_includes: 1 })
+  _ = page.push(first, "x{inner}")
+  expect page.push(first, `<esi:include src="/c"/>`) == Update {
+    fetch: [request(third, "/g")],
+    cancel: [second, first],
+    failures: [failure("/f", :too_many_includes)],
+  }
+
+  expect page.deliver(third, inner) == ""
+  expect page.abandon(SourceId(4)).fetch == [request(SourceId(5), "/b")]
+  expect page.deliver(SourceId(5), "B") == "B]" and page.status() == :complete
+}
+
+test "a backup is paused unless the output is waiting on it" {
+  var page = Stitcher("{site}/", Options { buffer_bytes: 1 })
+  _ = page.deliver(shell, `<esi:include src="/a" alt="/b"/><esi:include src="/c" alt="/d"/>`)
+  later = page.abandon(second)
+  expect later.fetch == [request(third, "/d")] and later.pause == [third]
+  awaited = page.abandon(first)
+  expect awaited.fetch == [request(SourceId(4), "/b")] and awaited.pause.is_empty()
+  _ = page.push(SourceId(4), "B")
+  expect page.finish(SourceId(4)) == Update { output: "B", resume: [third] }
+}
+
+test "an alt counts as it was written while its src is arriving" {
+  var page = page_with_backup("/a", "b?c&amp;d")
+  expect page.buffered_bytes() == 512 + "{site}/a".size + "b?c&amp;d".size + "no]".size
+  _ = page.abandon(first)
+  expect page.buffered_bytes() == 512 + "{site}/b?c&d".size + "no]".size
+}

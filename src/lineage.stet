@@ -5,7 +5,8 @@ import ./address { Identity, identity_of }
 must only panic explicitly
 
 pub type Lineage {
-  own_url: Text,
+  // It's shared, since each include with a backup keeps a copy of its document's lineage.
+  own_url: Frozen<Text>,
   // The page, and then each fragment on the way down to this source.
   pub readonly documents: List<Frozen<Identity>>,
 }
@@ -17,11 +18,11 @@ pub fn Lineage.new(take page_url: Text) -> Lineage {
   claim result.url() == page_url and result.depth() == 0 and result.has(page_url)
 
   documents: List<Frozen<Identity>> = [Frozen.of(identity_of(page_url))]
-  Lineage { own_url: page_url, documents }
+  Lineage { own_url: Frozen.of(page_url), documents }
 }
 
 // The source's own URL.
-pub fn Lineage.url(self) -> Str { @own_url }
+pub fn Lineage.url(self) -> Str { @own_url.value }
 
 // How many includes deep the source is. The shell's depth is 0.
 pub fn Lineage.depth(self) -> Size { @documents.size - 1 }
@@ -43,5 +44,5 @@ pub fn Lineage.child(self, take url: Text) -> Lineage? {
 
   identity = identity_of(url)
   if @documents.any(ancestor => ancestor.value == identity) { return none }
-  Lineage { own_url: url, documents: @documents + [Frozen.of(identity)] }
+  Lineage { own_url: Frozen.of(url), documents: @documents + [Frozen.of(identity)] }
 }

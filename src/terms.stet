@@ -22,13 +22,36 @@ spec fn Stitcher.continues(self, before: Stitcher, update: Update, outcome: Outc
     and @assembly.fits(outcome)
 }
 
-// The page goes on with the source's fallback in its place, whatever the source had delivered.
-spec fn Stitcher.falls_back(self, before: Stitcher, source: SourceId, update: Update) -> Bool {
-  before.open.get(source) is some(failed) and not @open.has(source) and every outcome: Outcome {
-    if before.assembly.fits(outcome) and (outcome.get(source) else []) == failed.fallback {
+// The page goes on with the source's backup or fallback in its place, whatever it had delivered.
+spec fn Stitcher.gives_way(self, before: Stitcher, source: SourceId, update: Update) -> Bool {
+  failed = before.open.get(source) else return false
+  not @open.has(source) and @requests_backup(failed, update) and every outcome: Outcome {
+    if before.assembly.fits(outcome)
+        and (outcome.get(source) else []) == failed.substitute(update, outcome) {
       @continues(before, update, outcome)
     }
   }
+}
+
+// Just the failed fragment's backup is requested, unless it has none or that's refused. The backup
+// inherits the fallback, and has no backup itself, so an `alt` is never requested twice.
+spec fn Stitcher.requests_backup(self, failed: Source, update: Update) -> Bool {
+  if failed.backup is some(backup)
+      and admitted_url(backup.alt.utf8(), backup.parent, @options) is some(url) {
+    update.fetch == [Request { source: SourceId(@last_id), url }]
+      and @open.get(SourceId(@last_id)) is some(opened)
+      and opened.lineage.is_child(backup.parent, url)
+      and opened.backup is none
+      and opened.fallback == failed.fallback
+      and opened.is_unread(@options, is_shell: false)
+  } else {
+    update.fetch.is_empty()
+  }
+}
+
+// What stands in for a fragment, given the update that failed it.
+spec fn Source.substitute(self, update: Update, outcome: Outcome) -> [u8] {
+  if update.fetch.first() is some(backup) { outcome.get(backup.source) else [] } else { @fallback }
 }
 
 // The shell has ended with `tail`, and the page keeps all that came before it.
@@ -89,7 +112,10 @@ spec fn Stitcher.is_told_by(self, update: Update, before: Stitcher) -> Bool {
 }
 
 // What a source counts for in the buffers, by the rule in NOTES.md.
-spec fn Source.weight(self) -> Int { @lineage.url().size + @fallback.size + @scanner.size() }
+spec fn Source.weight(self) -> Int {
+  alt_size = if @backup is some(backup) { backup.alt.size } else { 0 }
+  @lineage.url().size + alt_size + @fallback.size + @scanner.size()
+}
 
 // What's found in a source's next chunk.
 spec fn Source.reading(self, chunk: [u8]) -> Reading { @scanner.reading([]).read(chunk) }
@@ -104,6 +130,7 @@ spec fn Source.can_take(self, chunk: [u8]) -> Bool {
 spec fn Source.has_taken(self, before: Source, chunk: [u8]) -> Bool {
   @scanner.reading([]) == Reading { ..before.reading(chunk), marks: [] }
     and @lineage == before.lineage
+    and @backup == before.backup
     and @fallback == before.fallback
     and if before.allowance is some(left) {
       @allowance is some(now) and now == left - chunk.size
@@ -119,15 +146,27 @@ spec fn Source.is_unread(self, options: Options, is_shell: Bool) -> Bool {
     and @allowance == if is_shell { none } else { some(options.max_fragment_bytes) }
 }
 
-// The URL to request for an include, or none if it's to be refused.
-spec fn url_to_request(include: Include, parent: Lineage, options: Options) -> Text? {
-  url = try address.of_include(parent.url(), try include.src)
+// The URL that a `src` or an `alt` names, or none if it's to be refused.
+spec fn admitted_url(attribute: Str?, parent: Lineage, options: Options) -> Text? {
+  url = try address.of_include(parent.url(), try attribute)
   is_within_limits =
     url.size <= options.max_url_bytes and parent.documents.size <= options.max_depth
   if is_within_limits and not parent.has(url) { url } else { none }
 }
 
-spec data Wanted { url: Text, fallback: List<u8> }
+// The URL to request when a tag is read. It's only the `alt`'s if the `src` is refused.
+spec fn url_to_request(include: Include, parent: Lineage, options: Options) -> Text? {
+  if admitted_url(include.src, parent, options) is some(url) { return url }
+  admitted_url((try include.alt).utf8(), parent, options)
+}
+
+// An `alt` is only kept for later if it's the `src` that's requested.
+spec fn backup_to_keep(include: Include, parent: Lineage, options: Options) -> Backup? {
+  if admitted_url(include.src, parent, options) is none { return none }
+  Backup { alt: try include.alt, parent }
+}
+
+spec data Wanted { url: Text, backup: Backup?, fallback: List<u8> }
 
 spec fn wanted_in(marks: [Mark], parent: Lineage, options: Options) -> [Wanted] {
   claim result.size <= include_count(marks)
@@ -135,7 +174,8 @@ spec fn wanted_in(marks: [Mark], parent: Lineage, options: Options) -> [Wanted] 
   last = marks.last() else return []
   earlier = wanted_in(marks[..marks.size - 1], parent, options)
   if last is :include(include) and url_to_request(include, parent, options) is some(url) {
-    earlier + [Wanted { url, fallback: include.fallback }]
+    backup = backup_to_keep(include, parent, options)
+    earlier + [Wanted { url, backup, fallback: include.fallback }]
   } else {
     earlier
   }
@@ -179,6 +219,7 @@ spec fn Stitcher.has_requested(
       Int(request.source) == before.last_id + 1 + at
         and request.url == wanted[at].url
         and @open.get(request.source) is some(child)
+        and child.backup == wanted[at].backup
         and child.fallback == wanted[at].fallback
         and child.lineage.is_child(parent, request.url)
         and child.is_unread(@options, is_shell: false)
