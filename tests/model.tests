@@ -13,8 +13,18 @@ type Item =
   | text(u8)
   | include(Name)
   | include_with_fallback(Name)
+  | include_with_alt(Name, Name)
   | include_without_src
   | include_in_fallback
+
+// The documents that an include tries, in turn.
+fn Item.choices(self) -> List<Name> {
+  match self {
+    :include(src) | :include_with_fallback(src) => [src]
+    :include_with_alt(src, alt) => [src, alt]
+    else => []
+  }
+}
 
 data Document {
   items: List<Item>,
@@ -37,6 +47,8 @@ fn Site.markup(self, name: Name, at: Int) -> Text {
     :text(size) => "<p>{name}.{at}" + "-".repeat(size)
     :include(child) => "<esi:include src='{file_of(child)}'/>"
     :include_with_fallback(child) => "<esi:include src='/{file_of(child)}'>{fallback}</esi:include>"
+    :include_with_alt(src, alt) =>
+      "<esi:include src='{file_of(src)}' alt='{file_of(alt)}'>{fallback}</esi:include>"
     :include_without_src => "<esi:include>{fallback}</esi:include>"
     :include_in_fallback => "<esi:include src='11'>{fallback}<esi:include src='222'/></esi:include>"
   }
@@ -115,21 +127,22 @@ fn Site.has_too_many_includes(self, name: Name, size: Int) -> Bool {
   whole.count(item => item is not :text(_)) > @options.max_fragment_includes
 }
 
-type Verdict = wanted(Name) | refused(Failure)
-
-// What becomes of an include, given the path from the shell to the document that it's in.
-fn Site.judge(self, path: [Name], at: Int) -> Verdict {
+// Why a document isn't fetched, given the path from the shell to the one that includes it.
+fn Site.refusal(self, path: [Name], child: Name) -> Failure? {
   name = path[path.size - 1]
-  (:include(child) | :include_with_fallback(child)) =
-    @documents[name].items[at] else return :refused(failure(name, :bad_src))
-
-  if url_of(child).size > @options.max_url_bytes { return :refused(failure(name, :url_too_long)) }
-  if path.has(child) { return :refused(failure(child, :circular)) }
-  if path.size > @options.max_depth { return :refused(failure(child, :too_deep)) }
-  :wanted(child)
+  if url_of(child).size > @options.max_url_bytes { return failure(name, :url_too_long) }
+  if path.has(child) { return failure(child, :circular) }
+  if path.size > @options.max_depth { failure(child, :too_deep) } else { none }
 }
 
 fn failure(name: Name, reason: Reason) -> Failure { Failure { url: url_of(name), reason } }
+
+fn Site.can_serve(self, path: [Name], child: Name) -> Bool {
+  @refusal(path, child) is none
+    and @read_to_end(child).broken is none
+    and @body(child).size <= @options.max_fragment_bytes
+    and not @has_too_many_includes(child, @body(child).size)
+}
 
 // What the page has to be in the end. It takes no account of any order of arrival.
 fn Site.render(self, path: [Name]) -> Text {
@@ -139,10 +152,7 @@ fn Site.render(self, path: [Name]) -> Text {
   for at, item in @documents[name].items[..reading.whole_items] {
     if item is :text(_) {
       page.add(@markup(name, at))
-    } else if @judge(path, at) is :wanted(child)
-        and @read_to_end(child).broken is none
-        and @body(child).size <= @options.max_fragment_bytes
-        and not @has_too_many_includes(child, @body(child).size) {
+    } else if item.choices().first_where(choice => @can_serve(path, choice)) is some(child) {
       page.add(@render(path + [child]))
     } else {
       page.add(@fallback(name, at))
@@ -154,13 +164,18 @@ fn Site.render(self, path: [Name]) -> Text {
 
 type Progress = arriving | finished | failed | canceled
 
+// An include's source, and its position among that source's items.
+data Tag { source: SourceId, at: Int }
+
 data Fetch {
   path: List<Name>,
+  tag: Tag? = none,
+  untried: List<Name> = [],
   fallback: Text = "",
   delivered: Int = 0,
   reading: Reading = Reading { whole_items: 0 },
   progress: Progress = :arriving,
-  // The fetches that it has started, by the position of their items.
+  // The latest fetch for each of its includes, by the position of their items.
   children: Map<Int, SourceId> = Map(),
 }
 
@@ -213,7 +228,10 @@ fn Proxy.advance(edit self, source: SourceId, chunk_size: Int) {
     @fetches[source].progress = :failed
     expected.failures.push(failure(name, reason))
     if not chunk.is_empty() { expected.cancel.push(source) }
-    if source != shell { @cancel_inside(source, edit expected.cancel) }
+    if @fetches[source].tag is some(tag) {
+      @cancel_inside(source, edit expected.cancel)
+      @start_fetch(tag, @fetches[source].untried, update.fetch, edit expected)
+    }
   } else if chunk.is_empty() {
     @fetches[source].progress = :finished
   }
@@ -238,7 +256,7 @@ fn Proxy.cancel_inside(edit self, source: SourceId, edit canceled: List<SourceId
   }
 }
 
-// Judges the tags that the last chunk completed. The library only chooses the new sources' ids.
+// Judges the tags that the last chunk completed.
 fn Proxy.start_fetches(
   edit self,
   source: SourceId,
@@ -248,18 +266,33 @@ fn Proxy.start_fetches(
 ) {
   parent = @fetches[source]
   for at in from..parent.reading.whole_items {
-    if @site.documents[parent.name()].items[at] is :text(_) { continue }
-    match @site.judge(parent.path, at) {
-      :refused(refusal) => expected.failures.push(refusal)
-      :wanted(child) => {
-        request = made.get(expected.fetch.size) else panic("an include was not requested")
-        expect not @fetches.has(request.source)
-        expected.fetch.push(Request { source: request.source, url: url_of(child) })
-        fallback = @site.fallback(parent.name(), at)
-        @fetches[request.source] = Fetch { path: parent.path + [child], fallback }
-        @fetches[source].children[at] = request.source
-      }
+    item = @site.documents[parent.name()].items[at]
+    if item is :include_without_src { expected.failures.push(failure(parent.name(), :bad_src)) }
+    @start_fetch(Tag { source, at }, item.choices(), made, edit expected)
+  }
+}
+
+// Fetches the first choice that isn't refused. The library only chooses the new source's id.
+fn Proxy.start_fetch(edit self, tag: Tag, choices: [Name], made: [Request], edit expected: Update) {
+  parent = @fetches[tag.source]
+  for tried, child in choices {
+    if @site.refusal(parent.path, child) is some(refusal) {
+      expected.failures.push(refusal)
+      continue
     }
+
+    request = made.get(expected.fetch.size) else panic("an include was not requested")
+    expect not @fetches.has(request.source)
+    expected.fetch.push(Request { source: request.source, url: url_of(child) })
+    @fetches[request.source] = Fetch {
+      path: parent.path + [child],
+      tag,
+      untried: choices[tried + 1..],
+      fallback: @site.fallback(parent.name(), tag.at),
+    }
+
+    @fetches[tag.source].children[tag.at] = request.source
+    return
   }
 }
 
@@ -296,6 +329,7 @@ fn Proxy.buffered(self, unsent: [Part]) -> Int {
   for source in @arriving() {
     fetch = @fetches[source]
     total += url_of(fetch.name()).size + fetch.fallback.size + fetch.reading.held.size
+    total += fetch.untried.sum(alt => file_of(alt).size)
   }
 
   total
@@ -349,11 +383,12 @@ fn serve(site: Site, seed: u64, obeys: Bool) -> Set<Reason> {
 fn random_document(edit rng: random.Rng) -> Document {
   var items = List<Item>()
   for _ in 0..rng.below(6) {
-    items.push(match rng.below(33) {
+    items.push(match rng.below(43) {
       0..=11 => :text(u8(rng.below(60)))
       12..=19 => :include(Name(rng.below(5)))
       20..=27 => :include_with_fallback(Name(rng.below(5)))
       28..=31 => :include_without_src
+      32..=41 => :include_with_alt(Name(rng.below(5)), Name(rng.below(5)))
       else => :include_in_fallback
     })
   }
