@@ -32,7 +32,8 @@ pub data Options {
   // A longer fragment fails. The awaited fragment is held whole and never paused, so only this
   // bounds it. The shell may be any length.
   max_fragment_bytes: Size = 64 << 20,
-  // A longer include tag, counting its fallback and end tag, fails the source that it's in.
+  // A longer include tag, counting its fallback and end tag, fails the source that it's in. So does
+  // a removed part's longer start tag.
   max_tag_bytes: Size = 1 << 20,
   // An include is refused if its absolute URL is longer. A short tag can name a long URL, since it
   // may be relative to one.
@@ -74,9 +75,9 @@ pub table Reason    | description: Str {
   fetch_failed      | "the fetch failed"
   bad_src           | "an include's src or alt isn't usable"
   circular          | "the include is circular"
-  unclosed_tag      | "an include tag is never closed"
+  unclosed_tag      | "an ESI tag is never closed"
   nested_tag        | "a fallback has an include tag in it"
-  tag_too_long      | "an include tag is longer than max_tag_bytes"
+  tag_too_long      | "an ESI tag is longer than max_tag_bytes"
   url_too_long      | "an include's URL is longer than max_url_bytes"
   too_deep          | "the include is deeper than max_depth"
   too_large         | "the fragment is longer than max_fragment_bytes"

@@ -418,7 +418,7 @@ test "a canceled fragment gets no backup, and a tag with an alt counts once" {
     failures: [failure("/f", :too_many_includes)],
   }
 
-  expect page.deliver(third, inner) == ""
+  expect page.deliver(third, inner + `<esi:remove><esi:include src="/c"/></esi:remove>`) == ""
   expect page.abandon(SourceId(4)).fetch == [request(SourceId(5), "/b")]
   expect page.deliver(SourceId(5), "B") == "B]" and page.status() == :complete
 }
@@ -439,4 +439,32 @@ test "an alt counts as it was written while its src is arriving" {
   expect page.buffered_bytes() == 512 + "{site}/a".size + "b?c&amp;d".size + "no]".size
   _ = page.abandon(first)
   expect page.buffered_bytes() == 512 + "{site}/b?c&d".size + "no]".size
+}
+
+test "a removed part isn't buffered, and truncates the shell if it's never closed" {
+  var page = new_page()
+  expect page.push(shell, "a<esi:remove>") == Update { output: "a" }
+  chunk = "x".repeat(16 << 10)
+  for _ in 0..(100 << 20) / chunk.size {
+    expect page.push(shell, chunk) == Update {} and page.buffered_bytes() < 1000
+  }
+
+  if each(true, false) {
+    expect page.deliver(shell, "</esi:remove>b") == "b" and page.status() == :complete
+  } else {
+    expect page.finish(shell).output == "" and page.status() == :truncated(:unclosed_tag)
+  }
+}
+
+test "a comment that runs on into the page fails its fragment" {
+  var page = page_awaiting_fragment()
+  expect page.push(first, `x<esi:comment text="oops" Hello<br/>y`)
+    == Update { output: "no]", cancel: [first], failures: [failure("/f", :unclosed_tag)] }
+}
+
+test "a removed part counts toward a fragment's size" {
+  body = "<esi:remove>x</esi:remove>"
+  var page = page_awaiting_fragment(Options { max_fragment_bytes: body.size })
+  expect page.push(first, body) == Update {}
+  expect page.push(first, "y").failures == [failure("/f", :too_large)]
 }

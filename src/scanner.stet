@@ -1,6 +1,7 @@
-// Finds the include tags in a stream of bytes, wherever its chunks are cut.
+// Finds the include tags in a stream of bytes and drops its removed parts, wherever its chunks are
+// cut.
 
-part scanner/grammar, scanner/lemmas
+part scanner/grammar, scanner/lemmas, scanner/removed
 
 must only panic explicitly
 
@@ -12,10 +13,11 @@ pub type Token = text(List<u8>) | include(Include)
 // Why a source can't be read past a tag: there's no telling where it ends, or it's one too many.
 pub type BrokenTag = unclosed | nested | too_long | too_many
 
+const namespace = "<esi:"
 const opener = "<esi:include"
 const closer = "</esi:include"
 
-type State = text | start_tag | quoted(u8) | fallback
+type State = text | start_tag | quoted(u8) | fallback | removed(RemovedPart)
 
 pub type Scanner {
   max_tag_bytes: Size,
@@ -47,10 +49,12 @@ pub fn Scanner.push(edit self, chunk: [u8], edit tokens: List<Token>) fails Brok
 
     if @state is :text and @held.is_empty() {
       // The last few bytes could be an opener that's cut off, so they're read one at a time.
-      plain = rest.find_bytes(opener) else max(rest.size - opener.size, 0)
+      plain = rest.find_bytes(namespace) else max(rest.size - namespace.size, 0)
       proof skips_text(@reading(tokens), rest, plain)
       add_text(edit tokens, rest[..plain])
       rest = rest[plain..]
+    } else if @state is :removed(removed) and removed.matched == 0 {
+      rest = rest[rest.find_or_end('<')..]
     }
 
     byte = rest.first() else return
@@ -71,12 +75,14 @@ fn Scanner.read_byte(edit self, byte: u8, edit tokens: List<Token>) fails Broken
   claim (old self).reading(old tokens).step(byte)
     == Reading { ..@reading(tokens), is_broken: fails }
 
-  if @state is :text and not ends_name(@held, opener, byte) {
-    return @read_text_byte(byte, edit tokens)
-  }
-
-  if @size() >= @max_tag_bytes { fail :too_long }
   match @state {
+    :text if not (is_after_name(byte) and is_opener(@held)) => @read_text_byte(byte, edit tokens)
+    :removed(removed) => @state = if removed.after(byte) is some(next) {
+      :removed(next)
+    } else {
+      :text
+    }
+    _ if @size() >= @max_tag_bytes => fail :too_long
     :text | :start_tag => @read_start_tag_byte(byte, edit tokens)
     :quoted(quote) => {
       @held.push(byte)
@@ -87,7 +93,7 @@ fn Scanner.read_byte(edit self, byte: u8, edit tokens: List<Token>) fails Broken
 }
 
 fn Scanner.read_text_byte(edit self, byte: u8, edit tokens: List<Token>) {
-  if opener.get(@held.size) != byte {
+  if not continues_opener(@held, byte) {
     add_text(edit tokens, @held)
     @held.clear()
 
@@ -99,6 +105,7 @@ fn Scanner.read_text_byte(edit self, byte: u8, edit tokens: List<Token>) {
 }
 
 fn Scanner.read_start_tag_byte(edit self, byte: u8, edit tokens: List<Token>) fails BrokenTag {
+  if byte == '>' and removal_of(@held) is some(removal) { return @begin_removed_part(removal) }
   if byte == '>' and @held.strip_suffix("/") is some(start_tag) {
     return @complete_tag(read_include(start_tag, []), edit tokens)
   }
@@ -111,8 +118,17 @@ fn Scanner.read_start_tag_byte(edit self, byte: u8, edit tokens: List<Token>) fa
   }
 }
 
+fn Scanner.begin_removed_part(edit self, removal: Removal) fails BrokenTag {
+  closes_itself = @held.ends_with("/")
+  after_name = @held[removal.opener.size..]
+  attributes = after_name.strip_suffix("/") else after_name
+  if read_attributes(attributes) is none and attributes.has('<') { fail :unclosed }
+  @state = if closes_itself { :text } else { :removed(RemovedPart { removal }) }
+  @held = []
+}
+
 fn Scanner.read_fallback_byte(edit self, byte: u8, edit tokens: List<Token>) fails BrokenTag {
-  if ends_name(@body, opener, byte) { fail :nested }
+  if is_after_name(byte) and @body.ends_with(opener) { fail :nested }
   if byte == '>' and @body.trim_end().strip_suffix(closer) is some(fallback) {
     start_tag = @held.strip_suffix(">") else panic("a fallback follows a whole start tag")
     return @complete_tag(read_include(start_tag, fallback), edit tokens)
@@ -130,9 +146,22 @@ fn Scanner.complete_tag(edit self, take include: Include, edit tokens: List<Toke
   self = Scanner(@max_tag_bytes, @includes_left)
 }
 
-// Whether `bytes` end with all of a tag's name, as `<esi:include` doesn't in `<esi:included>`.
-fn ends_name(bytes: [u8], name: Str, next: u8) -> Bool {
-  (next.is_space() or next is '/' | '>') and bytes.ends_with(name)
+// Whether the byte ends a tag's name, as the `d` doesn't in `<esi:included>`.
+fn is_after_name(byte: u8) -> Bool { byte.is_space() or byte is '/' | '>' }
+
+fn is_opener(held: [u8]) -> Bool {
+  held == opener or held == Removal.remove.opener or held == Removal.comment.opener
+}
+
+fn continues_opener(held: [u8], byte: u8) -> Bool {
+  continues(opener, held, byte)
+    or continues(Removal.remove.opener, held, byte)
+    or continues(Removal.comment.opener, held, byte)
+}
+
+// Whether the markup begins with `held` and then the byte.
+fn continues(markup: [u8], held: [u8], byte: u8) -> Bool {
+  markup.get(held.size) == byte and markup.starts_with(held)
 }
 
 fn add_text(edit tokens: List<Token>, bytes: [u8]) {

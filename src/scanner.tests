@@ -115,6 +115,45 @@ test "a tag may be as long as the limit, and no longer" {
   expect scan(tag, tag.size - 1) == Scan { tokens: [], problem: :too_long }
 }
 
+test "a removed part closes itself, or runs through the first end tag of its own name" {
+  (name, other) = each(("esi:remove", "esi:comment"), ("esi:comment", "esi:remove"))
+  removed = each(
+    "<{name}/>",
+    "<{name} unreadable />",
+    "<{name} src='1' src='2' text=\"<esi:include src='/x'/></{name}>\"/>",
+    "<{name}></{name}>",
+    "<{name}\n><{name}><esi:include src='/x'>it's </{other}></{name}d><</{name}\t\r\n >",
+    "<{name}></{name} x></{name}/></{name} </{name}>",
+  )
+
+  expect scan("a{removed}b</{name}>") == Scan { tokens: [text("ab</{name}>")] }
+}
+
+test "a removed part that never ends is broken" {
+  removed = each(
+    "<esi:remove ",
+    "<esi:remove>b",
+    "<esi:remove>b</esi:remove ",
+    "<esi:comment>b</esi:remove>",
+    "<esi:comment text='oops' Hello<br/>b",
+    "<esi:remove <p>b</esi:remove>",
+  )
+
+  expect scan("a{removed}") == Scan { tokens: [text("a")], problem: :unclosed }
+}
+
+test "only a removed part's start tag counts toward the limit" {
+  start_tag = "<esi:remove>"
+  source = "{start_tag}{"x".repeat(20)}</esi:remove{" ".repeat(20)}>"
+  expect scan(source, start_tag.size) == Scan { tokens: [] }
+  expect scan(source, start_tag.size - 1) == Scan { tokens: [], problem: :too_long }
+}
+
+test "what only looks like a removed part is text" {
+  source = each("<esi:remove", "<esi:removed>", "<esi:comments/>", "<esi:rnclude src='/x'/>")
+  expect scan(source) == Scan { tokens: [text(source)] }
+}
+
 table Scrap | text: Str {
   angle     | "<"
   half_name | "<esi:"

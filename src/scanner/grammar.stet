@@ -47,9 +47,16 @@ pub spec fn Reading.read(self, bytes: [u8]) -> Reading {
 spec fn Reading.step(self, byte: u8) -> Reading {
   opaque
 
-  is_after_name = byte.is_space() or byte is '/' | '>'
-  if @state is :text and not (is_after_name and @held.ends_with(opener)) {
-    if opener.get(@held.size) == byte { return Reading { ..self, held: @held + [byte] } }
+  if @state is :removed(removed) {
+    return Reading {
+      ..self,
+      state: if removed.after(byte) is some(next) { :removed(next) } else { :text },
+    }
+  }
+
+  ends_name = byte.is_space() or byte is '/' | '>'
+  if @state is :text and not (ends_name and is_tag_name(@held)) {
+    if could_begin_tag(@held + [byte]) { return Reading { ..self, held: @held + [byte] } }
     if byte == '<' { return Reading { ..@with_text(@held), held: [byte] } }
     return Reading { ..@with_text(@held + [byte]), held: [] }
   }
@@ -58,14 +65,16 @@ spec fn Reading.step(self, byte: u8) -> Reading {
   longer = Reading { ..self, held: @held + [byte] }
   match @state {
     :text | :start_tag => match byte {
+      '>' if "<esi:remove".bytes.is_prefix_of(@held) => @with_removed_part(:remove)
+      '>' if "<esi:comment".bytes.is_prefix_of(@held) => @with_removed_part(:comment)
       '>' if @held.ends_with("/") => @with_include([])
       '>' => Reading { ..longer, state: :fallback }
       '"' | '\'' => Reading { ..longer, state: :quoted(byte) }
       else => Reading { ..longer, state: :start_tag }
     }
     :quoted(quote) => if byte == quote { Reading { ..longer, state: :start_tag } } else { longer }
-    :fallback if is_after_name and @body.ends_with(opener) => Reading { ..self, is_broken: true }
-    :fallback => if byte == '>'
+    :fallback if ends_name and @body.ends_with(opener) => Reading { ..self, is_broken: true }
+    else => if byte == '>'
         and @body.size <= Size.max_items()
         and @body.trim_end().strip_suffix(closer) is some(fallback) {
       @with_include(fallback)
@@ -73,6 +82,16 @@ spec fn Reading.step(self, byte: u8) -> Reading {
       Reading { ..self, body: @body + [byte] }
     }
   }
+}
+
+spec fn is_tag_name(bytes: [u8]) -> Bool {
+  bytes == "<esi:include" or bytes == "<esi:remove" or bytes == "<esi:comment"
+}
+
+spec fn could_begin_tag(bytes: [u8]) -> Bool {
+  bytes.is_prefix_of("<esi:include")
+    or bytes.is_prefix_of("<esi:remove")
+    or bytes.is_prefix_of("<esi:comment")
 }
 
 spec fn Reading.with_text(self, bytes: [u8]) -> Reading {
@@ -96,6 +115,22 @@ spec fn Reading.with_include(self, fallback: [u8]) -> Reading {
     max_tag_bytes: @max_tag_bytes,
     includes_left: if @includes_left is some(left) { Size.of(left - 1) } else { none },
     marks: @marks + [Mark.include(Include { src, alt, fallback })],
+  }
+}
+
+// The start tag is held without its `>`.
+spec fn Reading.with_removed_part(self, removal: Removal) -> Reading {
+  closes_itself = @held.last() == '/'
+  (start, end) = (removal.opener.size, @held.size - Int(closes_itself))
+  attributes = if start <= end <= Size.max_items() { @held[start..end] } else { [] }
+  if read_attributes(attributes) is none and attributes.has('<') {
+    return Reading { ..self, is_broken: true }
+  }
+
+  Reading {
+    ..self,
+    state: if closes_itself { :text } else { :removed(RemovedPart { removal }) },
+    held: [],
   }
 }
 
@@ -134,16 +169,20 @@ pub proof fn includes_are_limited(start: Reading, bytes: [u8]) {
   }
 }
 
+spec fn has_opener_at(bytes: [u8], at: Int) -> Bool {
+  appears_at(bytes, "<esi:include", at)
+    or appears_at(bytes, "<esi:remove", at)
+    or appears_at(bytes, "<esi:comment", at)
+}
+
 // Text with no tag in it is never lost, changed or refused. At most an opener's worth is held back.
 pub proof fn text_passes_through(start: Reading, text: [u8]) {
-  require start.state is :text and start.held.is_prefix_of(opener) and not start.is_broken
-  require every at in 0..start.held.size + text.size {
-    not appears_at(start.held + text, opener, at)
-  }
+  require start.state is :text and could_begin_tag(start.held) and not start.is_broken
+  require every at in 0..start.held.size + text.size { not has_opener_at(start.held + text, at) }
 
   end = start.read(text)
   claim end.marks + as_text(end.held) == start.marks + as_text(start.held + text)
-  claim end.state is :text and end.held.is_prefix_of(opener) and not end.is_broken
+  claim end.state is :text and could_begin_tag(end.held) and not end.is_broken
 
   decreases text.size
 
