@@ -468,3 +468,28 @@ test "a removed part counts toward a fragment's size" {
   expect page.push(first, body) == Update {}
   expect page.push(first, "y").failures == [failure("/f", :too_large)]
 }
+
+test "a template with every kind of markup reads the same a byte at a time" {
+  body = `a<esi:comment text="the <nav>"/>b`
+    + `<esi:remove><a href="/n">n</a><esi:include src="/x"></esi:remove >c`
+    + `<!--esi <esi:include src="/n"/><esi:remove>--></esi:remove> -->d<!--esimate-->e`
+
+  var page = new_page(), updates = List<Update>()
+  for chunk in body.bytes.chunks(each(1, 1000)) { updates.push(page.push(shell, chunk)) }
+  updates += [page.finish(shell), page.push(first, "N-->"), page.finish(first)]
+  expect updates.flat_map(update => update.fetch) == [request(first, "/n")]
+  expect updates.flat_map(update => update.output) == "abc N--> d<!--esimate-->e"
+  expect updates.all(update => update.failures.is_empty()) and page.status() == :complete
+}
+
+test "a hidden block ends with its source" {
+  var page = page_awaiting_fragment()
+  expect page.push(first, "x<!--esi y--") == Update {}
+  expect page.finish(first) == Update { output: "x y--]" }
+}
+
+test "a hidden block is sent as it comes, short of what could begin its end" {
+  var page = new_page()
+  expect page.push(shell, "<!--esi a---") == Update { output: " a-" }
+  expect page.abandon(shell).output == ""
+}

@@ -1,5 +1,5 @@
-// Finds the include tags in a stream of bytes and drops its removed parts, wherever its chunks are
-// cut.
+// Finds the include tags in a stream of bytes, wherever its chunks are cut. It drops removed parts,
+// and the markers of hidden blocks.
 
 part scanner/grammar, scanner/lemmas, scanner/removed
 
@@ -13,9 +13,10 @@ pub type Token = text(List<u8>) | include(Include)
 // Why a source can't be read past a tag: there's no telling where it ends, or it's one too many.
 pub type BrokenTag = unclosed | nested | too_long | too_many
 
-const namespace = "<esi:"
 const opener = "<esi:include"
 const closer = "</esi:include"
+const block_start = "<!--esi"
+const block_end = "-->"
 
 type State = text | start_tag | quoted(u8) | fallback | removed(RemovedPart)
 
@@ -25,7 +26,8 @@ pub type Scanner {
   // a huge chunk of them is never turned into tokens.
   includes_left: Size?,
   state: State = :text,
-  // The start tag so far. In text, it's the last few bytes if they could be the start of one.
+  is_in_block: Bool = false,
+  // The start tag so far. In text, it's the last few bytes if they could begin a tag or a marker.
   held: List<u8> = [],
   // What has come after the start tag.
   body: List<u8> = [],
@@ -48,8 +50,7 @@ pub fn Scanner.push(edit self, chunk: [u8], edit tokens: List<Token>) fails Brok
     invariant @reading(tokens).read(rest) == whole
 
     if @state is :text and @held.is_empty() {
-      // The last few bytes could be an opener that's cut off, so they're read one at a time.
-      plain = rest.find_bytes(namespace) else max(rest.size - namespace.size, 0)
+      plain = plain_size(rest, @is_in_block)
       proof skips_text(@reading(tokens), rest, plain)
       add_text(edit tokens, rest[..plain])
       rest = rest[plain..]
@@ -93,15 +94,32 @@ fn Scanner.read_byte(edit self, byte: u8, edit tokens: List<Token>) fails Broken
 }
 
 fn Scanner.read_text_byte(edit self, byte: u8, edit tokens: List<Token>) {
-  if not continues_opener(@held, byte) {
-    add_text(edit tokens, @held)
-    @held.clear()
-
-    // An opener has only one `<`, so none can have begun among the bytes that were held.
-    if byte != '<' { return add_text(edit tokens, [byte]) }
+  if @is_in_block and @held == "--" and byte == '>' {
+    @is_in_block = false
+    return @held.clear()
   }
 
-  @held.push(byte)
+  // In a run of dashes, it's the last two that could begin the block's end.
+  if @held == "--" and byte == '-' { return add_text(edit tokens, "-") }
+  if @could_be_markup(byte) { return @held.push(byte) }
+
+  if @held == block_start and (byte.is_space() or byte == '<') {
+    @is_in_block = true
+  } else {
+    add_text(edit tokens, @held)
+  }
+
+  // No other markup can have begun among the bytes that were held.
+  @held.clear()
+  if @could_be_markup(byte) { @held.push(byte) } else { add_text(edit tokens, [byte]) }
+}
+
+// Whether what's held, and then the byte, could begin a tag or a marker.
+fn Scanner.could_be_markup(self, byte: u8) -> Bool {
+  continues(opener, @held, byte)
+    or continues(Removal.remove.opener, @held, byte)
+    or continues(Removal.comment.opener, @held, byte)
+    or continues(if @is_in_block { block_end } else { block_start }, @held, byte)
 }
 
 fn Scanner.read_start_tag_byte(edit self, byte: u8, edit tokens: List<Token>) fails BrokenTag {
@@ -143,7 +161,7 @@ fn Scanner.complete_tag(edit self, take include: Include, edit tokens: List<Toke
   tokens.push(:include(include))
 
   // Starting afresh also frees the memory that a long tag took.
-  self = Scanner(@max_tag_bytes, @includes_left)
+  self = Scanner { ..self, state: :text, held: [], body: [] }
 }
 
 // Whether the byte ends a tag's name, as the `d` doesn't in `<esi:included>`.
@@ -153,15 +171,32 @@ fn is_opener(held: [u8]) -> Bool {
   held == opener or held == Removal.remove.opener or held == Removal.comment.opener
 }
 
-fn continues_opener(held: [u8], byte: u8) -> Bool {
-  continues(opener, held, byte)
-    or continues(Removal.remove.opener, held, byte)
-    or continues(Removal.comment.opener, held, byte)
-}
-
 // Whether the markup begins with `held` and then the byte.
 fn continues(markup: [u8], held: [u8], byte: u8) -> Bool {
   markup.get(held.size) == byte and markup.starts_with(held)
+}
+
+// How many bytes it takes to tell ordinary HTML, including its comments, from a tag or a marker.
+const lookahead = 5
+
+// Returns how many of the first bytes are surely just text. The last few never are, since they
+// could be markup that's cut off.
+simd fn plain_size(bytes: [u8], is_in_block: Bool) -> Int {
+  end = max(bytes.size - lookahead, 0)
+  for at in 0..end {
+    if looks_like_markup(bytes, at, is_in_block) { return at }
+  }
+
+  end
+}
+
+inline fn looks_like_markup(bytes: [u8], at: Int, is_in_block: Bool) -> Bool {
+  require 0 <= at <= bytes.size - lookahead
+
+  (first, third, fifth) = (bytes[at], bytes[at + 2], bytes[at + 4])
+  (first == '<' and third == 's' and fifth == ':')  // <esi:
+    or (first == '<' and third == '-' and fifth == 'e')  // <!--e
+    or (first == '-' and third == '>' and is_in_block)   // -->
 }
 
 fn add_text(edit tokens: List<Token>, bytes: [u8]) {

@@ -154,6 +154,32 @@ test "what only looks like a removed part is text" {
   expect scan(source) == Scan { tokens: [text(source)] }
 }
 
+test "just the two markers of a hidden block are dropped" {
+  (source, left) = each(
+    ("a<!--esi b-->c-->", "a bc-->"),
+    ("<!--esi<b>--><!--esi\n-->", "<b>\n"),
+    ("<!--esi a-b--c->----->", " a-b--c->---"),
+    ("<!--esi <!--esi a--> b-->", " <!--esi a b-->"),
+    ("<!--esi <!-->-->", " <!-->"),
+    ("<!--esi -<esi:comment text='-->'/>->a-->", " -->a"),
+    ("<!--esi <esi:inc-->lude src='/x'/>", " <esi:include src='/x'/>"),
+    ("<esi:remove><!--esi </esi:remove>a-->", "a-->"),
+  )
+
+  expect scan(source) == Scan { tokens: [text(left)] }
+}
+
+test "what only looks like a hidden block is text" {
+  source = each("<!--esi", "<!--esi-->", "<!--esi/>-->", "<!-- esi -->", "<!--ESI -->")
+  expect scan(source) == Scan { tokens: [text(source)] }
+}
+
+test "markup in a fallback stays as it is, and doesn't end the block that it's in" {
+  fallback = "<!--esi a--><esi:remove>b</esi:remove><esi:comment>"
+  expect scan("<!--esi<esi:include src='-->'>{fallback}</esi:include>c-->")
+    == Scan { tokens: [include("-->", fallback), text("c")] }
+}
+
 table Scrap | text: Str {
   angle     | "<"
   half_name | "<esi:"

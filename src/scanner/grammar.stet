@@ -10,6 +10,7 @@ pub spec data Reading {
   includes_left: Size?,
   marks: List<Mark>,
   state: State = :text,
+  is_in_block: Bool = false,
   held: List<u8> = [],
   body: List<u8> = [],
   is_broken: Bool = false,
@@ -21,6 +22,7 @@ pub spec fn Scanner.reading(self, tokens: [Token]) -> Reading {
     includes_left: @includes_left,
     marks: marks_of(tokens),
     state: @state,
+    is_in_block: @is_in_block,
     held: @held,
     body: @body,
   }
@@ -55,11 +57,7 @@ spec fn Reading.step(self, byte: u8) -> Reading {
   }
 
   ends_name = byte.is_space() or byte is '/' | '>'
-  if @state is :text and not (ends_name and is_tag_name(@held)) {
-    if could_begin_tag(@held + [byte]) { return Reading { ..self, held: @held + [byte] } }
-    if byte == '<' { return Reading { ..@with_text(@held), held: [byte] } }
-    return Reading { ..@with_text(@held + [byte]), held: [] }
-  }
+  if @state is :text and not (ends_name and is_tag_name(@held)) { return @step_in_text(byte) }
 
   if @held.size + @body.size >= @max_tag_bytes { return Reading { ..self, is_broken: true } }
   longer = Reading { ..self, held: @held + [byte] }
@@ -84,14 +82,35 @@ spec fn Reading.step(self, byte: u8) -> Reading {
   }
 }
 
+spec fn Reading.step_in_text(self, byte: u8) -> Reading {
+  if @is_in_block and @held == "--" and byte == '>' {
+    return Reading { ..self, is_in_block: false, held: [] }
+  }
+
+  if @held == "<!--esi" and (byte.is_space() or byte == '<') {
+    return Reading { ..self, is_in_block: true }.starting_at(byte)
+  }
+
+  if @held == "--" and byte == '-' { return @with_text("-") }
+  if @could_begin_markup(@held + [byte]) { return Reading { ..self, held: @held + [byte] } }
+  @with_text(@held).starting_at(byte)
+}
+
+// Reads a byte of text as if nothing were held.
+spec fn Reading.starting_at(self, byte: u8) -> Reading {
+  if byte == '<' or (byte == '-' and @is_in_block) { return Reading { ..self, held: [byte] } }
+  Reading { ..@with_text([byte]), held: [] }
+}
+
 spec fn is_tag_name(bytes: [u8]) -> Bool {
   bytes == "<esi:include" or bytes == "<esi:remove" or bytes == "<esi:comment"
 }
 
-spec fn could_begin_tag(bytes: [u8]) -> Bool {
+spec fn Reading.could_begin_markup(self, bytes: [u8]) -> Bool {
   bytes.is_prefix_of("<esi:include")
     or bytes.is_prefix_of("<esi:remove")
     or bytes.is_prefix_of("<esi:comment")
+    or if @is_in_block { bytes.is_prefix_of("-->") } else { bytes.is_prefix_of("<!--esi") }
 }
 
 spec fn Reading.with_text(self, bytes: [u8]) -> Reading {
@@ -115,6 +134,7 @@ spec fn Reading.with_include(self, fallback: [u8]) -> Reading {
     max_tag_bytes: @max_tag_bytes,
     includes_left: if @includes_left is some(left) { Size.of(left - 1) } else { none },
     marks: @marks + [Mark.include(Include { src, alt, fallback })],
+    is_in_block: @is_in_block,
   }
 }
 
@@ -173,16 +193,19 @@ spec fn has_opener_at(bytes: [u8], at: Int) -> Bool {
   appears_at(bytes, "<esi:include", at)
     or appears_at(bytes, "<esi:remove", at)
     or appears_at(bytes, "<esi:comment", at)
+    or appears_at(bytes, "<!--esi", at)
 }
 
-// Text with no tag in it is never lost, changed or refused. At most an opener's worth is held back.
+// Text with no markup is never lost, changed or refused. At most an opener's worth is held back.
 pub proof fn text_passes_through(start: Reading, text: [u8]) {
-  require start.state is :text and could_begin_tag(start.held) and not start.is_broken
+  require start.state is :text and start.could_begin_markup(start.held)
+  require not start.is_in_block and not start.is_broken
   require every at in 0..start.held.size + text.size { not has_opener_at(start.held + text, at) }
 
   end = start.read(text)
   claim end.marks + as_text(end.held) == start.marks + as_text(start.held + text)
-  claim end.state is :text and could_begin_tag(end.held) and not end.is_broken
+  claim end.state is :text and end.could_begin_markup(end.held)
+  claim not end.is_in_block and not end.is_broken
 
   decreases text.size
 

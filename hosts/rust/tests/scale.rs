@@ -69,6 +69,32 @@ fn a_long_shell_streams_without_being_held() {
 }
 
 #[test]
+fn long_or_countless_removed_parts_and_hidden_blocks_are_not_held() {
+    let commented = format!("<!-- a well-made design -->{HTML}");
+    for (start, pattern, end, kept) in [
+        ("", commented.as_str(), "", commented.len()),
+        ("<!--esi", HTML, "-->", HTML.len()),
+        ("<!--esi<esi:comment/>", "-", "-->", 1),
+        ("<esi:remove>", HTML, "</esi:remove>", 0),
+        ("<esi:remove>", "</esi:remov", "</esi:remove>", 0),
+        ("<esi:remove></esi:remove", " ", ">", 0),
+        ("", "<!--esi -->", "", 1),
+        ("", "<esi:comment text='a'/>", "", 0),
+    ] {
+        let count = (1 << 20) / pattern.len();
+        let megabyte = pattern.repeat(count);
+        let mut run = Run::new();
+        run.push(SHELL, start, CHUNK_BYTES);
+        for chunk_size in [CHUNK_BYTES, megabyte.len()].repeat(32) {
+            run.push(SHELL, &megabyte, chunk_size);
+            assert!(run.page.buffered_bytes().unwrap() < 100);
+        }
+        run.deliver(SHELL, end);
+        run.expect_complete(&format!("shell of {start}{pattern:.13}"), 64 * count * kept);
+    }
+}
+
+#[test]
 fn the_largest_fragment_is_sent_and_one_byte_more_is_not() {
     let largest = repeat_to(HTML, Options::with_defaults().max_fragment_bytes);
     let mut run = Run::new();
