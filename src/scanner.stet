@@ -183,21 +183,29 @@ const lookahead = 5
 // could be markup that's cut off.
 simd fn plain_size(bytes: [u8], is_in_block: Bool) -> Int {
   end = max(bytes.size - lookahead, 0)
-  for at in 0..end {
-    if looks_like_markup(bytes, at, is_in_block) { return at }
+
+  // With a loop for each, ordinary HTML doesn't pay for the search for a block's end.
+  if is_in_block {
+    for at in 0..end {
+      if may_be_tag(bytes, at) or may_end_block(bytes, at) { return at }
+    }
+  } else {
+    for at in 0..end {
+      if may_be_tag(bytes, at) or may_start_block(bytes, at) { return at }
+    }
   }
 
   end
 }
 
-inline fn looks_like_markup(bytes: [u8], at: Int, is_in_block: Bool) -> Bool {
-  require 0 <= at <= bytes.size - lookahead
+// These test two bytes of `<esi:`, `<!--e` and `-->` that are seldom found together otherwise.
+inline fn may_be_tag(bytes: [u8], at: Int) -> Bool { bytes[at] == '<' and bytes[at + 4] == ':' }
 
-  (first, third, fifth) = (bytes[at], bytes[at + 2], bytes[at + 4])
-  (first == '<' and third == 's' and fifth == ':')  // <esi:
-    or (first == '<' and third == '-' and fifth == 'e')  // <!--e
-    or (first == '-' and third == '>' and is_in_block)   // -->
+inline fn may_start_block(bytes: [u8], at: Int) -> Bool {
+  bytes[at + 1] == '!' and bytes[at + 4] == 'e'
 }
+
+inline fn may_end_block(bytes: [u8], at: Int) -> Bool { bytes[at] == '-' and bytes[at + 2] == '>' }
 
 fn add_text(edit tokens: List<Token>, bytes: [u8]) {
   claim marks_of(tokens) == marks_of(old tokens) + as_text(bytes)
