@@ -5,6 +5,7 @@ import random
 import stitcher { Failure, Options, Reason, Request, SourceId, Status, Stitcher, Update, shell }
 
 const opener = "<esi:include"
+const removed_start_tag = "<esi:comment>"
 
 // With so few documents, includes are often repeated or circular. Document 0 is the shell.
 type Name = Int where 0 <= it <= 4
@@ -16,6 +17,11 @@ type Item =
   | include_with_alt(Name, Name)
   | include_without_src
   | include_in_fallback
+  | removed_part
+  // A document's markers take turns to start and to end a hidden block.
+  | marker
+
+fn Item.is_include(self) -> Bool { self is not :text(_) | :removed_part | :marker }
 
 // The documents that an include tries, in turn.
 fn Item.choices(self) -> List<Name> {
@@ -44,13 +50,28 @@ fn url_of(name: Name) -> Text { "https://site.example/{file_of(name)}" }
 fn Site.markup(self, name: Name, at: Int) -> Text {
   fallback = @fallback(name, at)
   match @documents[name].items[at] {
-    :text(size) => "<p>{name}.{at}" + "-".repeat(size)
+    :text(size) => "<p>{name}.{at}" + "_".repeat(size)
     :include(child) => "<esi:include src='{file_of(child)}'/>"
     :include_with_fallback(child) => "<esi:include src='/{file_of(child)}'>{fallback}</esi:include>"
     :include_with_alt(src, alt) =>
       "<esi:include src='{file_of(src)}' alt='{file_of(alt)}'>{fallback}</esi:include>"
     :include_without_src => "<esi:include>{fallback}</esi:include>"
     :include_in_fallback => "<esi:include src='11'>{fallback}<esi:include src='222'/></esi:include>"
+    :removed_part => "{removed_start_tag}--><esi:include src='11'/></esi:comment>"
+    :marker => if @is_in_block(name, at) { "-->" } else { "<!--esi " }
+  }
+}
+
+fn Site.is_in_block(self, name: Name, at: Int) -> Bool {
+  @documents[name].items[..at].count(item => item is :marker) % 2 == 1
+}
+
+// What the page gets from an item that isn't an include.
+fn Site.text(self, name: Name, at: Int) -> Text {
+  match @documents[name].items[at] {
+    :text(_) => @markup(name, at)
+    :marker if not @is_in_block(name, at) => " "
+    else => ""
   }
 }
 
@@ -70,6 +91,7 @@ data Reading {
   // What has come of the next item, as text, or else held since it is or could be part of a tag.
   text: Text = "",
   held: Text = "",
+  is_in_removed_part: Bool = false,
   // Why the next item can't be read.
   broken: Reason? = none,
 }
@@ -80,12 +102,14 @@ fn Site.read(self, name: Name, size: Int) -> Reading {
   for at, item in items {
     markup = @markup(name, at)
     part = markup.first_bytes(left)
-    if item is not :text(_) and @breakage(part) is some(broken) {
+    tag = if item is :removed_part { part.first_bytes(removed_start_tag.size) } else { part }
+    if item is not :text(_) and @breakage(tag) is some(broken) {
       return Reading { whole_items: at, broken }
     }
 
     if part != markup {
       if item is :text(_) and part != "<" { return Reading { whole_items: at, text: part } }
+      if tag == removed_start_tag { return Reading { whole_items: at, is_in_removed_part: true } }
       return Reading { whole_items: at, held: part }
     }
 
@@ -103,7 +127,7 @@ fn Site.breakage(self, tag: Str) -> Reason? {
   if tag.size > limit { :tag_too_long } else { none }
 }
 
-// Only the byte after a tag's name shows that it's a tag.
+// Only the byte after a tag's name shows that it's a tag. Both names here have the same length.
 fn is_in_tag(held: Str) -> Bool { held.size > opener.size }
 
 // What all of a document amounts to. If it finished, bytes that only looked like a tag are text.
@@ -114,7 +138,7 @@ fn Site.read_to_end(self, name: Name) -> Reading {
     return Reading { ..reading, held: "", broken: :fetch_failed }
   }
 
-  if is_in_tag(reading.held) {
+  if is_in_tag(reading.held) or reading.is_in_removed_part {
     return Reading { ..reading, held: "", broken: :unclosed_tag }
   }
 
@@ -124,7 +148,7 @@ fn Site.read_to_end(self, name: Name) -> Reading {
 // Whether a fragment's first bytes have too many whole tags, whatever becomes of each.
 fn Site.has_too_many_includes(self, name: Name, size: Int) -> Bool {
   whole = @documents[name].items[..@read(name, size).whole_items]
-  whole.count(item => item is not :text(_)) > @options.max_fragment_includes
+  whole.count(item => item.is_include()) > @options.max_fragment_includes
 }
 
 // Why a document isn't fetched, given the path from the shell to the one that includes it.
@@ -150,8 +174,8 @@ fn Site.render(self, path: [Name]) -> Text {
   reading = @read_to_end(name)
   var page = ""
   for at, item in @documents[name].items[..reading.whole_items] {
-    if item is :text(_) {
-      page.add(@markup(name, at))
+    if not item.is_include() {
+      page.add(@text(name, at))
     } else if item.choices().first_where(choice => @can_serve(path, choice)) is some(child) {
       page.add(@render(path + [child]))
     } else {
@@ -306,8 +330,8 @@ fn Proxy.parts(self, source: SourceId) -> List<Part> {
 
   var parts = List<Part>()
   for at, item in @site.documents[fetch.name()].items[..fetch.reading.whole_items] {
-    if item is :text(_) {
-      parts.push(:text(@site.markup(fetch.name(), at)))
+    if not item.is_include() {
+      parts.push(:text(@site.text(fetch.name(), at)))
     } else if fetch.children.get(at) is some(child) {
       parts.push(:include(child))
       parts.append(@parts(child))
@@ -382,13 +406,15 @@ fn serve(site: Site, seed: u64, obeys: Bool) -> Set<Reason> {
 
 fn random_document(edit rng: random.Rng) -> Document {
   var items = List<Item>()
-  for _ in 0..rng.below(6) {
-    items.push(match rng.below(43) {
+  for _ in 0..rng.below(7) {
+    items.push(match rng.below(52) {
       0..=11 => :text(u8(rng.below(60)))
       12..=19 => :include(Name(rng.below(5)))
       20..=27 => :include_with_fallback(Name(rng.below(5)))
       28..=31 => :include_without_src
       32..=41 => :include_with_alt(Name(rng.below(5)), Name(rng.below(5)))
+      42..=44 => :removed_part
+      45..=50 => :marker
       else => :include_in_fallback
     })
   }
