@@ -8,7 +8,7 @@ pub module
 part src/terms, proofs/stitcher
 
 import ./src/address
-import ./src/assembly { Assembly, Outcome, Piece, rendered }
+import ./src/assembly { Assembly, Outcome, Piece, are_newer, rendered, slots_in }
 import ./src/lineage { Lineage }
 import ./src/scanner {
   BrokenTag, Include, Mark, Reading, Scanner, Token, as_text, include_count, includes_are_limited,
@@ -325,6 +325,37 @@ export fn Stitcher.push(edit self, source: SourceId, chunk: [u8]) -> Update fail
   }
 
   prove @spares_others(old self, source, update) and @opens_only_requested(old self, update)
+  prove @open.has(source) == (problem is none)
+  prove if (old self).is_linked() { @is_linked() }
+  prove if problem is not none and source != shell and (old @open).get(source) is some(failed) {
+    @requests_backup(failed, update)
+      and identical(@assembly.queue, old @assembly.queue)
+      and every outcome: Outcome {
+        if (old @assembly).fits(outcome)
+            and (outcome.get(source) else []) == failed.substitute(update, outcome) {
+          @assembly.fits(outcome)
+        }
+      }
+  }
+
+  prove if (problem is none or source == shell) and (old @open).get(source) is some(before) {
+    every request in update.fetch { not before.lineage.has(request.url) }
+  }
+
+  prove if (problem is none or source == shell) and (old @open).get(source) is some(before) {
+    marks = before.reading(chunk).marks
+    @has_requested(
+      old self,
+      wanted_in(marks, before.lineage, @options),
+      update.fetch,
+      before.lineage,
+    )
+      and every outcome: Outcome {
+        @unsent(source, outcome)
+          == (old self).unsent(source, outcome)
+            + spelled(marks, update.fetch, before.lineage, @options, outcome)
+      }
+  }
 
   @conclude(update)
 }
@@ -715,6 +746,7 @@ fn Stitcher.close_failed(edit self, source: SourceId, reason: Reason, edit updat
     return
   }
 
+  prove if (old self).is_linked() { @is_linked_without(source) }
   lineage = admit_backup(failed.backup, @options, edit update.failures)
     else return @discard(source, :text(failed.fallback), edit update.cancel)
 
@@ -731,17 +763,58 @@ fn Stitcher.discard(
   take substitute: Piece,
   edit cancel: List<SourceId>,
 ) {
+  proved require not @open.has(fragment) and not @assembly.settled.has(fragment)
+  proved require 0 < Int(fragment) <= @last_id and are_newer([substitute], fragment)
+  claim if (old self).is_linked_without(fragment) {
+    every source: SourceId {
+      @assembly.slots(source) == Int(@needs_slot(source)) + slots_in([substitute], source)
+        and (@is_arriving(source) or not @assembly.drafts.has(source))
+    }
+  }
+
+  claim every outcome: Outcome {
+    if (old @assembly).fits(outcome)
+        and (outcome.get(fragment) else []) == rendered([substitute], outcome) {
+      @assembly.fits(outcome)
+    }
+  }
+
+  claim every other: SourceId {
+    cancel.has(other)
+        == ((old cancel).has(other) or ((old @open).has(other) and not @open.has(other)))
+      and @is_paused(other) == ((old self).is_paused(other) and @open.has(other))
+      and if @open.has(other) { @keeps(old self, other) }
+  }
+
+  claim every other, _ in @assembly.settled {
+    other == fragment or (old @assembly).settled.has(other)
+  }
+
+  claim identical(@assembly.queue, old @assembly.queue)
+
   dropped = @assembly.reject(fragment, substitute)
+  prove if (old self).is_linked_without(fragment) {
+    every other: SourceId {
+      @assembly.slots(other) - slots_in([old substitute], other)
+        == if dropped.has(other) { 0 } else { (old @assembly).slots(other) }
+    }
+  }
+
   for at, inside in dropped {
     invariant every other: SourceId {
       @is_paused(other) == ((old self).is_paused(other) and @open.has(other))
     }
 
     invariant every other: SourceId {
-      is_dropped = dropped[..at].has(other)
-      identical(@open.get(other), if is_dropped { none } else { (old @open).get(other) })
-        and cancel.has(other)
-          == ((old cancel).has(other) or (is_dropped and (old @open).has(other)))
+      identical(
+        @open.get(other),
+        if dropped[..at].has(other) { none } else { (old @open).get(other) },
+      )
+    }
+
+    invariant every other: SourceId {
+      cancel.has(other)
+        == ((old cancel).has(other) or ((old @open).has(other) and not @open.has(other)))
     }
 
     if not @open.has(inside) { continue }
@@ -754,6 +827,15 @@ fn Stitcher.discard(
 fn Stitcher.conclude(edit self, take update: Update) -> Update {
   claim if (old self).is_linked() { @is_linked() }
   claim @is_regulated() and @is_told_by(result, old self)
+  claim identical(result.fetch, update.fetch) and identical(result.cancel, update.cancel)
+  claim identical(@open, old @open) and identical(@assembly.drafts, old @assembly.drafts)
+  claim @options == old @options
+    and @last_id == old @last_id
+    and @shell_failure == old @shell_failure
+  claim @assembly.is_drained() and if (old @assembly).is_drained() { result.output.is_empty() }
+  claim every outcome: Outcome {
+    if (old @assembly).fits(outcome) { @continues(old self, result, outcome) }
+  }
 
   output = @assembly.take_ready()
   changes = @throttle.regulate(@buffered_bytes(), @assembly.awaited())

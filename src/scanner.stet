@@ -55,7 +55,9 @@ pub fn Scanner.push(edit self, chunk: [u8], edit tokens: List<Token>) fails Brok
       add_text(edit tokens, rest[..plain])
       rest = rest[plain..]
     } else if @state is :removed(removed) and removed.matched == 0 {
-      rest = rest[rest.find_or_end('<')..]
+      dropped = rest.find_or_end('<')
+      proof skips_removed(@reading(tokens), rest, dropped)
+      rest = rest[dropped..]
     }
 
     byte = rest.first() else return
@@ -138,7 +140,7 @@ fn Scanner.read_start_tag_byte(edit self, byte: u8, edit tokens: List<Token>) fa
 
 fn Scanner.begin_removed_part(edit self, removal: Removal) fails BrokenTag {
   closes_itself = @held.ends_with("/")
-  after_name = @held[removal.opener.size..]
+  after_name = @held.strip_prefix(removal.opener) else panic("a start tag begins with its name")
   attributes = after_name.strip_suffix("/") else after_name
   if read_attributes(attributes) is none and attributes.has('<') { fail :unclosed }
   @state = if closes_itself { :text } else { :removed(RemovedPart { removal }) }
@@ -182,6 +184,8 @@ const lookahead = 5
 // Returns how many of the first bytes are surely just text. The last few never are, since they
 // could be markup that's cut off.
 simd fn plain_size(bytes: [u8], is_in_block: Bool) -> Int {
+  claim 0 <= result <= bytes.size and every at in 0..result { is_plain_at(bytes, at, is_in_block) }
+
   end = max(bytes.size - lookahead, 0)
 
   // With a loop for each, ordinary HTML doesn't pay for the search for a block's end.

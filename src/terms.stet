@@ -5,10 +5,25 @@ part of stitcher
 // Each fragment that's open or settled has just one slot in the page, and nothing else has any.
 spec fn Stitcher.is_linked(self) -> Bool {
   every source: SourceId {
-    is_arriving = source != shell and @open.has(source)
-    @assembly.slots(source) == Int(is_arriving or @assembly.settled.has(source))
-      and (is_arriving or not @assembly.drafts.has(source))
+    @assembly.slots(source) == Int(@needs_slot(source))
+      and (@is_arriving(source) or not @assembly.drafts.has(source))
   }
+}
+
+// The same, while a fragment that has failed is neither open nor settled.
+spec fn Stitcher.is_linked_without(self, failed: SourceId) -> Bool {
+  every source: SourceId {
+    @assembly.slots(source) == Int(source == failed or @needs_slot(source))
+      and (source == failed or @is_arriving(source) or not @assembly.drafts.has(source))
+  }
+}
+
+spec fn Stitcher.is_arriving(self, source: SourceId) -> Bool {
+  source != shell and @open.has(source)
+}
+
+spec fn Stitcher.needs_slot(self, source: SourceId) -> Bool {
+  @is_arriving(source) or @assembly.settled.has(source)
 }
 
 // No source is open, and nothing is held back.

@@ -1,37 +1,92 @@
 part of scanner
 
-// Text that can't begin a tag may be taken all at once.
+// No tag or marker begins at this byte, whatever the next chunk brings.
+spec fn is_plain_at(bytes: [u8], at: Int, is_in_block: Bool) -> Bool {
+  0 <= at <= bytes.size - 5
+    and not (bytes[at] == '<' and bytes[at + 4] == ':')
+    and if is_in_block {
+      not (bytes[at] == '-' and bytes[at + 2] == '>')
+    } else {
+      not (bytes[at + 1] == '!' and bytes[at + 4] == 'e')
+    }
+}
+
+// Text that can't begin any markup may be taken all at once.
 proof fn skips_text(reading: Reading, bytes: [u8], count: Int) {
   require reading.state is :text and reading.held.size == 0 and not reading.is_broken
-  require 0 <= count and (count == 0 or count + opener.size <= bytes.size)
-  require every at in 0..count { not appears_at(bytes, opener, at) }
+  require 0 <= count <= bytes.size
+  require every at in 0..count { is_plain_at(bytes, at, reading.is_in_block) }
   claim reading.read(bytes) == reading.with_text(bytes[..count]).read(bytes[count..])
   decreases count
 
   if count > 0 {
     skips_text(reading, bytes, count - 1)
     (before, rest) = (reading.with_text(bytes[..count - 1]), bytes[count - 1..])
-    prove not appears_at(bytes, opener, count - 1)
-    if rest[0] == '<' { false_start_is_text(before.step(rest[0]), rest[1..]) }
+    prove is_plain_at(bytes, count - 1, reading.is_in_block)
+    skips_byte(before, rest)
+    prove before.with_text([rest[0]]) == reading.with_text(bytes[..count])
   }
 }
 
-// If the bytes that are held will turn out not to be an opener, they may as well be text already.
+proof fn skips_byte(reading: Reading, bytes: [u8]) {
+  require reading.state is :text and reading.held.size == 0 and not reading.is_broken
+  require is_plain_at(bytes, 0, reading.is_in_block)
+  claim reading.read(bytes) == reading.with_text([bytes[0]]).read(bytes[1..])
+
+  prove reading.step(bytes[0]) == reading.starting_at(bytes[0])
+
+  if bytes[0] == '<' { false_start_is_text(reading.step(bytes[0]), bytes[1..]) }
+  if bytes[0] == '-' and reading.is_in_block { dashes_are_text(reading.step(bytes[0]), bytes[1..]) }
+}
+
+// If the bytes that are held will turn out not to be markup, they may as well be text already.
 proof fn false_start_is_text(reading: Reading, bytes: [u8]) {
   require reading.state is :text and not reading.is_broken
-  require 0 < reading.held.size <= opener.size and reading.held == opener.bytes[..reading.held.size]
-  require reading.held.size + bytes.size >= opener.size
-  require (reading.held + bytes)[..opener.size] != opener.bytes
+  require 0 < reading.held.size < 5 and reading.held[0] == '<'
+  require is_plain_at(reading.held + bytes, 0, reading.is_in_block)
   claim reading.read(bytes) == Reading { ..reading.with_text(reading.held), held: [] }.read(bytes)
   decreases bytes.size
 
   (byte, flushed) = (bytes[0], Reading { ..reading.with_text(reading.held), held: [] })
   prove as_text(reading.held + [byte]) == as_text(reading.held) + as_text([byte])
   prove flushed.read(bytes) == flushed.step(byte).read(bytes[1..])
-  if byte == opener[reading.held.size] {
+  prove flushed.step(byte) == flushed.starting_at(byte)
+  if reading.could_begin_markup(reading.held + [byte]) {
     next = reading.step(byte)
+    prove next == Reading { ..reading, held: reading.held + [byte] }
     false_start_is_text(next, bytes[1..])
+    prove flushed.step(byte) == Reading { ..next.with_text(next.held), held: [] }
+  } else {
+    prove reading.step(byte) == flushed.step(byte)
   }
+}
+
+// The same goes for a dash that doesn't begin a block's end, though the next one may.
+proof fn dashes_are_text(reading: Reading, bytes: [u8]) {
+  require reading.state is :text and reading.is_in_block and not reading.is_broken
+  require reading.held == "-" and bytes.size >= 2 and bytes[1] != '>'
+  claim reading.read(bytes) == Reading { ..reading.with_text(reading.held), held: [] }.read(bytes)
+
+  flushed = Reading { ..reading.with_text(reading.held), held: [] }
+  (next, flushed_next) = (reading.step(bytes[0]), flushed.step(bytes[0]))
+  prove flushed.read(bytes) == flushed_next.read(bytes[1..])
+  if bytes[0] == '-' {
+    prove next == Reading { ..reading, held: "--" }
+    prove flushed_next == Reading { ..flushed, held: "-" }
+    prove next.step(bytes[1]) == flushed_next.step(bytes[1])
+    prove next.read(bytes[1..]) == flushed_next.read(bytes[1..])
+  } else {
+    prove next == flushed_next
+  }
+}
+
+proof fn skips_removed(reading: Reading, bytes: [u8], count: Int) {
+  require reading.state is :removed(removed) and removed.matched == 0
+  require 0 <= count <= bytes.size and every at in 0..count { bytes[at] != '<' }
+  claim reading.read(bytes) == reading.read(bytes[count..])
+  decreases count
+
+  if count > 0 { skips_removed(reading, bytes[1..], count - 1) }
 }
 
 proof fn reads_in_turn(start: Reading, first: [u8], second: [u8]) {
