@@ -1,7 +1,7 @@
 // Finds the include tags in a stream of bytes, wherever its chunks are cut. It drops removed parts,
 // and the markers of hidden blocks.
 
-part scanner/grammar, scanner/lemmas, scanner/removed
+part scanner/grammar, scanner/lemmas, scanner/removed, scanner/removed_laws
 
 must only panic explicitly
 

@@ -89,6 +89,37 @@ proof fn skips_removed(reading: Reading, bytes: [u8], count: Int) {
   if count > 0 { skips_removed(reading, bytes[1..], count - 1) }
 }
 
+proof fn matches_closer(start: Reading, removal: Removal, matched: Size) {
+  require start.state is :removed(removed) and removed.removal == removal and not start.is_broken
+  require 1 <= matched <= removal.closer.size
+  claim start.read(removal.closer.bytes[..matched])
+    == Reading { ..start, state: :removed(RemovedPart { removal, matched }) }
+
+  decreases matched
+
+  if matched > 1 { matches_closer(start, removal, matched - 1) }
+  reads_one_more(start, removal.closer.bytes[..matched])
+}
+
+proof fn skips_spaces(reading: Reading, spaces: [u8]) {
+  require reading.state is :removed(removed) and removed.matched == removed.removal.closer.size
+  require every byte in spaces { byte.is_space() }
+  claim reading.read(spaces) == reading
+  decreases spaces.size
+
+  if spaces.size > 0 { skips_spaces(reading, spaces[1..]) }
+}
+
+proof fn reads_one_more(start: Reading, bytes: [u8]) {
+  require bytes.size > 0
+
+  before = start.read(bytes[..bytes.size - 1])
+  claim start.read(bytes)
+    == if before.is_broken { before } else { before.step(bytes[bytes.size - 1]) }
+
+  reads_in_turn(start, bytes[..bytes.size - 1], [bytes[bytes.size - 1]])
+}
+
 proof fn reads_in_turn(start: Reading, first: [u8], second: [u8]) {
   claim start.read(first + second) == start.read(first).read(second)
   decreases first.size
