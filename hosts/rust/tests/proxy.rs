@@ -66,6 +66,21 @@ fn a_fragment_that_breaks_off_leaves_only_its_fallback() {
 }
 
 #[test]
+fn fragments_that_fail_at_the_same_time_each_get_their_own_backup() {
+    let all_requested = Barrier::new(20);
+    let tag = |n| format!("<esi:include src='down' alt='{n}'>no</esi:include>,");
+    let sent = page(move |path| match path {
+        "" => body((0..20).map(tag).collect::<String>()),
+        "down" => {
+            all_requested.wait();
+            breaks_off_after("half")
+        }
+        _ => body(path),
+    });
+    assert_eq!(sent, ((0..20).map(|n| format!("{n},")).collect(), true));
+}
+
+#[test]
 fn a_read_that_is_interrupted_is_tried_again() {
     let sent = page(|path| match path {
         "" => body("[<esi:include src='a'>no a</esi:include>]"),

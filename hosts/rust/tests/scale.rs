@@ -137,6 +137,31 @@ fn many_fragments_finish_in_either_order() {
 }
 
 #[test]
+fn many_fragments_give_way_to_their_backups() {
+    const COUNT: usize = 200_000;
+    let mut run = Run::new();
+    run.deliver(SHELL, &"<esi:include src='a' alt='b'/>".repeat(COUNT));
+    for source in run.requested.split_off(0).into_iter().rev() {
+        let backup = run.page.abandon(source).unwrap().fetch[0].source;
+        run.deliver(backup, HTML);
+    }
+    run.expect_complete("many backups", COUNT * HTML.len());
+}
+
+#[test]
+fn the_longest_alt_and_comment_are_read() {
+    let size = Options::with_defaults().max_tag_bytes;
+    let mut run = Run::new();
+    for start in ["<esi:comment text='", "<esi:include src='a' alt='"] {
+        let value = repeat_to("<", size - start.len() - "'/>".len());
+        run.push(SHELL, &format!("{start}{value}'/>"), CHUNK_BYTES);
+    }
+    run.deliver(SHELL, "");
+    assert_eq!(run.page.abandon(run.requested[0]).unwrap().failures[1].reason, Reason::UrlTooLong);
+    run.expect_complete("longest alt and comment", 0);
+}
+
+#[test]
 fn a_fragment_of_nothing_but_tags_gets_its_fallback() {
     let options = Options::with_defaults();
     let tags = repeat_to("<esi:include src=\"a\"/>", options.max_fragment_bytes);
