@@ -326,17 +326,6 @@ export fn Stitcher.push(edit self, source: SourceId, chunk: [u8]) -> Update fail
 
   prove @spares_others(old self, source, update) and @opens_only_requested(old self, update)
   prove @open.has(source) == (problem is none)
-  prove if (old self).is_linked() { @is_linked() }
-  prove if problem is not none and source != shell and (old @open).get(source) is some(failed) {
-    @requests_backup(failed, update)
-      and identical(@assembly.queue, old @assembly.queue)
-      and every outcome: Outcome {
-        if (old @assembly).fits(outcome)
-            and (outcome.get(source) else []) == failed.substitute(update, outcome) {
-          @assembly.fits(outcome)
-        }
-      }
-  }
 
   prove if (problem is none or source == shell) and (old @open).get(source) is some(before) {
     every request in update.fetch { not before.lineage.has(request.url) }

@@ -22,9 +22,7 @@ proof fn skips_text(reading: Reading, bytes: [u8], count: Int) {
   if count > 0 {
     skips_text(reading, bytes, count - 1)
     (before, rest) = (reading.with_text(bytes[..count - 1]), bytes[count - 1..])
-    prove is_plain_at(bytes, count - 1, reading.is_in_block)
     skips_byte(before, rest)
-    prove before.with_text([rest[0]]) == reading.with_text(bytes[..count])
   }
 }
 
@@ -32,8 +30,6 @@ proof fn skips_byte(reading: Reading, bytes: [u8]) {
   require reading.state is :text and reading.held.size == 0 and not reading.is_broken
   require is_plain_at(bytes, 0, reading.is_in_block)
   claim reading.read(bytes) == reading.with_text([bytes[0]]).read(bytes[1..])
-
-  prove reading.step(bytes[0]) == reading.starting_at(bytes[0])
 
   if bytes[0] == '<' { false_start_is_text(reading.step(bytes[0]), bytes[1..]) }
   if bytes[0] == '-' and reading.is_in_block { dashes_are_text(reading.step(bytes[0]), bytes[1..]) }
@@ -49,15 +45,11 @@ proof fn false_start_is_text(reading: Reading, bytes: [u8]) {
 
   (byte, flushed) = (bytes[0], Reading { ..reading.with_text(reading.held), held: [] })
   prove as_text(reading.held + [byte]) == as_text(reading.held) + as_text([byte])
-  prove flushed.read(bytes) == flushed.step(byte).read(bytes[1..])
   prove flushed.step(byte) == flushed.starting_at(byte)
   if reading.could_begin_markup(reading.held + [byte]) {
     next = reading.step(byte)
     prove next == Reading { ..reading, held: reading.held + [byte] }
     false_start_is_text(next, bytes[1..])
-    prove flushed.step(byte) == Reading { ..next.with_text(next.held), held: [] }
-  } else {
-    prove reading.step(byte) == flushed.step(byte)
   }
 }
 
@@ -116,8 +108,6 @@ proof fn reads_one_more(start: Reading, bytes: [u8]) {
   before = start.read(bytes[..bytes.size - 1])
   claim start.read(bytes)
     == if before.is_broken { before } else { before.step(bytes[bytes.size - 1]) }
-
-  reads_in_turn(start, bytes[..bytes.size - 1], [bytes[bytes.size - 1]])
 }
 
 proof fn reads_in_turn(start: Reading, first: [u8], second: [u8]) {
