@@ -61,7 +61,7 @@
 - A fallback is sent as it's written, with any markup in it. It can't hold an include, even if it would
   never be needed.
 - A tag is broken if it's never closed, is too long or has an include in its fallback. That fails its
-  source: a fragment gets its own fallback, and the shell ends just before the tag.
+  source: a fragment gets its own backup or fallback, and the shell ends just before the tag.
 - A tag that lacks a quote or its `>` runs on into the page. So an include also counts as never closed
   if there's an `<esi:include` among its attributes, or any `<` when it has no `src` that can be read. A
   removed part's start tag does only if its attributes can't be read and have a `<` among them.

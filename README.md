@@ -7,14 +7,23 @@ order while the fragments arrive in any order. The proxy does all the fetching a
 ```html
 <esi:include src="/parts/nav"/>
 <esi:include src="offers?user=7"><p>The fallback, for when this fragment fails.</p></esi:include>
+<esi:include src="/prices" alt="/cached/prices">Sent only if both fail.</esi:include>
+<esi:remove><a href="/cart">Dropped, with all that's in it.</a></esi:remove>
+<esi:comment text="Dropped too."/>
+<!--esi <p>Read as usual, without the two markers: <esi:include src="/cart"/></p> -->
 ```
 
+- **No other ESI is read.** `<esi:try>`, `<esi:choose>`, variables and the rest pass through to the
+  visitor as text, and the includes in every branch are requested and sent. `onerror` has no effect.
+- **An `alt` is a backup.** It's requested, as a new source, only once the `src` has failed or been refused.
 - **A query is requested as it's written,** so `?a=1&reg_id=2` needs no escaping. Only a numeric character
   reference, or a named one that ends in `;`, such as `&amp;`, is decoded.
 - **Tags count in comments and scripts too.** So `<!-- use <esi:include> here -->` truncates a shell,
   and a visitor's words that an origin doesn't escape can cause a fetch.
 - **A fallback can't hold an include.** One that does fails the source that it's in, even if the fallback
-  would never be needed: a fragment gets its own fallback, and a shell is truncated.
+  would never be needed: a fragment gets its own backup or fallback, and a shell is truncated.
+- **A fallback is sent exactly as written,** so an `<esi:remove>`, `<esi:comment>` or `<!--esi` in one
+  reaches the visitor.
 - **The library knows nothing of redirects.** If the proxy follows one, the document's relative includes
   are still resolved against the URL that was first requested.
 
@@ -51,21 +60,22 @@ fn main() -> Result<(), Box<dyn std::error::Error>> {
 Each of those calls returns an `Update`: send its `output`, start the fetches in `fetch`, drop those in
 `cancel`, stop reading those in `pause`, and read those in `resume` again. Its `failures` are for your
 log. Go on until `status()` is `Complete`, or `Truncated` if the shell failed. A call about a source
-that has ended or was canceled fails with `NotOpen`, and does nothing.
+that has ended or was canceled fails with `NotOpen`, and does nothing. Any of the three calls may request
+a backup, so look at `fetch` after `finish` and `abandon` too.
 
 | Option | Default | Beyond it |
 |-|-|-|
 | `buffer_bytes` | 1 MiB | Later sources are paused, until the buffers are half empty |
 | `max_fragment_bytes` | 64 MiB | The fragment fails |
 | `max_fragment_includes` | 1,000 | The fragment fails. All of its own tags count, even those that aren't requested. The shell has no limit |
-| `max_tag_bytes` | 1 MiB | The source that the tag is in fails. A tag's size includes its fallback |
-| `max_url_bytes` | 16 KiB | The include gets its fallback |
+| `max_tag_bytes` | 1 MiB | The source that the tag is in fails. An include's size includes its fallback. Of a removed part, only the start tag counts |
+| `max_url_bytes` | 16 KiB | The `src` or `alt` is refused |
 | `max_depth` | 32 | The include gets its fallback |
 
 [hosts/rust](hosts/rust/src/lib.rs) is a small threaded proxy to start from. It has no timeouts, and
-makes a page's first 1,000 fetches, counting the shell's and any that it cancels. Beyond that, which
-fragments get their fallbacks depends on which tags arrive first. Its command assembles a page from a
-folder:
+makes a page's first 1,000 fetches, counting the shell's, backups and any that it cancels. Beyond that,
+which fragments get their fallbacks depends on which tags arrive first. Its command assembles a page from
+a folder:
 
 ```sh
 cargo run --quiet --manifest-path hosts/rust/Cargo.toml -- hosts/rust/site index.html
@@ -75,7 +85,8 @@ cargo run --quiet --manifest-path hosts/rust/Cargo.toml -- hosts/rust/site index
 A fragment is held until it has finished, and the awaited one is never paused. So on top of
 `buffer_bytes`, a page may hold one whole fragment for each level of includes that it's waiting in, up to
 `max_depth`. Each has at most `max_fragment_bytes` of its own, and `max_fragment_includes` open includes.
-An open include takes under 1 KB and two copies of its URL, which `max_url_bytes` limits.
+An open include takes under 1 KB and two copies of its URL, which `max_url_bytes` limits. It also holds
+its fallback and its `alt`, as they were written. Nothing inside a removed part is held.
 
 These are a whole process's peaks, with the default options. The awaited fragment was nothing but
 `<esi:include src="a"/>`, pushed in 16 KiB chunks.
@@ -104,24 +115,32 @@ These hold for a new page, and for every call on it, in any order. The claims ar
 [stitcher.stet](stitcher.stet), and their terms in [src/terms.stet](src/terms.stet).
 
 - **Chunks.** The same text and tags are found wherever a source is cut: those that
-  [a reader of one byte at a time](src/scanner/grammar.stet) finds. Text with no `<esi:include` in it
-  passes through unchanged. That this reader knows every form of tag is only tested.
+  [a reader of one byte at a time](src/scanner/grammar.stet) finds. Text with no `<esi:include`,
+  `<esi:remove`, `<esi:comment` or `<!--esi` in it passes through unchanged. That this reader knows every
+  form of tag and marker is only tested.
+- **Removed parts.** [One gives no text and no include](src/scanner/removed_laws.stet), wherever its source
+  ends, and it ends at its first end tag. Nothing after its start tag is held. A name that the source
+  finishes with, such as a bare `<esi:remove`, is text and not a removed part.
 - **Order.** A push adds just what it found to the end of its own source. Every other source that isn't
   canceled keeps all that it had. What's emitted is always the front of the page, with each finished
   fragment in its include's place, whichever finishes first. However the shell ends, the page keeps all
   that it had, short of a tag that was begun.
-- **No needless waits.** An include is requested by the push that completes its tag, unless it has no
-  usable URL, is circular or is beyond `max_url_bytes` or `max_depth`, when it gets its fallback, or
-  unless that push fails the fragment that it's in. The output only stops at a fragment that's still
-  arriving, or at the end of the shell so far.
+- **No needless waits.** An include is requested by the push that completes its tag, unless that push
+  fails the fragment that it's in. A `src` that's unusable, circular or beyond `max_url_bytes` or
+  `max_depth` gives way at once to the `alt`, and a missing or refused `alt` to the fallback. The output
+  only stops at a fragment that's still arriving, or at the end of the shell so far.
+- **Backups.** Otherwise an `alt` is only requested by the call that fails its `src`, which requests
+  nothing else. It's judged against the document that has the tag. It gets the tag's fallback and no
+  backup of its own, so it's never requested twice.
 - **Failure.** Pushing to a fragment emits nothing while it could still fail. When it does fail, the
-  page goes on with its tag's fallback in its place, whatever it had delivered. A push fails its source
-  just when it has a broken tag, or is a fragment that's beyond `max_fragment_bytes` or
+  page goes on with its backup or else its fallback in its place, whatever it had delivered. A push fails
+  its source just when it has a broken tag, or is a fragment that's beyond `max_fragment_bytes` or
   `max_fragment_includes`, and then it cancels that source. No other source is canceled unless a fragment
   fails.
 - **Includes.** No fragment has more of its own includes requested than `max_fragment_includes`, however
-  it's cut. The push that completes one tag more fails it, and requests nothing. A fragment with no more
-  than that is read as if there were no limit, and so is the shell.
+  it's cut. A tag counts once, even if both its URLs are requested. The push that completes one tag more
+  fails it, and requests nothing but its backup. A fragment with no more than that is read as if there
+  were no limit, and so is the shell.
 - **Cycles.** No request is for the URL of the document that has the tag, or of one that it's inside.
   That two spellings of a URL come out the same is only tested.
 - **Status.** `WaitingOn` names the source that the output has stopped at, which is open, and is the
@@ -137,17 +156,18 @@ The proofs are about calls that return. That each call does return is only teste
 are checked on every call, such as that the count fits in memory, and would panic if they were false.
 
 ## What's only tested
-Reading a tag's `src`, decoding its references and resolving it to a URL, and so that a query is
-requested as it's written. That a typo in a tag can't quietly swallow the text after it. Which other
-sources a failed fragment cancels. An update's `failures`, and which reason a push gives for truncating
-the page. Who is paused while the buffers are between half full and full. The Rust proxy, and the crate
-that it calls.
+Reading a tag's `src` and `alt`, decoding their references and resolving them to URLs, and so that a query
+is requested as it's written. That a typo in a tag can't quietly swallow the text after it. Where a hidden
+block begins and ends. Which other sources a failed fragment cancels. An update's `failures`, and which
+reason a push gives for truncating the page. That an include with a backup counts its 512 bytes just once.
+Who is paused while the buffers are between half full and full. The Rust proxy, and the crate that it
+calls.
 
 Generated sites are served in random orders and chunks, with every limit in play, and with sources that
 end at any byte. After each call, a model that shares no code with the library says what the update,
 the status, the count and the paused sources have to be. `stet test tests/model.tests --for 5m` tries
-more sites.
+more sites. [Jumbles of tags and markers](tests/markup.tests) are checked against a second model.
 
 The built crate also gets the largest inputs that the defaults allow. On one core, it streamed a shell
-at about 4 GB/s, or over 100 MB/s if it was nothing but false starts of tags, and took about 3 µs for
-each include.
+at about 4 GB/s, or about 100 MB/s if it was nothing but false starts of tags, and took about 3 µs for
+each include. It dropped removed HTML at about 1 GB/s.
