@@ -1,10 +1,13 @@
 # Notes
 
 ## Open questions about the spec
-- Is a `src` that isn't UTF-8 refused, or an attribute that can't be read? It's taken as refused, like any
-  other that names no valid URL, so its `alt` is tried.
-- Is an `<esi:remove>` in a fallback a removed part, of which no byte may be sent? It's taken not to be,
-  since a fallback is sent exactly as written. So a visitor can see it, and an `<esi:comment>` too.
+- May a fragment be redirected to a document that it's inside, as `/nav` might be to the page? The ticket
+  only fails a location that's invalid or too long, but this one would break rule 3. So it fails the
+  fragment too, as `circular`.
+- Does a redirected source's old URL still count toward a cycle? The ticket puts the new URL in its place,
+  but then a `/nav` that has moved could have `/nav` requested again, against rule 3. So the URL that it was
+  requested by counts, as well as its current one. Those in between don't, since a page and its fragments
+  may all pass through one, such as `/set-cookie`.
 
 ## Rules that must always hold
 1. The page comes out in document order, whichever fragment finishes first and however the bytes are
@@ -28,6 +31,7 @@
     refused.
 11. No byte of a removed part is sent, and nothing in it is requested, however the source is cut into
     chunks and wherever it ends.
+12. A source's includes are resolved against the last location that was accepted for it.
 
 ## Other rules
 - An include tag is ESI's `<esi:include src="…"/>`, and its fallback is what stands between
@@ -56,10 +60,11 @@
   truncated.
 - A tag's name is in lowercase, and its attributes are quoted. It counts wherever it stands, even in an
   HTML comment or a script. Anything else passes through unchanged, including a stray end tag.
+- A `src` that isn't UTF-8 is refused, like any other that names no valid URL, so its `alt` is tried.
 - An include gets its fallback at once if it has no `src`, has two, or has attributes that can't be read,
   whatever its `alt`. A tag that closes itself has an empty fallback.
-- A fallback is sent as it's written, with any markup in it. It can't hold an include, even if it would
-  never be needed.
+- A fallback is sent as it's written, with any markup in it, even an `<esi:remove>`, which isn't a removed
+  part there. It can't hold an include, even if it would never be needed.
 - A tag is broken if it's never closed, is too long or has an include in its fallback. That fails its
   source: a fragment gets its own backup or fallback, and the shell ends just before the tag.
 - A tag that lacks a quote or its `>` runs on into the page. So an include also counts as never closed
@@ -71,14 +76,24 @@
 - A named reference in a `src` is one of HTML's names, whole, with its `;`. A numeric one is read as in
   HTML, so it needs no `;`. Any other `&` stays as written, and nothing is decoded twice. A character
   that a URL can't hold, such as a space, is percent-encoded.
-- A `src` is resolved against the URL that its document was requested by. The library knows nothing of
-  redirects.
+- A source's URL is the one that it was requested by, until a redirect is accepted. Its `src`s and `alt`s
+  are resolved against that URL, its failure is logged under it, and it alone counts as buffered bytes.
+- A redirect's location is resolved against the source's current URL, and spelled as a requested URL is.
+  White space around it is ignored, and no character reference in it is decoded.
+- A source may be redirected any number of times, even to a URL that it had before. It keeps its id, its
+  place, its depth, its backup and its fallback, and nothing is requested.
+- A location that names no valid URL, one beyond `max_url_bytes` or a circular one fails its source as a
+  push can, even if that's the shell. The reason is the first that applies of `bad_src`, `url_too_long` and
+  `circular`.
+- Once a source has delivered a byte, even one that's held or dropped, a redirect of it does nothing and
+  fails as too late, whatever its location. An empty chunk delivers none.
 - URLs are requested and compared with the scheme and host in lowercase, and without dot segments, a
   default port or a `#` part. They're requested with their escapes as written, but compared with them
   decoded, apart from delimiters such as `%2F`. A cycle through any other spelling, such as a second
   name for the host, is refused when that spelling repeats, or at the depth limit.
 - A fragment that's included twice is requested twice.
-- Bytes that are pushed to a paused source are accepted, and it may finish or fail while it's paused.
+- Bytes that are pushed to a paused source are accepted, and it may be redirected, finish or fail while
+  it's paused.
 - A requested include counts as 512 buffered bytes, besides its content, until it has ended and the
   output has reached it, and a backup adds no second 512. While a source is arriving, its URL, its
   fallback and any tag that it's in the middle of count too. So does the `alt` of a `src` that's arriving,
