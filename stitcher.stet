@@ -36,7 +36,7 @@ pub data Options {
   // a removed part's longer start tag.
   max_tag_bytes: Size = 1 << 20,
   // An include is refused if its absolute URL is longer. A short tag can name a long URL, since it
-  // may be relative to one.
+  // may be relative to one. A source fails if it's redirected to a longer URL.
   max_url_bytes: Size = 16 << 10,
   // An include that's deeper is refused, where the shell's own are at depth 1. This ends a chain
   // that never repeats a URL, such as one that counts up in its query.
@@ -67,8 +67,8 @@ pub data Update {
 // scheme. Fail the source if it's one that you won't fetch.
 pub data Request { source: SourceId, url: Text }
 
-// A source that failed, or an include that was refused. If an include has no usable URL, `url` is
-// that of the document that it's in.
+// A source that failed, by its current URL, or an include that was refused. If an include has no
+// usable URL, `url` is that of the document that it's in.
 pub data Failure { url: Text, reason: Reason }
 
 pub table Reason    | description: Str {
@@ -111,6 +111,13 @@ NotOpen is Shown {
   fn text(self) -> Text { "source {Int(@source)} isn't open" }
 }
 
+// The source has already delivered a byte, so the redirect did nothing.
+pub data TooLate { source: SourceId }
+
+TooLate is Shown {
+  fn text(self) -> Text { "it's too late to redirect source {Int(@source)}" }
+}
+
 // An include's `alt`, as it was written. `parent` is the document that has the tag, which may have
 // finished by the time that the backup is needed.
 type Backup { alt: List<u8>, parent: Lineage }
@@ -124,6 +131,8 @@ type Source {
   fallback: List<u8>,
   // How many more bytes it may deliver, or none for the shell.
   allowance: Size?,
+  // Once it has delivered a byte, its URL can't change.
+  has_delivered: Bool = false,
 }
 
 fn Source.size(self) -> Size {
@@ -142,6 +151,7 @@ fn Source.read(edit self, chunk: [u8], edit tokens: List<Token>) -> Reason? {
   claim @lineage == old @lineage and @backup == old @backup and @fallback == old @fallback
   claim (@allowance is none) == (old @allowance is none)
 
+  if not chunk.is_empty() { @has_delivered = true }
   if @allowance is some(left) {
     @allowance = Size.of(left - chunk.size) else return :too_large
   }
@@ -444,6 +454,26 @@ export fn Stitcher.abandon(edit self, source: SourceId) -> Update fails NotOpen 
   @conclude(update)
 }
 
+// Says that a source was redirected, before it delivered any bytes. `location` is the header's
+// value. The caller follows the redirect itself, unless the update cancels the source.
+export fn Stitcher.redirect(edit self, source: SourceId, location: Str) -> Update
+    fails NotOpen | TooLate {
+  edit moving = @open.get(source) else fail NotOpen { source }
+  if moving.has_delivered { fail TooLate { source } }
+
+  var update = Update {}
+  lineage = admit_redirect(moving.lineage, location, @options) catch reason {
+    @close_failed(source, reason, edit update)
+    update.cancel.push(source)
+    return @conclude(update)
+  }
+
+  @open_size.subtract(moving.size())
+  moving.lineage = lineage
+  @open_size.add(moving.size())
+  @conclude(update)
+}
+
 export fn Stitcher.status(self) -> Status {
   claim if @is_linked() and @assembly.is_drained() {
     match result {
@@ -671,6 +701,13 @@ fn admit(parent: Lineage, attribute: Str?, options: Options) -> Lineage fails Fa
   child = parent.child(url) else fail Failure { url, reason: :circular }
   if child.depth() > options.max_depth { fail Failure { url, reason: :too_deep } }
   child
+}
+
+// Decides whether a source may move to a redirect's location.
+fn admit_redirect(lineage: Lineage, location: Str, options: Options) -> Lineage fails Reason {
+  url = address.of_location(lineage.url(), location) else fail :bad_src
+  if url.size > options.max_url_bytes { fail :url_too_long }
+  lineage.redirected(url) else fail :circular
 }
 
 fn Stitcher.begin(

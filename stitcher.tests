@@ -144,6 +144,7 @@ test "a call about a source that isn't open changes nothing" {
   expect page.push(source, "late") fails NotOpen { .. }
   expect page.finish(source) fails NotOpen { .. }
   expect page.abandon(source) fails NotOpen { .. }
+  expect page.redirect(source, "/c") fails NotOpen { .. }
   expect page == before
 }
 
@@ -492,4 +493,155 @@ test "a hidden block is sent as it comes, short of what could begin its end" {
   var page = new_page()
   expect page.push(shell, "<!--esi a---") == Update { output: " a-" }
   expect page.abandon(shell).output == ""
+}
+
+fn page_with_nav(options: Options = Options {}) -> Stitcher {
+  page_with_backup("/nav", "old", options)
+}
+
+test "a redirected fragment's srcs and alts are resolved against its new URL" {
+  var page = page_with_nav()
+  expect page.buffered_bytes() == 542
+  expect page.redirect(first, "/v2/nav/") == Update {} and page.buffered_bytes() == 546
+  expect page.push(first, `<esi:include src="menu" alt="../plain"/>`)
+    == Update { fetch: [request(second, "/v2/nav/menu")] }
+
+  expect page.finish(first) == Update {}
+  expect page.abandon(second).fetch == [request(third, "/v2/plain")]
+  expect page.deliver(third, "M") == "M]" and page.status() == :complete
+}
+
+test "a redirected fragment fails under its new URL, and keeps its backup and its fallback" {
+  var page = page_with_nav()
+  expect page.redirect(first, "HTTPS://CDN.Example:443/a/b/") == Update {}
+  expect page.redirect(first, "../list?x=1&amp;y=2#top") == Update {}
+  expect page.abandon(first) == Update {
+    fetch: [request(second, "/old")],
+    failures: [Failure { url: "https://cdn.example/a/list?x=1&amp;y=2", reason: :fetch_failed }],
+  }
+
+  expect page.redirect(second, "/cache/old") == Update {}
+  expect page.abandon(second)
+    == Update { output: "no]", failures: [failure("/cache/old", :fetch_failed)] }
+
+  expect page.status() == :complete
+}
+
+test "a fragment may be redirected to a URL that it had before, and gets no deeper" {
+  var page = page_with_nav(Options { max_depth: 2 })
+  for location in ["/set-cookie", "/nav", "/v2/nav/"] {
+    expect page.redirect(first, location) == Update {}
+  }
+
+  expect page.push(first, `<esi:include src="menu"/>`)
+    == Update { fetch: [request(second, "/v2/nav/menu")] }
+
+  expect page.finish(first) == Update {}
+  expect page.deliver(second, "M") == "M]" and page.status() == :complete
+}
+
+test "a location that's invalid or too long fails its fragment" {
+  var page = page_with_nav(Options { max_url_bytes: 30 })
+  expect page.redirect(first, "https://b d/") == Update {
+    fetch: [request(second, "/old")],
+    cancel: [first],
+    failures: [failure("/nav", :bad_src)],
+  }
+
+  expect page.redirect(second, "/123456789") == Update {}
+  expect page.redirect(second, "/1234567890")
+    == Update { output: "no]", cancel: [second], failures: [failure("/123456789", :url_too_long)] }
+
+  expect page.status() == :complete
+}
+
+test "a redirected shell's includes are resolved against its new URL" {
+  var page = new_page()
+  expect page.redirect(shell, "https://www.shop.example/en/") == Update {}
+  expect page.push(shell, `<esi:include src="cart"/>`)
+    == Update { fetch: [Request { source: first, url: "https://www.shop.example/en/cart" }] }
+}
+
+test "a location that's invalid or too long truncates the shell" {
+  (location, reason) = each(("https://b d/", Reason.bad_src), ("/1234567890", Reason.url_too_long))
+  var page = Stitcher("{site}/", Options { max_url_bytes: 30 })
+  expect page.redirect(shell, location)
+    == Update { cancel: [shell], failures: [failure("/", reason)] }
+
+  expect page.status() == :truncated(reason) and page.buffered_bytes() == 0
+}
+
+test "a redirect is too late after the first byte, but not after an empty chunk" {
+  var page = page_with_nav()
+  expect page.push(first, "") == Update {}
+  expect page.redirect(first, "/v2/nav/") == Update {}
+  expect page.push(first, "<esi:inc") == Update {}
+  expect page.redirect(first, "/v3/nav/") fails TooLate { .. }
+  expect page.push(first, `lude src="menu"/>`).fetch == [request(second, "/v2/nav/menu")]
+  _ = page.finish(first)
+  expect page.redirect(first, "/v3/nav/") fails NotOpen { .. }
+}
+
+test "a late redirect changes nothing, even if the bytes were sent or dropped" {
+  (start, source) = each((new_page(), shell), (page_with_nav(), first))
+  var page = start
+  _ = page.push(source, each("x", "<esi:comment/>"))
+  _ = page.push(source, "")
+  before = page
+  expect page.redirect(source, each("/new", "https://b d/")) fails TooLate { .. }
+  expect page == before
+}
+
+test "a redirect can fill the buffers, or empty them" {
+  var page = Stitcher("{site}/", Options { buffer_bytes: 1100 })
+  _ = page.deliver(shell, `<esi:include src="/a"/><esi:include src="/b"/>`)
+  expect page.buffered_bytes() == 1068
+  expect page.redirect(second, "/" + "x".repeat(40)) == Update { pause: [second] }
+  expect page.buffered_bytes() == 1107
+  expect page.redirect(first, "/c") == Update {}
+  expect page.push(first, "A") == Update {}
+  expect page.finish(first) == Update { output: "A", resume: [second] }
+
+  page = small_page()
+  _ = page.push(shell, tag("/a"))
+  expect page.redirect(first, "x".repeat(10_000)) == Update { pause: [shell] }
+  expect page.redirect(first, "/a") == Update { resume: [shell] }
+}
+
+test "a fragment that's redirected to a document that it's inside fails as circular" {
+  var page = new_page()
+  _ = page.redirect(shell, "/en/")
+  _ = page.deliver(shell, tag("/a"))
+  _ = page.deliver(first, backed("/b", "/old"))
+  expect page.redirect(second, "/c") == Update {}
+  expect page.redirect(second, each("/", "/en/", "a", "//SHOP.example:443/%61#top")) == Update {
+    fetch: [request(third, "/old")],
+    cancel: [second],
+    failures: [failure("/c", :circular)],
+  }
+}
+
+test "a redirected fragment can't include itself, by its old URL or its new one" {
+  var page = page_with_nav()
+  _ = page.redirect(first, "/v2/nav/")
+  path = each("/nav", "/v2/nav/")
+  expect page.push(first, tag(path, "loop")) == Update { failures: [failure(path, :circular)] }
+  expect page.finish(first).output == "loop]"
+}
+
+test "a cycle through a URL that a fragment only passed through ends at the next redirect" {
+  var page = page_with_nav()
+  _ = page.redirect(first, "/v1/nav/")
+  _ = page.redirect(first, "/v2/nav/")
+  expect page.deliver(first, tag("/v1/nav/", "loop")) == ""
+  expect page.redirect(second, "/v2/nav/")
+    == Update { output: "loop]", cancel: [second], failures: [failure("/v1/nav/", :circular)] }
+}
+
+test "a page and its fragment may both pass through one URL" {
+  var page = new_page()
+  for location in ["/set-cookie", "/"] { expect page.redirect(shell, location) == Update {} }
+  _ = page.deliver(shell, tag("/nav"))
+  for location in ["/set-cookie", "/nav"] { expect page.redirect(first, location) == Update {} }
+  expect page.deliver(first, "N") == "N" and page.status() == :complete
 }

@@ -1,5 +1,5 @@
-// Works out which URL an include names. A cycle is found by comparing URLs, so the usual ways to
-// spell one are brought to a single form.
+// Works out which URL an include or a redirect names. A cycle is found by comparing URLs, so the
+// usual ways to spell one are brought to a single form.
 
 import html
 import url
@@ -9,6 +9,11 @@ must only panic explicitly
 // Returns the URL that a tag's `src` names in the document at `base`, or none if it names none.
 pub fn of_include(base: Str, src: Str) -> Text? {
   normalize(try url.resolve(base, decode_references(src).trim()))
+}
+
+// The same for a redirect's `Location`. That's a header, so it has no character references.
+pub fn of_location(base: Str, location: Str) -> Text? {
+  normalize(try url.resolve(base, location.trim()))
 }
 
 fn decode_references(src: Str) -> Text {

@@ -7,6 +7,11 @@ expect of_include(base, " /Zürich ") == "https://shop.example/Z%C3%BCrich"
 expect of_include(base, "/a&#13;&#10;Cookie: b") is none
 expect of_include(base, "https://bad host/") is none
 
+expect of_location(base, "?a=1&amp;b=&#50;") == "https://shop.example/parts/nav?a=1&amp;b=&"
+expect of_location(base, " /Zürich\t") == "https://shop.example/Z%C3%BCrich"
+expect of_location(base, "") == base
+expect of_location(base, "/a\r\nCookie: b") is none
+
 expect of_page("HTTP://Shop.Example:80") == "http://shop.example/"
 expect of_page("http://shop.example:443/a/../b") == "http://shop.example:443/b"
 expect of_page("/index.html") is none
