@@ -2,12 +2,14 @@
 // with a model that works the page out afresh from what has been delivered.
 
 import random
-import stitcher { Failure, Options, Reason, Request, SourceId, Status, Stitcher, Update, shell }
+import stitcher {
+  Failure, NotOpen, Options, Reason, Request, SourceId, Status, Stitcher, TooLate, Update, shell,
+}
 
 const opener = "<esi:include"
 const removed_start_tag = "<esi:comment>"
 
-// With so few documents, includes are often repeated or circular. Document 0 is the shell.
+// With so few documents, includes are often repeated or circular. The page is document 0.
 type Name = Int where 0 <= it <= 4
 
 type Item =
@@ -32,7 +34,36 @@ fn Item.choices(self) -> List<Name> {
   }
 }
 
+// Both hosts have every document. An include stays on the host that its own document came from.
+type Host = site | mirror
+data Address { host: Host = :site, name: Name }
+
+type Location = relative(Name) | absolute(Address) | invalid
+
+fn Location.header(self) -> Text {
+  match self {
+    :relative(name) => "./{file_of(name)}#top"
+    :absolute(address) => url_of(address).upper_ascii()
+    :invalid => "https://b d/"
+  }
+}
+
+// A path has one of these for each source, from the shell down.
+data Visit { requested: Address, current: Address }
+
+fn visit(address: Address) -> Visit { Visit { requested: address, current: address } }
+fn end_of(path: [Visit]) -> Address { path[path.size - 1].current }
+fn beside(path: [Visit], name: Name) -> Address { Address { ..end_of(path), name } }
+
+fn is_on(path: [Visit], address: Address) -> Bool {
+  path.any(step => step.requested == address or step.current == address)
+}
+
+const home = Address { name: 0 }
+
 data Document {
+  // Where a request for it is sent, in turn. The last of those delivers its own items.
+  redirects: List<Location> = [],
   items: List<Item>,
   // How many bytes are missing from its end, which may leave it in the middle of a tag.
   missing: Int = 0,
@@ -44,7 +75,10 @@ data Site { documents: List<Document>, options: Options }
 
 // The URLs differ in length, so that a limit can fall between them.
 fn file_of(name: Name) -> Text { "{name}".repeat(name + 1) }
-fn url_of(name: Name) -> Text { "https://site.example/{file_of(name)}" }
+
+fn url_of(address: Address) -> Text {
+  "https://{address.host.name}.example/{file_of(address.name)}"
+}
 
 // Each item's text says where it belongs, so that one out of place shows.
 fn Site.markup(self, name: Name, at: Int) -> Text {
@@ -152,32 +186,63 @@ fn Site.has_too_many_includes(self, name: Name, size: Int) -> Bool {
 }
 
 // Why a document isn't fetched, given the path from the shell to the one that includes it.
-fn Site.refusal(self, path: [Name], child: Name) -> Failure? {
-  name = path[path.size - 1]
-  if url_of(child).size > @options.max_url_bytes { return failure(name, :url_too_long) }
-  if path.has(child) { return failure(child, :circular) }
+fn Site.refusal(self, path: [Visit], child: Address) -> Failure? {
+  if url_of(child).size > @options.max_url_bytes { return failure(end_of(path), :url_too_long) }
+  if is_on(path, child) { return failure(child, :circular) }
   if path.size > @options.max_depth { failure(child, :too_deep) } else { none }
 }
 
-fn failure(name: Name, reason: Reason) -> Failure { Failure { url: url_of(name), reason } }
+fn failure(address: Address, reason: Reason) -> Failure { Failure { url: url_of(address), reason } }
 
-fn Site.can_serve(self, path: [Name], child: Name) -> Bool {
-  @refusal(path, child) is none
-    and @read_to_end(child).broken is none
+// Moves the source at the end of the path, or else returns why it fails.
+fn Site.redirect(self, edit path: List<Visit>, location: Location) -> Reason? {
+  target = match location {
+    :relative(name) => beside(path, name)
+    :absolute(address) => address
+    :invalid => return :bad_src
+  }
+
+  if url_of(target).size > @options.max_url_bytes { return :url_too_long }
+  if is_on(path[..path.size - 1], target) { return :circular }
+  path[path.size - 1].current = target
+  none
+}
+
+// The path to what a request ends up at, unless one of its redirects fails it.
+fn Site.follow(self, outer: [Visit], requested: Address) -> List<Visit>? {
+  var path = outer + [visit(requested)]
+  for location in @documents[requested.name].redirects {
+    if @redirect(edit path, location) is not none { return none }
+  }
+
+  path
+}
+
+// The path to the fragment that a `src` or an `alt` gives, unless it's refused or fails.
+fn Site.served(self, outer: [Visit], choice: Name) -> List<Visit>? {
+  if @refusal(outer, beside(outer, choice)) is not none { return none }
+  path = try @follow(outer, beside(outer, choice))
+  child = end_of(path).name
+  is_whole = @read_to_end(child).broken is none
     and @body(child).size <= @options.max_fragment_bytes
     and not @has_too_many_includes(child, @body(child).size)
+
+  if is_whole { path } else { none }
 }
 
 // What the page has to be in the end. It takes no account of any order of arrival.
-fn Site.render(self, path: [Name]) -> Text {
-  name = path[path.size - 1]
+fn Site.render(self, path: [Visit]) -> Text {
+  // No document is ever sent inside itself.
+  expect path.count(step => step.current == end_of(path)) == 1
+
+  name = end_of(path).name
   reading = @read_to_end(name)
   var page = ""
   for at, item in @documents[name].items[..reading.whole_items] {
     if not item.is_include() {
       page.add(@text(name, at))
-    } else if item.choices().first_where(choice => @can_serve(path, choice)) is some(child) {
-      page.add(@render(path + [child]))
+    } else if item.choices().filter_map(choice => @served(path, choice)).first() is some(inner) {
+      page.add(@render(inner))
     } else {
       page.add(@fallback(name, at))
     }
@@ -192,7 +257,9 @@ type Progress = arriving | finished | failed | canceled
 data Tag { source: SourceId, at: Int }
 
 data Fetch {
-  path: List<Name>,
+  path: List<Visit>,
+  // The redirects that are still to come.
+  redirects: List<Location>,
   tag: Tag? = none,
   untried: List<Name> = [],
   fallback: Text = "",
@@ -203,7 +270,7 @@ data Fetch {
   children: Map<Int, SourceId> = Map(),
 }
 
-fn Fetch.name(self) -> Name { @path[@path.size - 1] }
+fn Fetch.name(self) -> Name { end_of(@path).name }
 
 data Proxy {
   site: Site,
@@ -219,8 +286,10 @@ fn Proxy.arriving(self) -> List<SourceId> {
   @fetches.filter_map((source, fetch) => if fetch.progress is :arriving { source } else { none })
 }
 
-// Delivers a source's next chunk or its ending, and does what the library says.
+// Reports a source's next redirect, chunk or ending, and does what the library says.
 fn Proxy.advance(edit self, source: SourceId, chunk_size: Int) {
+  if not @fetches[source].redirects.is_empty() { return @redirect(source) }
+
   (name, before) = (@fetches[source].name(), @fetches[source].reading)
   chunk = @site.body(name).bytes[@fetches[source].delivered..].first_items(chunk_size)
   @fetches[source].delivered += chunk.size
@@ -249,17 +318,49 @@ fn Proxy.advance(edit self, source: SourceId, chunk_size: Int) {
   }
 
   if reading.broken is some(reason) {
-    @fetches[source].progress = :failed
-    expected.failures.push(failure(name, reason))
+    @give_way(source, reason, update.fetch, edit expected)
     if not chunk.is_empty() { expected.cancel.push(source) }
-    if @fetches[source].tag is some(tag) {
-      @cancel_inside(source, edit expected.cancel)
-      @start_fetch(tag, @fetches[source].untried, update.fetch, edit expected)
-    }
   } else if chunk.is_empty() {
     @fetches[source].progress = :finished
   }
 
+  @apply(update, expected)
+  if @fetches[source].progress is :arriving {
+    expect @page.redirect(source, "/late") fails TooLate { .. }
+  } else {
+    expect @page.redirect(source, "/late") fails NotOpen { .. }
+  }
+}
+
+fn Proxy.redirect(edit self, source: SourceId) {
+  location = @fetches[source].redirects.remove(0)
+  update = @page.redirect(source, location.header())
+  var expected = Update {}
+  if @site.redirect(edit @fetches[source].path, location) is some(reason) {
+    @fetches[source].reading.broken = reason
+    @give_way(source, reason, update.fetch, edit expected)
+    expected.cancel.push(source)
+  }
+
+  @apply(update, expected)
+}
+
+fn Proxy.give_way(
+  edit self,
+  source: SourceId,
+  reason: Reason,
+  made: [Request],
+  edit expected: Update,
+) {
+  @fetches[source].progress = :failed
+  expected.failures.push(failure(end_of(@fetches[source].path), reason))
+  if @fetches[source].tag is some(tag) {
+    @cancel_inside(source, edit expected.cancel)
+    @start_fetch(tag, @fetches[source].untried, made, edit expected)
+  }
+}
+
+fn Proxy.apply(edit self, update: Update, expected: Update) {
   expect update.fetch == expected.fetch and update.failures == expected.failures
   expect update.cancel.sorted() == expected.cancel.sorted()
   for logged in update.failures { @reasons.add(logged.reason) }
@@ -291,7 +392,10 @@ fn Proxy.start_fetches(
   parent = @fetches[source]
   for at in from..parent.reading.whole_items {
     item = @site.documents[parent.name()].items[at]
-    if item is :include_without_src { expected.failures.push(failure(parent.name(), :bad_src)) }
+    if item is :include_without_src {
+      expected.failures.push(failure(end_of(parent.path), :bad_src))
+    }
+
     @start_fetch(Tag { source, at }, item.choices(), made, edit expected)
   }
 }
@@ -299,7 +403,8 @@ fn Proxy.start_fetches(
 // Fetches the first choice that isn't refused. The library only chooses the new source's id.
 fn Proxy.start_fetch(edit self, tag: Tag, choices: [Name], made: [Request], edit expected: Update) {
   parent = @fetches[tag.source]
-  for tried, child in choices {
+  for tried, name in choices {
+    child = beside(parent.path, name)
     if @site.refusal(parent.path, child) is some(refusal) {
       expected.failures.push(refusal)
       continue
@@ -309,7 +414,8 @@ fn Proxy.start_fetch(edit self, tag: Tag, choices: [Name], made: [Request], edit
     expect not @fetches.has(request.source)
     expected.fetch.push(Request { source: request.source, url: url_of(child) })
     @fetches[request.source] = Fetch {
-      path: parent.path + [child],
+      path: parent.path + [visit(child)],
+      redirects: @site.documents[name].redirects,
       tag,
       untried: choices[tried + 1..],
       fallback: @site.fallback(parent.name(), tag.at),
@@ -352,7 +458,7 @@ fn Proxy.buffered(self, unsent: [Part]) -> Int {
 
   for source in @arriving() {
     fetch = @fetches[source]
-    total += url_of(fetch.name()).size + fetch.fallback.size + fetch.reading.held.size
+    total += url_of(end_of(fetch.path)).size + fetch.fallback.size + fetch.reading.held.size
     total += fetch.untried.sum(alt => file_of(alt).size)
   }
 
@@ -386,10 +492,11 @@ fn Proxy.check(edit self) {
 // sources.
 fn serve(site: Site, seed: u64, obeys: Bool) -> Set<Reason> {
   var rng = random.new(seed)
+  first = Fetch { path: [visit(home)], redirects: site.documents[home.name].redirects }
   var proxy = Proxy {
     site,
-    page: Stitcher(url_of(0), site.options),
-    fetches: Map.of_pairs([(shell, Fetch { path: [0] })]),
+    page: Stitcher(url_of(home), site.options),
+    fetches: Map.of_pairs([(shell, first)]),
   }
 
   loop {
@@ -400,7 +507,7 @@ fn serve(site: Site, seed: u64, obeys: Bool) -> Set<Reason> {
   }
 
   expect proxy.arriving().is_empty() and proxy.page.buffered_bytes() == 0
-  expect proxy.sent == site.render([0])
+  expect proxy.sent == if site.follow([], home) is some(path) { site.render(path) } else { "" }
   proxy.reasons
 }
 
@@ -434,7 +541,10 @@ fn random_site(seed: u64) -> Site {
 
   var site = Site { documents, options }
   if rng.below(4) == 0 { site.options.max_tag_bytes = Size(rng.below(60)) }
-  if rng.below(4) == 0 { site.options.max_url_bytes = url_of(Name(rng.below(5))).size }
+  if rng.below(4) == 0 {
+    site.options.max_url_bytes = url_of(Address { name: Name(rng.below(5)) }).size
+  }
+
   for name in 0..5 {
     if rng.below(if site.documents[name].breaks_off { 2 } else { 4 }) == 0 {
       site.documents[name].missing = rng.below(min(site.body(name).size, 60) + 1)
@@ -442,6 +552,27 @@ fn random_site(seed: u64) -> Site {
   }
 
   if rng.below(3) == 0 { site.options.max_fragment_includes = Size(rng.below(4)) }
+  site
+}
+
+fn random_location(edit rng: random.Rng) -> Location {
+  name = Name(rng.below(5))
+  match rng.below(12) {
+    0..=4 => :relative(name)
+    5..=8 => :absolute(Address { host: :mirror, name })
+    9..=10 => :absolute(Address { name })
+    else => :invalid
+  }
+}
+
+// About half of its documents have moved.
+fn random_moved_site(seed: u64) -> Site {
+  var site = random_site(seed), rng = random.new(~seed)
+  for edit document in site.documents {
+    hops = [0, 0, 0, 1, 1, 2, 3][rng.below(7)]
+    document.redirects = List.filled_by(hops, _ => random_location(edit rng))
+  }
+
   site
 }
 
@@ -455,6 +586,13 @@ test "a page agrees with the model after every call" {
   expect reasons == Set.of(Reason.all)
 }
 
+test "so does a page with redirects" {
+  for seed in 0..8000 {
+    _ = serve(random_moved_site(u64(seed)), u64(seed), obeys: seed % 4 != 0)
+  }
+}
+
 test "so do the other sites that a longer search tries" (site: u64, order: u64, obeys: Bool) {
   _ = serve(random_site(site), order, obeys)
+  _ = serve(random_moved_site(site), order, obeys)
 }
