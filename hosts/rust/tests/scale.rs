@@ -197,3 +197,39 @@ fn the_deepest_chain_is_assembled() {
     }
     run.expect_complete("deepest chain", 2 * max_depth);
 }
+
+#[test]
+fn the_deepest_fragment_is_redirected_again_and_again() {
+    let options = Options::with_defaults();
+    let mut run = Run::new();
+    run.deliver(SHELL, "<esi:include src='a/'/>");
+    for depth in 1..options.max_depth {
+        run.deliver(run.requested[depth - 1], "<esi:include src='a/'>no</esi:include>");
+    }
+
+    let deepest = run.requested[options.max_depth - 1];
+    let longest = options.max_url_bytes - "https://site.example/".len();
+    for (count, size) in [(200_000, 6), (1000, longest)] {
+        for hop in 0..count {
+            let update = run.page.redirect(deepest, &format!("/{hop:0size$}")).unwrap();
+            assert!(update.failures.is_empty());
+        }
+    }
+
+    let update = run.page.redirect(deepest, &"é/".repeat(1 << 20)).unwrap();
+    assert_eq!((update.failures[0].reason, update.cancel), (Reason::UrlTooLong, vec![deepest]));
+    run.sent += update.output.len();
+    run.expect_complete("many redirects", "no".len());
+}
+
+#[test]
+fn many_fragments_are_redirected() {
+    const COUNT: usize = 200_000;
+    let mut run = Run::new();
+    run.deliver(SHELL, &"<esi:include src='a'/>".repeat(COUNT));
+    for source in run.requested.split_off(0).into_iter().rev() {
+        run.page.redirect(source, "b").unwrap();
+        run.deliver(source, HTML);
+    }
+    run.expect_complete("many redirected fragments", COUNT * HTML.len());
+}
