@@ -208,6 +208,8 @@ export fn Stitcher.new(page_url: Str, options: Options = Options {}) -> Stitcher
       and source.is_unread(options, is_shell: true)
       and source.lineage.depth() == 0
       and source.lineage.has(source.lineage.url())
+      and source.lineage.was_requested_by(source.lineage.url())
+      and source.lineage.own().moved_to is none
       and address.of_page(page_url) == source.lineage.url()
       and result.status() == :waiting_on(shell)
   }
@@ -458,6 +460,56 @@ export fn Stitcher.abandon(edit self, source: SourceId) -> Update fails NotOpen 
 // value. The caller follows the redirect itself, unless the update cancels the source.
 export fn Stitcher.redirect(edit self, source: SourceId, location: Str) -> Update
     fails NotOpen | TooLate {
+  claim if (old @open).get(source) is some(before) {
+    if before.has_delivered { fails TooLate } else { succeeds }
+  } else {
+    fails NotOpen
+  }
+
+  claim if fails { identical(self, old self) } else { @is_told_by(result, old self) }
+  claim if succeeds { @spares_others(old self, source, result) }
+  claim if succeeds { @opens_only_requested(old self, result) }
+
+  // It moves to the location, and keeps all else that it had, unless the location is refused.
+  claim if succeeds and (old @open).get(source) is some(before) {
+    if redirected_url(location, before.lineage, @options) is some(url) {
+      @open.get(source) is some(after)
+        and after.lineage.has_moved(before.lineage, url)
+        and after == Source { ..before, lineage: after.lineage }
+    } else {
+      not @open.has(source) and result.cancel.has(source)
+    }
+  }
+
+  // A redirect that's accepted requests, cancels and sends nothing, and leaves the page as it was.
+  claim if succeeds and @open.has(source) {
+    result.fetch.is_empty()
+      and result.cancel.is_empty()
+      and identical(@assembly.drafts, old @assembly.drafts)
+      and (if (old @assembly).is_drained() { result.output.is_empty() })
+      and every outcome: Outcome {
+        if (old @assembly).fits(outcome) { @continues(old self, result, outcome) }
+      }
+  }
+
+  claim if succeeds and source != shell and not @open.has(source) {
+    @gives_way(old self, source, result)
+  }
+
+  claim if succeeds and source == shell and not @open.has(shell) {
+    @ends_shell(old self, [], result)
+      and @shell_failure is not none
+      and result.cancel == [shell]
+      and result.fetch.is_empty()
+  } else {
+    @shell_failure == old @shell_failure
+  }
+
+  // The caller is never left to fetch a document for a place inside that same document.
+  claim if succeeds and @open.get(source) is some(after) {
+    not after.lineage.is_inside(after.lineage.url())
+  }
+
   edit moving = @open.get(source) else fail NotOpen { source }
   if moving.has_delivered { fail TooLate { source } }
 
@@ -705,6 +757,12 @@ fn admit(parent: Lineage, attribute: Str?, options: Options) -> Lineage fails Fa
 
 // Decides whether a source may move to a redirect's location.
 fn admit_redirect(lineage: Lineage, location: Str, options: Options) -> Lineage fails Reason {
+  claim if redirected_url(location, lineage, options) is some(url) {
+    succeeds and result.has_moved(lineage, url)
+  } else {
+    fails
+  }
+
   url = address.of_location(lineage.url(), location) else fail :bad_src
   if url.size > options.max_url_bytes { fail :url_too_long }
   lineage.redirected(url) else fail :circular

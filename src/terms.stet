@@ -147,6 +147,7 @@ spec fn Source.has_taken(self, before: Source, chunk: [u8]) -> Bool {
     and @lineage == before.lineage
     and @backup == before.backup
     and @fallback == before.fallback
+    and @has_delivered == (before.has_delivered or chunk.size > 0)
     and if before.allowance is some(left) {
       @allowance is some(now) and now == left - chunk.size
     } else {
@@ -158,6 +159,7 @@ spec fn Source.has_taken(self, before: Source, chunk: [u8]) -> Bool {
 spec fn Source.is_unread(self, options: Options, is_shell: Bool) -> Bool {
   includes_left = if is_shell { none } else { some(options.max_fragment_includes) }
   @scanner.reading([]) == Reading { max_tag_bytes: options.max_tag_bytes, includes_left, marks: [] }
+    and not @has_delivered
     and @allowance == if is_shell { none } else { some(options.max_fragment_bytes) }
 }
 
@@ -167,6 +169,12 @@ spec fn admitted_url(attribute: Str?, parent: Lineage, options: Options) -> Text
   is_within_limits =
     url.size <= options.max_url_bytes and parent.documents.size <= options.max_depth
   if is_within_limits and not parent.has(url) { url } else { none }
+}
+
+// The URL that a redirect moves a source to, or none if it fails the source.
+spec fn redirected_url(location: Str, lineage: Lineage, options: Options) -> Text? {
+  url = try address.of_location(lineage.url(), location)
+  if url.size <= options.max_url_bytes and not lineage.is_inside(url) { url } else { none }
 }
 
 // The URL to request when a tag is read. It's only the `alt`'s if the `src` is refused.
