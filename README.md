@@ -24,8 +24,8 @@ order while the fragments arrive in any order. The proxy does all the fetching a
   would never be needed: a fragment gets its own backup or fallback, and a shell is truncated.
 - **A fallback is sent exactly as written,** so an `<esi:remove>`, `<esi:comment>` or `<!--esi` in one
   reaches the visitor.
-- **The library knows nothing of redirects.** If the proxy follows one, the document's relative includes
-  are still resolved against the URL that was first requested.
+- **The proxy has to [report each redirect](#redirects).** If it doesn't, the document's relative includes
+  are resolved against the URL that was first requested.
 
 ## Using it
 Build the crate, and add `stet_stitcher = { path = "dist/rust" }` to your dependencies.
@@ -60,8 +60,8 @@ fn main() -> Result<(), Box<dyn std::error::Error>> {
 Each of those calls returns an `Update`: send its `output`, start the fetches in `fetch`, drop those in
 `cancel`, stop reading those in `pause`, and read those in `resume` again. Its `failures` are for your
 log. Go on until `status()` is `Complete`, or `Truncated` if the shell failed. A call about a source
-that has ended or was canceled fails with `NotOpen`, and does nothing. Any of the three calls may request
-a backup, so look at `fetch` after `finish` and `abandon` too.
+that has ended or was canceled fails with `NotOpen`, and does nothing. Any call that returns an update may
+request a backup, so look at `fetch` after each one.
 
 | Option | Default | Beyond it |
 |-|-|-|
@@ -69,24 +69,50 @@ a backup, so look at `fetch` after `finish` and `abandon` too.
 | `max_fragment_bytes` | 64 MiB | The fragment fails |
 | `max_fragment_includes` | 1,000 | The fragment fails. All of its own tags count, even those that aren't requested. The shell has no limit |
 | `max_tag_bytes` | 1 MiB | The source that the tag is in fails. An include's size includes its fallback. Of a removed part, only the start tag counts |
-| `max_url_bytes` | 16 KiB | The `src` or `alt` is refused |
+| `max_url_bytes` | 16 KiB | The `src` or `alt` is refused. A source that's redirected there fails |
 | `max_depth` | 32 | The include gets its fallback |
 
-[hosts/rust](hosts/rust/src/lib.rs) is a small threaded proxy to start from. It has no timeouts, and
-makes a page's first 1,000 fetches, counting the shell's, backups and any that it cancels. Beyond that,
-which fragments get their fallbacks depends on which tags arrive first. Its command assembles a page from
-a folder:
+[hosts/rust](hosts/rust/src/lib.rs) is a small threaded proxy to start from. It has no timeouts, follows
+no redirects, and makes a page's first 1,000 fetches, counting the shell's, backups and any that it
+cancels. Beyond that, which fragments get their fallbacks depends on which tags arrive first. Its command
+assembles a page from a folder:
 
 ```sh
 cargo run --quiet --manifest-path hosts/rust/Cargo.toml -- hosts/rust/site index.html
 ```
+
+## Redirects
+Before you follow a redirect, of the shell or a fragment, pass its `Location` to `redirect`. The result is
+that source's URL from then on. Act on the update as usual, and don't follow the redirect if it cancels
+the source. Don't push the redirect's own body.
+
+```rust
+use stet_stitcher::{Options, Stitcher, SHELL};
+
+fn main() -> Result<(), Box<dyn std::error::Error>> {
+    let mut page = Stitcher::new("https://shop.example/", &Options::with_defaults())?;
+    let nav = page.push(SHELL, b"<esi:include src='/nav'/>")?.fetch[0].source;
+    assert!(page.redirect(nav, "/v2/nav/")?.cancel.is_empty());
+    let update = page.push(nav, b"<esi:include src='menu'/>")?;
+    assert_eq!(update.fetch[0].url, "https://shop.example/v2/nav/menu");
+    Ok(())
+}
+```
+
+- A location that's invalid, beyond `max_url_bytes` or that of a document that the source is inside fails
+  the source, as `BadSrc`, `UrlTooLong` or `Circular`. That's logged under the URL that it had until then,
+  in the same words as for an include.
+- A document counts toward a cycle by the URL that it was requested by, and by its current one.
+- Once the source has delivered a byte, the call fails with `TooLate`, and does nothing. Its error is a
+  `StitcherRedirectFailure`, which holds either that or `NotOpen`.
 
 ## What bounds memory
 A fragment is held until it has finished, and the awaited one is never paused. So on top of
 `buffer_bytes`, a page may hold one whole fragment for each level of includes that it's waiting in, up to
 `max_depth`. Each has at most `max_fragment_bytes` of its own, and `max_fragment_includes` open includes.
 An open include takes under 1 KB and two copies of its URL, which `max_url_bytes` limits. It also holds
-its fallback and its `alt`, as they were written. Nothing inside a removed part is held.
+its fallback and its `alt`, as they were written, and the URL that it was requested by if it has been
+redirected, however often. Nothing inside a removed part is held.
 
 These are a whole process's peaks, with the default options. The awaited fragment was nothing but
 `<esi:include src="a"/>`, pushed in 16 KiB chunks.
@@ -102,13 +128,13 @@ levels of the largest fragments would hold 2 GiB. So lower the limits to what yo
 
 ## What's left to the proxy
 - Limit how many fetches a page may make in all, and how many pages are served at once. Refuse a fetch
-  by `abandon`.
+  by `abandon`. Limit how many redirects it follows too.
 - Push large bodies in chunks, even from a cache. The shell may have any number of includes, and all
   those in a chunk are requested before it can be paused.
 - Stop reading a paused source, since what's pushed to it is still held. If the client is slow, stop
   pushing altogether.
-- Decide which hosts and schemes to fetch, and time out slow fetches, not counting the time that they're
-  paused.
+- Decide which hosts and schemes to fetch, even after a redirect, and time out slow fetches, not counting
+  the time that they're paused.
 
 ## What's proved
 These hold for a new page, and for every call on it, in any order. The claims are in
@@ -141,8 +167,14 @@ These hold for a new page, and for every call on it, in any order. The claims ar
   it's cut. A tag counts once, even if both its URLs are requested. The push that completes one tag more
   fails it, and requests nothing but its backup. A fragment with no more than that is read as if there
   were no limit, and so is the shell.
-- **Cycles.** No request is for the URL of the document that has the tag, or of one that it's inside.
-  That two spellings of a URL come out the same is only tested.
+- **Redirects.** A source's includes are resolved against the last location that was accepted for it. A
+  redirect that's accepted changes only that source's URL, and who is paused. One that's invalid, too long
+  or circular cancels the source: a fragment gets its backup or its fallback, and the shell is truncated.
+  The call fails, and does nothing, just when the source has delivered a byte or isn't open. Working out
+  which URL a location names is only tested.
+- **Cycles.** No request is for the first or the current URL of the document that has the tag, or of one
+  that it's inside. No source is redirected to either URL of a document that it's inside. That two
+  spellings of a URL come out the same is only tested.
 - **Status.** `WaitingOn` names the source that the output has stopped at, which is open, and is the
   shell or was requested. Any other status means that no source is open and nothing is held back. It's
   `Complete` if the shell finished outside a tag, and `Truncated` if it failed.
@@ -159,14 +191,15 @@ are checked on every call, such as that the count fits in memory, and would pani
 Reading a tag's `src` and `alt`, decoding their references and resolving them to URLs, and so that a query
 is requested as it's written. That a typo in a tag can't quietly swallow the text after it. Where a hidden
 block begins and ends. Which other sources a failed fragment cancels. An update's `failures`, and which
-reason a push gives for truncating the page. That an include with a backup counts its 512 bytes just once.
-Who is paused while the buffers are between half full and full. The Rust proxy, and the crate that it
-calls.
+reason a push or a redirect gives for truncating the page. That an include with a backup counts its 512
+bytes just once. Who is paused while the buffers are between half full and full. That a page with no
+redirects gets the updates that it always did. The Rust proxy, and the crate that it calls.
 
 Generated sites are served in random orders and chunks, with every limit in play, and with sources that
-end at any byte. After each call, a model that shares no code with the library says what the update,
-the status, the count and the paused sources have to be. `stet test tests/model.tests --for 5m` tries
-more sites. [Jumbles of tags and markers](tests/markup.tests) are checked against a second model.
+are redirected, or end at any byte. After each call, a model that shares no code with the library says
+what the update, the status, the count and the paused sources have to be.
+`stet test tests/model.tests --for 5m` tries more sites.
+[Jumbles of tags and markers](tests/markup.tests) are checked against a second model.
 
 The built crate also gets the largest inputs that the defaults allow. On one core, it streamed a shell
 at about 4 GB/s, or about 100 MB/s if it was nothing but false starts of tags, and took about 3 µs for
