@@ -24,6 +24,8 @@ order while the fragments arrive in any order. The proxy does all the fetching a
   would never be needed: a fragment gets its own backup or fallback, and a shell is truncated.
 - **A fallback is sent exactly as written,** so an `<esi:remove>`, `<esi:comment>` or `<!--esi` in one
   reaches the visitor.
+- **A removed part ends at the first end tag of its name.** So they don't nest, and if an end tag is
+  mistyped, all of the source up to the next good one is dropped. Neither is logged.
 - **The proxy has to [report each redirect](#redirects).** If it doesn't, the document's relative includes
   are resolved against the URL that was first requested.
 
@@ -140,47 +142,49 @@ levels of the largest fragments would hold 2 GiB. So lower the limits to what yo
 These hold for a new page, and for every call on it, in any order. The claims are in
 [stitcher.stet](stitcher.stet), and their terms in [src/terms.stet](src/terms.stet).
 
+The rules about URLs share one gap. Which URL a `src`, an `alt` or a location names, whether it's valid, and
+whether two URLs are the same are only tested. What's proved is what the library does with those answers.
+
 - **Chunks.** The same text and tags are found wherever a source is cut: those that
-  [a reader of one byte at a time](src/scanner/grammar.stet) finds. Text with no `<esi:include`,
-  `<esi:remove`, `<esi:comment` or `<!--esi` in it passes through unchanged. That this reader knows every
+  [a reader of one byte at a time](src/scanner/grammar.stet) finds. A source with no `<esi:include`,
+  `<esi:remove`, `<esi:comment` or `<!--esi` in it is read as unchanged text. That this reader knows every
   form of tag and marker is only tested.
-- **Removed parts.** [One gives no text and no include](src/scanner/removed_laws.stet), wherever its source
-  ends, and it ends at its first end tag. Nothing after its start tag is held. A name that the source
-  finishes with, such as a bare `<esi:remove`, is text and not a removed part.
-- **Order.** A push adds just what it found to the end of its own source. Every other source that isn't
-  canceled keeps all that it had. What's emitted is always the front of the page, with each finished
-  fragment in its include's place, whichever finishes first. However the shell ends, the page keeps all
-  that it had, short of a tag that was begun.
+- **Removed parts.** Outside a fallback, an `<esi:remove>` or `<esi:comment>`
+  [gives no text and no include](src/scanner/removed_laws.stet), even if its source ends inside it. Unless it
+  closes itself, it ends at the first end tag of its name. Nothing after its start tag is held. If a source
+  finishes with just the name, such as a bare `<esi:remove`, that's text.
+- **Order.** The page is sent from front to back, with each finished fragment in its include's place,
+  whichever finishes first. A push adds just what it found to the end of its own source. Every other source
+  keeps all that it had, unless it's canceled. However the shell ends, the page keeps all that came before,
+  apart from a tag that was begun.
 - **No needless waits.** An include is requested by the push that completes its tag, unless that push
-  fails the fragment that it's in. A `src` that's unusable, circular or beyond `max_url_bytes` or
-  `max_depth` gives way at once to the `alt`, and a missing or refused `alt` to the fallback. The output
-  only stops at a fragment that's still arriving, or at the end of the shell so far.
-- **Backups.** Otherwise an `alt` is only requested by the call that fails its `src`, which requests
-  nothing else. It's judged against the document that has the tag. It gets the tag's fallback and no
-  backup of its own, so it's never requested twice.
-- **Failure.** Pushing to a fragment emits nothing while it could still fail. When it does fail, the
-  page goes on with its backup or else its fallback in its place, whatever it had delivered. A push fails
-  its source just when it has a broken tag, or is a fragment that's beyond `max_fragment_bytes` or
-  `max_fragment_includes`, and then it cancels that source. No other source is canceled unless a fragment
-  fails.
+  fails the fragment that it's in. A `src` is refused if it's unusable, circular or beyond `max_url_bytes` or
+  `max_depth`. It then gives way at once to the `alt`, or to the fallback if the `alt` is missing or refused
+  too. The output only stops at a fragment that's still arriving, or at the end of the shell so far.
+- **Backups.** An `alt` is requested at most once, and only by the call in which its `src` is refused or
+  fails. A call that fails a fragment requests nothing else. The `alt` is resolved against the document
+  that has the tag, and if it fails too, the include gets its fallback.
+- **Failure.** None of a fragment is sent while it could still fail. If it does fail, its backup or else its
+  fallback takes its place, whatever it had delivered. A push fails its source just when the source has a
+  broken tag, or is a fragment that's beyond `max_fragment_bytes` or `max_fragment_includes`. The update
+  then cancels that source. No other source is canceled unless a fragment fails.
 - **Includes.** No fragment has more of its own includes requested than `max_fragment_includes`, however
-  it's cut. A tag counts once, even if both its URLs are requested. The push that completes one tag more
-  fails it, and requests nothing but its backup. A fragment with no more than that is read as if there
-  were no limit, and so is the shell.
+  it's cut. A tag counts once, even if both its URLs are requested. The push that completes one tag too many
+  fails the fragment. The limit changes nothing for a fragment that's within it, or for the shell.
 - **Redirects.** A source's includes are resolved against the last location that was accepted for it. A
-  redirect that's accepted changes only that source's URL, and who is paused. One that's invalid, too long
-  or circular cancels the source: a fragment gets its backup or its fallback, and the shell is truncated.
-  The call fails, and does nothing, just when the source has delivered a byte or isn't open. Working out
-  which URL a location names is only tested.
-- **Cycles.** No request is for the first or the current URL of the document that has the tag, or of one
-  that it's inside. No source is redirected to either URL of a document that it's inside. That two
-  spellings of a URL come out the same is only tested.
+  redirect that's accepted changes only that source's URL, and so the count and who is paused. One that's
+  invalid, too long or circular cancels the source: a fragment gets its backup or its fallback, and the
+  shell is truncated. The call fails, and does nothing, just when the source has delivered a byte or isn't
+  open.
+- **Cycles.** No include is requested if it names its own document, or one that its document is inside. No
+  source is redirected to a document that it's inside. A document is known by its first URL and its current
+  one, and not by any that it was redirected through.
 - **Status.** `WaitingOn` names the source that the output has stopped at, which is open, and is the
   shell or was requested. Any other status means that no source is open and nothing is held back. It's
-  `Complete` if the shell finished outside a tag, and `Truncated` if it failed.
-- **Pausing.** The source that the output waits on is never paused. Every other open source is while
-  `buffered_bytes()` is at the limit or over it, and otherwise none is once it's down to half. Each
-  update's `pause` and `resume` name exactly the open sources that changed.
+  `Complete` if the shell finished outside any tag or removed part, and `Truncated` if it failed.
+- **Pausing.** The source that the output waits on is never paused. While `buffered_bytes()` is at
+  `buffer_bytes` or over it, every other open source is paused. Once it's below that, and no more than half
+  of it, none is. Each update's `pause` and `resume` name exactly the open sources that changed.
 - **The count.** `buffered_bytes()` is the total of what's held, by the rule in [NOTES.md](NOTES.md).
   The share of a tag that's still arriving is only tested, and nothing is proved about real memory.
 
@@ -188,12 +192,17 @@ The proofs are about calls that return. That each call does return is only teste
 are checked on every call, such as that the count fits in memory, and would panic if they were false.
 
 ## What's only tested
-Reading a tag's `src` and `alt`, decoding their references and resolving them to URLs, and so that a query
-is requested as it's written. That a typo in a tag can't quietly swallow the text after it. Where a hidden
-block begins and ends. Which other sources a failed fragment cancels. An update's `failures`, and which
-reason a push or a redirect gives for truncating the page. That an include with a backup counts its 512
-bytes just once. Who is paused while the buffers are between half full and full. That a page with no
-redirects gets the updates that it always did. The Rust proxy, and the crate that it calls.
+- Reading a tag's `src` and `alt`, decoding their references, and resolving and comparing URLs. That
+  includes requesting a query as it's written.
+- That an include which has lost one byte after its name doesn't quietly swallow the text that follows.
+  Other typos can, such as one in a removed part's end tag.
+- Where a hidden block begins and ends.
+- Which other sources a failed fragment cancels.
+- An update's `failures`, and which reason a push or a redirect gives for truncating the page.
+- That an include with a backup counts its 512 bytes just once.
+- Who is paused while the buffers are between half full and full.
+- That a page with no redirects gets the updates that it always did.
+- The Rust proxy, and the crate that it calls.
 
 Generated sites are served in random orders and chunks, with every limit in play, and with sources that
 are redirected, or end at any byte. After each call, a model that shares no code with the library says
