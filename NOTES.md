@@ -1,13 +1,7 @@
 # Notes
 
 ## Open questions about the spec
-- May a fragment be redirected to a document that it's inside, as `/nav` might be to the page? The ticket
-  only fails a location that's invalid or too long, but this one would break rule 3. So it fails the
-  fragment too, as `circular`.
-- Does a redirected source's old URL still count toward a cycle? The ticket puts the new URL in its place,
-  but then a `/nav` that has moved could have `/nav` requested again, against rule 3. So the URL that it was
-  requested by counts, as well as its current one. Those in between don't, since a page and its fragments
-  may all pass through one, such as `/set-cookie`.
+None.
 
 ## Rules that must always hold
 1. The page comes out in document order, whichever fragment finishes first and however the bytes are
@@ -82,6 +76,9 @@
   White space around it is ignored, and no character reference in it is decoded.
 - A source may be redirected any number of times, even to a URL that it had before. It keeps its id, its
   place, its depth, its backup and its fallback, and nothing is requested.
+- A location is circular if it names a document that the source is inside.
+- A source's first URL and its current one count toward a cycle. Those in between don't, since a page and
+  its fragments may all pass through one, such as `/set-cookie`.
 - A location that names no valid URL, one beyond `max_url_bytes` or a circular one fails its source as a
   push can, even if that's the shell. The reason is the first that applies of `bad_src`, `url_too_long` and
   `circular`.
