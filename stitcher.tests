@@ -645,3 +645,52 @@ test "a page and its fragment may both pass through one URL" {
   for location in ["/set-cookie", "/nav"] { expect page.redirect(first, location) == Update {} }
   expect page.deliver(first, "N") == "N" and page.status() == :complete
 }
+
+// Pushes all of a shell, or as much as it takes to fail it.
+fn Stitcher.push_in_chunks(edit self, body: Str, chunk_size: Int) -> List<Update> {
+  var updates = List<Update>()
+  for chunk in body.bytes.chunks(chunk_size) {
+    if @open.has(shell) { updates.push(@push(shell, chunk)) }
+  }
+
+  updates
+}
+
+test "a removed part that holds a start tag of its own name truncates the shell" {
+  body = each(
+    `A<esi:remove>x</esi:remov><p>Price</p><esi:include src="/cart"/><esi:remove>y</esi:remove>Z`,
+    "A<esi:remove>a<esi:remove>b</esi:remove>secret</esi:remove>Z",
+  )
+
+  var page = new_page()
+  updates = page.push_in_chunks(body, each(1000, 1))
+  expect page.status() == :truncated(:nested_tag)
+  expect updates.flat_map(update => update.output) == "A"
+  expect updates.flat_map(update => update.failures) == [failure("/", :nested_tag)]
+  expect updates.all(update => update.fetch.is_empty())
+}
+
+test "a removed part may hold a tag of any other name, and anything in its attributes" {
+  body = `A<esi:comment text="see <esi:comment>"/>B`
+    + "<esi:remove>a<esi:comment>c</esi:comment><esi:removed></esi:remove>Z"
+
+  var page = new_page()
+  updates = page.push_in_chunks(body, each(1000, 1)) + [page.finish(shell)]
+  expect updates.flat_map(update => update.output) == "ABZ" and page.status() == :complete
+  expect updates.all(update => update.failures.is_empty())
+}
+
+test "it's the byte after the inner tag's name that fails a fragment" {
+  var page = page_with_backup("/nav", "/old")
+  expect page.push(first, "A<esi:remove>a<esi:remove") == Update {}
+  expect page.push(first, ">b</esi:remove>secret</esi:remove>Z") == Update {
+    fetch: [request(second, "/old")],
+    cancel: [first],
+    failures: [failure("/nav", :nested_tag)],
+  }
+
+  expect page.push(second, `<esi:comment text="x">Price<esi:comment text="y"/>`)
+    == Update { output: "no]", cancel: [second], failures: [failure("/old", :nested_tag)] }
+
+  expect page.status() == :complete
+}
