@@ -246,3 +246,43 @@ test "whatever typos its tags have, a source is broken or keeps all that's betwe
     }
   }
 }
+
+data Written { text: Text, is_sound: Bool }
+
+// Returns a removed part, which may have others in it. It's sound if its end tag hasn't lost a
+// byte, and none of those others has its name.
+fn random_removed_part(edit rng: random.Rng) -> Written {
+  name = ["esi:remove", "esi:comment"][rng.below(2)]
+  var inside = "secret"
+  while rng.below(4) == 0 { inside.add(random_removed_part(edit rng).text + "secret") }
+
+  var end_tag = "</{name}>"
+  has_typo = rng.below(4) == 0
+  if has_typo {
+    lost = rng.below(end_tag.size)
+    end_tag = end_tag[..lost] + end_tag[lost + 1..]
+  }
+
+  start_tag = "<{name}{[">", " >", "\n>", " text='a'>"][rng.below(4)]}"
+  Written {
+    text: start_tag + inside + end_tag,
+    is_sound: not has_typo and not inside.contains("<{name}"),
+  }
+}
+
+test "however removed parts nest or their ends are mistyped, nothing is quietly lost or leaked" {
+  var rng = random.new(1)
+  for _ in 0..10_000 {
+    var source = "", expected = "", is_sound = true
+    for _ in 0..1 + rng.below(4) {
+      removed = random_removed_part(edit rng)
+      passage = passages[rng.below(passages.size)]
+      source.add(removed.text + passage)
+      is_sound = is_sound and removed.is_sound
+      if is_sound { expected.add(passage) }
+    }
+
+    found = scan_chunks(source.bytes.chunks(1 + rng.below(100)).list())
+    expect outline(found.tokens) == expected and (found.problem is none) == is_sound
+  }
+}

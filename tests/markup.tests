@@ -112,6 +112,7 @@ fn read_tag(text: Str, name: Str, limit: Int) -> (Str, Str) fails Stop {
     if attribute_names(attributes) is none and attributes.has('<') { fail :broken(:unclosed_tag) }
     if closes_itself { return ("", text[end..]) }
     for at in end..text.size {
+      if begins_tag(text[at..], name) { fail :broken(:nested_tag) }
       if end_tag_size(text[at..], name) is some(size) { return ("", text[at + size..]) }
     }
 

@@ -104,3 +104,12 @@ pub proof fn end_tag_gives_nothing(start: Reading, removal: Removal, spaces: [u8
   matches_closer(start, removal, removal.closer.size)
   skips_spaces(start.read(removal.closer), spaces)
 }
+
+// No start tag of the part's own name is missed either. It breaks the source, and gives nothing.
+pub proof fn own_start_tag_breaks(start: Reading, removal: Removal, byte: u8) {
+  require start.state is :removed(removed) and removed.removal == removal and not start.is_broken
+  require byte.is_space() or byte is '/' | '>'
+
+  end = start.read(removal.opener).read([byte])
+  claim end.is_broken and end.marks == start.marks
+}
