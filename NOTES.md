@@ -26,6 +26,8 @@ None.
 11. No byte of a removed part is sent, and nothing in it is requested, however the source is cut into
     chunks and wherever it ends.
 12. A source's includes are resolved against the last location that was accepted for it.
+13. A removed part that holds the start of another of its name fails its source, however it's cut into
+    chunks, and none of it is sent.
 
 ## Other rules
 - An include tag is ESI's `<esi:include src="…"/>`, and its fallback is what stands between
@@ -35,7 +37,9 @@ None.
 - An `alt` is decoded, resolved and refused as a `src` in the same tag would be, but only once it's needed.
   It may name the URL that failed. One that's given twice is ignored.
 - A removed part is an `<esi:remove>` or an `<esi:comment>`. It closes itself, or runs through the first
-  end tag of its own name. Its attributes are ignored, and nothing inside it is read as a tag.
+  end tag of its own name. Its attributes are ignored, and a tag of any other name in it is dropped unread.
+- A removed part can't hold `<` and its own name, followed by white space, `/` or `>`. The push that
+  delivers that last byte fails the source, by `nested_tag`.
 - All of a removed part counts toward `max_fragment_bytes`. Only its start tag counts toward
   `max_tag_bytes`, or as buffered bytes, and only until that tag has been read.
 - `<!--esi` begins a hidden block if white space or `<` follows it. The block ends at the first `-->` in
@@ -59,8 +63,9 @@ None.
   whatever its `alt`. A tag that closes itself has an empty fallback.
 - A fallback is sent as it's written, with any markup in it, even an `<esi:remove>`, which isn't a removed
   part there. It can't hold an include, even if it would never be needed.
-- A tag is broken if it's never closed, is too long or has an include in its fallback. That fails its
-  source: a fragment gets its own backup or fallback, and the shell ends just before the tag.
+- A tag is broken if it's never closed, is too long, has an include in its fallback or is a removed part
+  with another of its name in it. That fails its source: a fragment gets its own backup or fallback, and the
+  shell ends just before the tag.
 - A tag that lacks a quote or its `>` runs on into the page. So an include also counts as never closed
   if there's an `<esi:include` among its attributes, or any `<` when it has no `src` that can be read. A
   removed part's start tag does only if its attributes can't be read and have a `<` among them.

@@ -24,8 +24,9 @@ order while the fragments arrive in any order. The proxy does all the fetching a
   would never be needed: a fragment gets its own backup or fallback, and a shell is truncated.
 - **A fallback is sent exactly as written,** so an `<esi:remove>`, `<esi:comment>` or `<!--esi` in one
   reaches the visitor.
-- **A removed part ends at the first end tag of its name.** So they don't nest, and if an end tag is
-  mistyped, all of the source up to the next good one is dropped. Neither is logged.
+- **A removed part can't hold a start tag of its own name.** One that does fails its source, as `NestedTag`.
+  That catches two that are nested, and a mistyped end tag before another such part.
+  [Some typos still go unnoticed](#typos-that-go-unnoticed).
 - **The proxy has to [report each redirect](#redirects).** If it doesn't, the document's relative includes
   are resolved against the URL that was first requested.
 
@@ -108,6 +109,18 @@ fn main() -> Result<(), Box<dyn std::error::Error>> {
 - Once the source has delivered a byte, the call fails with `TooLate`, and does nothing. Its error is a
   `StitcherRedirectFailure`, which holds either that or `NotOpen`.
 
+## Typos that go unnoticed
+One mistyped end tag fails its source, as `NestedTag` or `UnclosedTag`. These don't, and nothing is logged.
+
+| Typo | Example | Result |
+|-|-|-|
+| In a start tag's name | `<esi:remov>secret</esi:remove>` | All of it is sent |
+| A start tag that closes itself | `<esi:remove/>secret</esi:remove>` | `secret</esi:remove>` is sent |
+| In an inner start tag's name | `<esi:remove><esi:remov>a</esi:remove>secret</esi:remove>` | `secret</esi:remove>` is sent |
+| In an end tag, and the next start tag too | `<esi:remove>a</esi:remov>Price<esi:remov>b</esi:remove>` | `Price` is lost |
+| A lost quote, if the page happens to close it | `<esi:comment text="a/>Price<img alt="/>` | `Price` is lost |
+| In a hidden block's end | `<!--esi a -><!-- b -->Price` | The block takes the next `-->`, so the browser hides `Price` |
+
 ## What bounds memory
 A fragment is held until it has finished, and the awaited one is never paused. So on top of
 `buffer_bytes`, a page may hold one whole fragment for each level of includes that it's waiting in, up to
@@ -151,7 +164,8 @@ whether two URLs are the same are only tested. What's proved is what the library
   form of tag and marker is only tested.
 - **Removed parts.** Outside a fallback, an `<esi:remove>` or `<esi:comment>`
   [gives no text and no include](src/scanner/removed_laws.stet), even if its source ends inside it. Unless it
-  closes itself, it ends at the first end tag of its name. Nothing after its start tag is held. If a source
+  closes itself, it ends at the first end tag of its name, or breaks its source if a start tag of its name
+  comes first. Nothing else inside it does either, and nothing after its start tag is held. If a source
   finishes with just the name, such as a bare `<esi:remove`, that's text.
 - **Order.** The page is sent from front to back, with each finished fragment in its include's place,
   whichever finishes first. A push adds just what it found to the end of its own source. Every other source
@@ -195,7 +209,7 @@ are checked on every call, such as that the count fits in memory, and would pani
 - Reading a tag's `src` and `alt`, decoding their references, and resolving and comparing URLs. That
   includes requesting a query as it's written.
 - That an include which has lost one byte after its name doesn't quietly swallow the text that follows.
-  Other typos can, such as one in a removed part's end tag.
+  Nor does a removed part whose end tag has lost one.
 - Where a hidden block begins and ends.
 - Which other sources a failed fragment cancels.
 - An update's `failures`, and which reason a push or a redirect gives for truncating the page.

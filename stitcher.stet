@@ -76,7 +76,7 @@ pub table Reason    | description: Str {
   bad_src           | "an include's src or alt isn't usable"
   circular          | "the include is circular"
   unclosed_tag      | "an ESI tag is never closed"
-  nested_tag        | "a fallback has an include tag in it"
+  nested_tag        | "a fallback has an include in it, or a removed part has a tag of its own name"
   tag_too_long      | "an ESI tag is longer than max_tag_bytes"
   url_too_long      | "an include's URL is longer than max_url_bytes"
   too_deep          | "the include is deeper than max_depth"

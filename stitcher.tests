@@ -694,3 +694,18 @@ test "it's the byte after the inner tag's name that fails a fragment" {
 
   expect page.status() == :complete
 }
+
+test "the typos that README.md lists go unnoticed" {
+  (body, sent) = each(
+    ("<esi:remov>secret</esi:remove>", "<esi:remov>secret</esi:remove>"),
+    ("<esi:remove/>secret</esi:remove>", "secret</esi:remove>"),
+    ("<esi:remove><esi:remov>a</esi:remove>secret</esi:remove>", "secret</esi:remove>"),
+    ("<esi:remove>a</esi:remov>Price<esi:remov>b</esi:remove>", ""),
+    (`<esi:comment text="a/>Price<img alt="/>`, ""),
+    ("<!--esi a -><!-- b -->Price", " a -><!-- b Price"),
+  )
+
+  var page = new_page()
+  expect page.push(shell, body) == Update { output: sent.bytes }
+  expect page.finish(shell) == Update {} and page.status() == :complete
+}

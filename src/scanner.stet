@@ -54,7 +54,7 @@ pub fn Scanner.push(edit self, chunk: [u8], edit tokens: List<Token>) fails Brok
       proof skips_text(@reading(tokens), rest, plain)
       add_text(edit tokens, rest[..plain])
       rest = rest[plain..]
-    } else if @state is :removed(removed) and removed.matched == 0 {
+    } else if @state is :removed(removed) and not removed.may_be_in_tag() {
       dropped = rest.find_or_end('<')
       proof skips_removed(@reading(tokens), rest, dropped)
       rest = rest[dropped..]
@@ -80,6 +80,7 @@ fn Scanner.read_byte(edit self, byte: u8, edit tokens: List<Token>) fails Broken
 
   match @state {
     :text if not (is_after_name(byte) and is_opener(@held)) => @read_text_byte(byte, edit tokens)
+    :removed(removed) if removed.is_broken_by(byte) => fail :nested
     :removed(removed) => @state = if removed.after(byte) is some(next) {
       :removed(next)
     } else {

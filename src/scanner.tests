@@ -122,11 +122,18 @@ test "a removed part closes itself, or runs through the first end tag of its own
     "<{name} unreadable />",
     "<{name} src='1' src='2' text=\"<esi:include src='/x'/></{name}>\"/>",
     "<{name}></{name}>",
-    "<{name}\n><{name}><esi:include src='/x'>it's </{other}></{name}d><</{name}\t\r\n >",
+    "<{name}\n><{other}><{name}d><{name}<esi:include src='/x'>it's </{other}></{name}d><</{name}\t\r\n >",
     "<{name}></{name} x></{name}/></{name} </{name}>",
   )
 
   expect scan("a{removed}b</{name}>") == Scan { tokens: [text("ab</{name}>")] }
+}
+
+test "a removed part can't hold the start of a tag of its own name" {
+  name = each("esi:remove", "esi:comment")
+  before = each("", "b", "<", "<{name}", "</{name}", "</{name} ")
+  source = "a<{name}>{before}<{name}{each(" ", "\t", "\r", "\n", "/", ">")}"
+  expect scan(source) == Scan { tokens: [text("a")], problem: :nested }
 }
 
 test "a removed part that never ends is broken" {
@@ -134,6 +141,7 @@ test "a removed part that never ends is broken" {
     "<esi:remove ",
     "<esi:remove>b",
     "<esi:remove>b</esi:remove ",
+    "<esi:remove>b<esi:remove",
     "<esi:comment>b</esi:remove>",
     "<esi:comment text='oops' Hello<br/>b",
     "<esi:remove <p>b</esi:remove>",

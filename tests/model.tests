@@ -20,10 +20,12 @@ type Item =
   | include_without_src
   | include_in_fallback
   | removed_part
+  | nested_removed_parts
   // A document's markers take turns to start and to end a hidden block.
   | marker
 
-fn Item.is_include(self) -> Bool { self is not :text(_) | :removed_part | :marker }
+fn Item.is_include(self) -> Bool { not @is_removed() and self is not :text(_) | :marker }
+fn Item.is_removed(self) -> Bool { self is :removed_part | :nested_removed_parts }
 
 // The documents that an include tries, in turn.
 fn Item.choices(self) -> List<Name> {
@@ -92,6 +94,7 @@ fn Site.markup(self, name: Name, at: Int) -> Text {
     :include_without_src => "<esi:include>{fallback}</esi:include>"
     :include_in_fallback => "<esi:include src='11'>{fallback}<esi:include src='222'/></esi:include>"
     :removed_part => "{removed_start_tag}--><esi:include src='11'/></esi:comment>"
+    :nested_removed_parts => "{removed_start_tag}a{removed_start_tag}</esi:comment>b</esi:comment>"
     :marker => if @is_in_block(name, at) { "-->" } else { "<!--esi " }
   }
 }
@@ -136,11 +139,12 @@ fn Site.read(self, name: Name, size: Int) -> Reading {
   for at, item in items {
     markup = @markup(name, at)
     part = markup.first_bytes(left)
-    tag = if item is :removed_part { part.first_bytes(removed_start_tag.size) } else { part }
+    tag = if item.is_removed() { part.first_bytes(removed_start_tag.size) } else { part }
     if item is not :text(_) and @breakage(tag) is some(broken) {
       return Reading { whole_items: at, broken }
     }
 
+    if part.count(removed_start_tag) > 1 { return Reading { whole_items: at, broken: :nested_tag } }
     if part != markup {
       if item is :text(_) and part != "<" { return Reading { whole_items: at, text: part } }
       if tag == removed_start_tag { return Reading { whole_items: at, is_in_removed_part: true } }
@@ -514,7 +518,7 @@ fn serve(site: Site, seed: u64, obeys: Bool) -> Set<Reason> {
 fn random_document(edit rng: random.Rng) -> Document {
   var items = List<Item>()
   for _ in 0..rng.below(7) {
-    items.push(match rng.below(52) {
+    items.push(match rng.below(53) {
       0..=11 => :text(u8(rng.below(60)))
       12..=19 => :include(Name(rng.below(5)))
       20..=27 => :include_with_fallback(Name(rng.below(5)))
@@ -522,6 +526,7 @@ fn random_document(edit rng: random.Rng) -> Document {
       32..=41 => :include_with_alt(Name(rng.below(5)), Name(rng.below(5)))
       42..=44 => :removed_part
       45..=50 => :marker
+      51 => :nested_removed_parts
       else => :include_in_fallback
     })
   }

@@ -49,14 +49,18 @@ pub spec fn Reading.read(self, bytes: [u8]) -> Reading {
 spec fn Reading.step(self, byte: u8) -> Reading {
   opaque
 
+  ends_name = byte.is_space() or byte is '/' | '>'
   if @state is :removed(removed) {
+    if ends_name and removed.opener_read == removed.removal.opener.size {
+      return Reading { ..self, is_broken: true }
+    }
+
     return Reading {
       ..self,
       state: if removed.after(byte) is some(next) { :removed(next) } else { :text },
     }
   }
 
-  ends_name = byte.is_space() or byte is '/' | '>'
   if @state is :text and not (ends_name and is_tag_name(@held)) { return @step_in_text(byte) }
 
   if @held.size + @body.size >= @max_tag_bytes { return Reading { ..self, is_broken: true } }

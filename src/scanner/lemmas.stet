@@ -73,7 +73,7 @@ proof fn dashes_are_text(reading: Reading, bytes: [u8]) {
 }
 
 proof fn skips_removed(reading: Reading, bytes: [u8], count: Int) {
-  require reading.state is :removed(removed) and removed.matched == 0
+  require reading.state is :removed(removed) and not removed.may_be_in_tag()
   require 0 <= count <= bytes.size and every at in 0..count { bytes[at] != '<' }
   claim reading.read(bytes) == reading.read(bytes[count..])
   decreases count
@@ -81,20 +81,36 @@ proof fn skips_removed(reading: Reading, bytes: [u8], count: Int) {
   if count > 0 { skips_removed(reading, bytes[1..], count - 1) }
 }
 
-proof fn matches_closer(start: Reading, removal: Removal, matched: Size) {
+proof fn matches_closer(start: Reading, removal: Removal, size: Size) {
   require start.state is :removed(removed) and removed.removal == removal and not start.is_broken
-  require 1 <= matched <= removal.closer.size
-  claim start.read(removal.closer.bytes[..matched])
-    == Reading { ..start, state: :removed(RemovedPart { removal, matched }) }
+  require 1 <= size <= removal.closer.size
 
-  decreases matched
+  next = RemovedPart { removal, closer_read: size, opener_read: if size == 1 { 1 } else { 0 } }
+  claim start.read(removal.closer.bytes[..size]) == Reading { ..start, state: :removed(next) }
 
-  if matched > 1 { matches_closer(start, removal, matched - 1) }
-  reads_one_more(start, removal.closer.bytes[..matched])
+  decreases size
+
+  if size > 1 { matches_closer(start, removal, size - 1) }
+  reads_one_more(start, removal.closer.bytes[..size])
+}
+
+proof fn matches_opener(start: Reading, removal: Removal, size: Size) {
+  require start.state is :removed(removed) and removed.removal == removal and not start.is_broken
+  require 1 <= size <= removal.opener.size
+
+  next = RemovedPart { removal, closer_read: if size == 1 { 1 } else { 0 }, opener_read: size }
+  claim start.read(removal.opener.bytes[..size]) == Reading { ..start, state: :removed(next) }
+
+  decreases size
+
+  if size > 1 { matches_opener(start, removal, size - 1) }
+  reads_one_more(start, removal.opener.bytes[..size])
 }
 
 proof fn skips_spaces(reading: Reading, spaces: [u8]) {
-  require reading.state is :removed(removed) and removed.matched == removed.removal.closer.size
+  require reading.state is :removed(removed)
+    and removed.closer_read == removed.removal.closer.size
+    and removed.opener_read == 0
   require every byte in spaces { byte.is_space() }
   claim reading.read(spaces) == reading
   decreases spaces.size

@@ -1,4 +1,4 @@
-// Finds where a removed part ends, without holding any of it.
+// Finds where a removed part ends or is broken, without holding any of it.
 
 part of scanner
 
@@ -17,17 +17,34 @@ fn removal_of(start_tag: [u8]) -> Removal? {
 data RemovedPart {
   removal: Removal,
   // How much of its closer has just been read. Any amount of white space may follow a whole one.
-  matched: Size = 0,
+  closer_read: Size = 0,
+  // How much of another opener like its own has just been read.
+  opener_read: Size = 0,
+}
+
+fn RemovedPart.may_be_in_tag(self) -> Bool { @closer_read > 0 or @opener_read > 0 }
+
+// Whether the byte shows that another part of the same name has begun. Either the two are nested or
+// an end tag was mistyped, so there's no telling which of the bytes that follow are to be removed.
+fn RemovedPart.is_broken_by(self, byte: u8) -> Bool {
+  @opener_read == @removal.opener.size and is_after_name(byte)
 }
 
 // Returns none if the byte ends the part.
 fn RemovedPart.after(self, byte: u8) -> RemovedPart? {
-  if @removal.closer.get(@matched) is some(wanted) {
-    if byte == wanted { return RemovedPart { ..self, matched: @matched + 1 } }
-  } else {
+  if @closer_read == @removal.closer.size {
     if byte == '>' { return none }
     if byte.is_space() { return self }
   }
 
-  RemovedPart { ..self, matched: if byte == '<' { 1 } else { 0 } }
+  RemovedPart {
+    ..self,
+    closer_read: read_of(@removal.closer, @closer_read, byte),
+    opener_read: read_of(@removal.opener, @opener_read, byte),
+  }
+}
+
+// How much of the markup has been read after one more byte. Its only `<` is its first byte.
+fn read_of(markup: Str, so_far: Size, byte: u8) -> Size {
+  if markup.get(so_far) == byte { so_far + 1 } else if byte == '<' { 1 } else { 0 }
 }

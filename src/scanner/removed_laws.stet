@@ -20,11 +20,20 @@ spec fn is_in_start_tag(attributes: [u8]) -> Bool {
     and every at, byte in attributes { byte != '>' or open_quote(attributes[..at]) is not none }
 }
 
+spec fn ends_in(bytes: [u8], last: [u8]) -> Bool { appears_at(bytes, last, bytes.size - last.size) }
+
 // Whether a `>` after these bytes would complete an end tag.
 spec fn ends_with_closer(bytes: [u8], removal: Removal) -> Bool {
   last = bytes.last() else return false
-  appears_at(bytes, removal.closer, bytes.size - removal.closer.size)
+  ends_in(bytes, removal.closer)
     or (last.is_space() and ends_with_closer(bytes[..bytes.size - 1], removal))
+}
+
+// Whether the byte at `at` completes the start of a tag of the part's own name.
+spec fn begins_own_tag(bytes: [u8], at: Int, removal: Removal) -> Bool {
+  appears_at(bytes, removal.opener, at - removal.opener.size)
+    and bytes.get(at) is some(byte)
+    and (byte.is_space() or byte is '/' | '>')
 }
 
 // The `<` settles whatever was held before it. From there on, all of the name is held back.
@@ -72,17 +81,21 @@ pub proof fn start_tag_gives_nothing(start: Reading, removal: Removal, attribute
   }
 }
 
-// Until the end tag, all that changes is how much of a closer the last bytes make.
+// Until the end tag, or a start tag of the part's own name, all that changes is how much of either
+// the last bytes make.
 pub proof fn inside_gives_nothing(start: Reading, removal: Removal, inside: [u8]) {
   require start.state == :removed(RemovedPart { removal }) and not start.is_broken
   require every at, byte in inside { byte != '>' or not ends_with_closer(inside[..at], removal) }
+  require every at in 0..inside.size { not begins_own_tag(inside, at, removal) }
 
   end = start.read(inside)
   claim end == Reading { ..start, state: end.state }
   claim end.state is :removed(removed)
     and removed.removal == removal
-    and if removed.matched < removal.closer.size {
-      appears_at(inside, removal.closer.bytes[..removed.matched], inside.size - removed.matched)
+    and removed.opener_read <= removal.opener.size
+    and ends_in(inside, removal.opener.bytes[..removed.opener_read])
+    and if removed.closer_read < removal.closer.size {
+      ends_in(inside, removal.closer.bytes[..removed.closer_read])
     } else {
       ends_with_closer(inside, removal)
     }
@@ -112,4 +125,6 @@ pub proof fn own_start_tag_breaks(start: Reading, removal: Removal, byte: u8) {
 
   end = start.read(removal.opener).read([byte])
   claim end.is_broken and end.marks == start.marks
+
+  matches_opener(start, removal, removal.opener.size)
 }

@@ -77,6 +77,7 @@ fn long_or_countless_removed_parts_and_hidden_blocks_are_not_held() {
         ("<!--esi<esi:comment/>", "-", "-->", 1),
         ("<esi:remove>", HTML, "</esi:remove>", 0),
         ("<esi:remove>", "</esi:remov", "</esi:remove>", 0),
+        ("<esi:remove>", "<esi:remove", "</esi:remove>", 0),
         ("<esi:remove></esi:remove", " ", ">", 0),
         ("", "<!--esi -->", "", 1),
         ("", "<esi:comment text='a'/>", "", 0),
