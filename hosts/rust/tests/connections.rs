@@ -1,0 +1,110 @@
+//! Serves pages from an origin that only has the connections that the page's limit allows.
+
+use proxy::{serve, Origin};
+use std::io::{self, Cursor, Read};
+use std::sync::mpsc::channel;
+use std::sync::{Arc, Condvar, Mutex};
+use std::thread::{self, sleep};
+use std::time::Duration;
+use stet_stitcher::Options;
+
+const SITE: &str = "https://shop.example/";
+
+#[derive(Clone, Default)]
+struct Usage {
+    open: usize,
+    waiting: usize,
+    /// The most connections that were ever open or waited for at once.
+    peak: usize,
+}
+
+#[derive(Default)]
+struct Pool {
+    usage: Mutex<Usage>,
+    freed: Condvar,
+}
+
+/// Serves each path from a function. Beyond `size` connections, it makes further fetches wait.
+struct PooledSite<F> {
+    site: F,
+    size: usize,
+    pool: Arc<Pool>,
+}
+
+impl<F: Fn(&str) -> Box<dyn Read> + Send + Sync> Origin for PooledSite<F> {
+    fn open(&self, url: &str) -> io::Result<Box<dyn Read>> {
+        let path = url.strip_prefix(SITE).unwrap();
+        let mut usage = self.pool.usage.lock().unwrap();
+        usage.waiting += 1;
+        usage.peak = usage.peak.max(usage.open + usage.waiting);
+        usage = self.pool.freed.wait_while(usage, |usage| usage.open == self.size).unwrap();
+        usage.waiting -= 1;
+        usage.open += 1;
+        drop(usage);
+        Ok(Box::new(Connection { body: (self.site)(path), pool: self.pool.clone() }))
+    }
+}
+
+struct Connection {
+    body: Box<dyn Read>,
+    pool: Arc<Pool>,
+}
+
+impl Read for Connection {
+    fn read(&mut self, into: &mut [u8]) -> io::Result<usize> {
+        self.body.read(into)
+    }
+}
+
+impl Drop for Connection {
+    fn drop(&mut self) {
+        sleep(Duration::from_micros(200)); // It's still open while it's being closed.
+        self.pool.usage.lock().unwrap().open -= 1;
+        self.pool.freed.notify_all();
+    }
+}
+
+fn body(text: impl Into<String>) -> Box<dyn Read> {
+    Box::new(Cursor::new(text.into()))
+}
+
+fn tag(path: &str) -> String {
+    format!("<esi:include src='/{path}'/>")
+}
+
+/// Checks that the page completes, with at most one connection beyond the limit.
+fn page(
+    limit: usize,
+    options: Options,
+    site: impl Fn(&str) -> Box<dyn Read> + Send + Sync + 'static,
+) -> (String, Usage) {
+    let pool = Arc::new(Pool::default());
+    let origin = Arc::new(PooledSite { site, size: limit + 1, pool: pool.clone() });
+    let (done, result) = channel();
+    thread::spawn(move || {
+        let mut sent = Vec::new();
+        serve(SITE, &options, origin, &mut sent).unwrap();
+        done.send(sent)
+    });
+
+    let sent = result.recv_timeout(Duration::from_secs(30)).expect("the page completes");
+    let usage = pool.usage.lock().unwrap().clone();
+    assert!(usage.peak <= limit + 1, "{} connections with a limit of {limit}", usage.peak);
+    (String::from_utf8(sent).unwrap(), usage)
+}
+
+#[test]
+fn a_slow_fragment_gets_its_include_though_paused_ones_hold_the_connections() {
+    for limit in [8, 1].repeat(5) {
+        let (sent, _) = page(limit, Options::with_defaults(), |path| match path {
+            "" => body((0..30).fold(tag("nav"), |shell, n| shell + &tag(&format!("f{n}")))),
+            "nav" => {
+                sleep(Duration::from_millis(100));
+                body(tag("menu"))
+            }
+            "menu" => body("M"),
+            _ => body("x".repeat(100_000)),
+        });
+        assert!(sent == format!("M{}", "x".repeat(3_000_000)));
+    }
+}
