@@ -1,7 +1,8 @@
 //! Serves pages from an origin that only has the connections that the page's limit allows.
 
 use proxy::{serve, Origin};
-use std::io::{self, Cursor, Read};
+use std::collections::HashMap;
+use std::io::{self, Cursor, ErrorKind, Read};
 use std::sync::mpsc::channel;
 use std::sync::{Arc, Condvar, Mutex};
 use std::thread::{self, sleep};
@@ -68,6 +69,14 @@ fn body(text: impl Into<String>) -> Box<dyn Read> {
     Box::new(Cursor::new(text.into()))
 }
 
+struct Reset;
+
+impl Read for Reset {
+    fn read(&mut self, _: &mut [u8]) -> io::Result<usize> {
+        Err(ErrorKind::ConnectionReset.into())
+    }
+}
+
 fn tag(path: &str) -> String {
     format!("<esi:include src='/{path}'/>")
 }
@@ -106,5 +115,64 @@ fn a_slow_fragment_gets_its_include_though_paused_ones_hold_the_connections() {
             _ => body("x".repeat(100_000)),
         });
         assert!(sent == format!("M{}", "x".repeat(3_000_000)));
+    }
+}
+
+struct Rng(u64);
+
+impl Rng {
+    fn below(&mut self, end: usize) -> usize {
+        self.0 = self.0.wrapping_mul(6364136223846793005).wrapping_add(1442695040888963407);
+        (self.0 >> 33) as usize % end
+    }
+}
+
+struct Document {
+    delay: Duration,
+    chunks: Vec<String>,
+    breaks_off: bool,
+}
+
+impl Document {
+    fn answer(&self) -> Box<dyn Read> {
+        sleep(self.delay);
+        let end = if self.breaks_off { Box::new(Reset) } else { body("") };
+        self.chunks.iter().rfold(end, |rest, chunk| Box::new(body(chunk).chain(rest)))
+    }
+}
+
+/// Adds a document and all that it includes. Returns what it gives the page, unless it fails.
+fn add_document(site: &mut HashMap<String, Document>, path: &str, rng: &mut Rng) -> Option<String> {
+    let (mut chunks, mut sent) = (Vec::new(), String::new());
+    for at in 0..rng.below(7 - path.len()) {
+        let text = format!("{path}.{at}{}", "_".repeat(rng.below(1000)));
+        let (src, alt) = (format!("{path}s{at}"), format!("{path}a{at}"));
+        let (first, backup) = (add_document(site, &src, rng), add_document(site, &alt, rng));
+        chunks.push(format!("{text}<esi:include src='/{src}' alt='/{alt}'>no</esi:include>"));
+        sent += &(text + &first.or(backup).unwrap_or("no".into()));
+    }
+
+    // A broken tag has the fragment canceled while its connection is still open.
+    let luck = if path.is_empty() { None } else { Some(rng.below(6)) };
+    let (breaks_off, has_broken_tag) = (luck == Some(0), luck == Some(1));
+    if has_broken_tag {
+        chunks.push("<esi:remove><esi:remove>".into());
+    }
+
+    let delay = Duration::from_micros([0, 0, 300, 2000][rng.below(4)]);
+    site.insert(path.into(), Document { delay, chunks, breaks_off });
+    (!breaks_off && !has_broken_tag).then_some(sent)
+}
+
+#[test]
+fn any_page_completes_under_any_limit() {
+    for seed in 0..200 {
+        let (mut rng, mut site) = (Rng(seed), HashMap::new());
+        let expected = add_document(&mut site, "", &mut rng).unwrap();
+        let limit = [1, 1, 2, 3, 8][rng.below(5)];
+        let buffer_bytes = [0, 3000, 1 << 20][rng.below(3)];
+        let options = Options { buffer_bytes, ..Options::with_defaults() };
+        let (sent, _) = page(limit, options, move |path| site[path].answer());
+        assert!(sent == expected, "seed {seed}");
     }
 }
