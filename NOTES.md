@@ -1,7 +1,10 @@
 # Notes
 
 ## Open questions about the spec
-None.
+- In the sample proxy, what if the awaited source took the extra connection, and is canceled by one of its
+  own pushes? The ticket says that the next awaited source never waits, but also that only one connection
+  goes beyond the limit. So it's opened as soon as the canceled body has been dropped. That waits for no
+  read, but it would be slow if an origin's connections were slow to close.
 
 ## Rules that must always hold
 1. The page comes out in document order, whichever fragment finishes first and however the bytes are
@@ -28,6 +31,7 @@ None.
 12. A source's includes are resolved against the last location that was accepted for it.
 13. A removed part that holds the start of another of its name fails its source, however it's cut into
     chunks, and none of it is sent.
+14. If its origins answer, a page completes under any limit on the sample proxy's connections.
 
 ## Other rules
 - An include tag is ESI's `<esi:include src="…"/>`, and its fallback is what stands between
@@ -100,3 +104,5 @@ None.
   output has reached it, and a backup adds no second 512. While a source is arriving, its URL, its
   fallback and any tag that it's in the middle of count too. So does the `alt` of a `src` that's arriving,
   at its written length.
+- In the sample proxy, the shell's connection counts toward the limit, and so does a paused or canceled
+  source's, until it's closed. Fetches get their turns in the order of their requests, even if they're paused.

@@ -77,8 +77,9 @@ request a backup, so look at `fetch` after each one.
 
 [hosts/rust](hosts/rust/src/lib.rs) is a small threaded proxy to start from. It has no timeouts, follows
 no redirects, and makes a page's first 1,000 fetches, counting the shell's, backups and any that it
-cancels. Beyond that, which fragments get their fallbacks depends on which tags arrive first. Its command
-assembles a page from a folder:
+cancels. Beyond that, which fragments get their fallbacks depends on which tags arrive first. Its
+`serve_limited` also [limits a page's connections](#limiting-connections), to any number from 1 up. Its
+command assembles a page from a folder:
 
 ```sh
 cargo run --quiet --manifest-path hosts/rust/Cargo.toml -- hosts/rust/site index.html
@@ -108,6 +109,19 @@ fn main() -> Result<(), Box<dyn std::error::Error>> {
 - A document counts toward a cycle by the URL that it was requested by, and by its current one.
 - Once the source has delivered a byte, the call fails with `TooLate`, and does nothing. Its error is a
   `StitcherRedirectFailure`, which holds either that or `NotOpen`.
+
+## Limiting connections
+**A limit on connections can hang a page, unless it makes an exception for the awaited source.** Paused
+sources keep their connections until the output moves on, and it can't while the source that it's waiting on
+has none. So every proxy that has a limit should do as the sample does:
+
+- Let a fetch beyond the limit wait its turn. Don't fail it.
+- After every update, look at `status()`. Open the source in `WaitingOn` at once, even if it was already in
+  line, and even if that takes one connection beyond the limit.
+- If a fetch is canceled while it's in line, never open it.
+
+That goes for a limit in an HTTP client's pool or at an origin too. Keep yours below it, so that each page
+has room for its extra connection. For an origin that allows 8, one page's limit can be at most 7.
 
 ## Typos that go unnoticed
 One mistyped end tag fails its source, as `NestedTag` or `UnclosedTag`. These don't, and nothing is logged.
@@ -216,7 +230,8 @@ are checked on every call, such as that the count fits in memory, and would pani
 - That an include with a backup counts its 512 bytes just once.
 - Who is paused while the buffers are between half full and full.
 - That a page with no redirects gets the updates that it always did.
-- The Rust proxy, and the crate that it calls.
+- The Rust proxy, and the crate that it calls. That includes a page completing under any limit on its
+  connections.
 
 Generated sites are served in random orders and chunks, with every limit in play, and with sources that
 are redirected, or end at any byte. After each call, a model that shares no code with the library says

@@ -1,10 +1,10 @@
 //! Serves pages from an origin that only has the connections that the page's limit allows.
 
-use proxy::{serve, Origin};
+use proxy::{serve_limited, Origin};
 use std::collections::HashMap;
 use std::io::{self, Cursor, ErrorKind, Read};
 use std::sync::mpsc::channel;
-use std::sync::{Arc, Condvar, Mutex};
+use std::sync::{Arc, Barrier, Condvar, Mutex};
 use std::thread::{self, sleep};
 use std::time::Duration;
 use stet_stitcher::Options;
@@ -17,6 +17,8 @@ struct Usage {
     waiting: usize,
     /// The most connections that were ever open or waited for at once.
     peak: usize,
+    /// The paths that were opened, in order.
+    opened: Vec<String>,
 }
 
 #[derive(Default)]
@@ -41,6 +43,7 @@ impl<F: Fn(&str) -> Box<dyn Read> + Send + Sync> Origin for PooledSite<F> {
         usage = self.pool.freed.wait_while(usage, |usage| usage.open == self.size).unwrap();
         usage.waiting -= 1;
         usage.open += 1;
+        usage.opened.push(path.into());
         drop(usage);
         Ok(Box::new(Connection { body: (self.site)(path), pool: self.pool.clone() }))
     }
@@ -92,7 +95,7 @@ fn page(
     let (done, result) = channel();
     thread::spawn(move || {
         let mut sent = Vec::new();
-        serve(SITE, &options, origin, &mut sent).unwrap();
+        serve_limited(SITE, &options, limit.try_into().unwrap(), origin, &mut sent).unwrap();
         done.send(sent)
     });
 
@@ -115,6 +118,54 @@ fn a_slow_fragment_gets_its_include_though_paused_ones_hold_the_connections() {
             _ => body("x".repeat(100_000)),
         });
         assert!(sent == format!("M{}", "x".repeat(3_000_000)));
+    }
+}
+
+#[test]
+fn fetches_take_their_turns_in_order_while_the_awaited_one_is_slow() {
+    // The first fragment only answers once the last has had its turn at the other connection.
+    let last_is_open = Barrier::new(2);
+    let (sent, usage) = page(2, Options::with_defaults(), move |path| {
+        if path == "a" || path == "e" {
+            last_is_open.wait();
+        }
+        body(if path.is_empty() {
+            ["a", "b", "c", "d", "e"].map(tag).concat()
+        } else {
+            path.into()
+        })
+    });
+    assert_eq!((sent.as_str(), usage.peak), ("abcde", 2));
+    assert_eq!(usage.opened.concat().replace('a', ""), "bcde");
+}
+
+#[test]
+fn the_awaited_source_leaves_the_line_to_go_beyond_the_limit() {
+    // The shell is paused, so it keeps the only connection while each of these gets its turn.
+    let options = Options { buffer_bytes: 0, ..Options::with_defaults() };
+    let (sent, usage) = page(1, options, |path| match path {
+        "" => body(tag("a") + &tag("z")),
+        "a" => body(tag("b") + &tag("c")),
+        _ => body(path),
+    });
+    assert_eq!((sent.as_str(), usage.peak), ("bcz", 2));
+    assert_eq!(usage.opened, ["", "a", "b", "c", "z"]);
+}
+
+#[test]
+fn a_fetch_that_is_canceled_in_line_is_never_opened() {
+    for breaks_off in [true, false] {
+        let (sent, usage) = page(1, Options::with_defaults(), move |path| match path {
+            "" => body("<esi:include src='/a'>no</esi:include>".to_owned() + &tag("z")),
+            "a" => {
+                let end =
+                    if breaks_off { Box::new(Reset) } else { body("<esi:remove><esi:remove>") };
+                Box::new(body(tag("b") + &tag("c")).chain(end))
+            }
+            _ => body(path),
+        });
+        assert_eq!(sent, "noz");
+        assert_eq!(usage.opened, ["", "a", "z"]);
     }
 }
 
