@@ -79,7 +79,7 @@ request a backup, so look at `fetch` after each one.
 no redirects, and makes a page's first 1,000 fetches, counting the shell's, backups and any that it
 cancels. Beyond that, which fragments get their fallbacks depends on which tags arrive first. Its
 `serve_limited` also [limits a page's connections](#limiting-connections), to any number from 1 up. Its
-command assembles a page from a folder:
+command assembles a page from a folder, and takes that limit as an optional third argument:
 
 ```sh
 cargo run --quiet --manifest-path hosts/rust/Cargo.toml -- hosts/rust/site index.html

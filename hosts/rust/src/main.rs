@@ -2,6 +2,7 @@
 
 use std::fs::File;
 use std::io::{self, ErrorKind, Read};
+use std::num::NonZeroUsize;
 use std::path::{is_separator, PathBuf};
 use std::process::ExitCode;
 use std::sync::Arc;
@@ -40,16 +41,24 @@ fn percent_decode(path: &str) -> Option<String> {
     String::from_utf8(decoded).ok()
 }
 
+fn parse_arguments(arguments: &[String]) -> Option<(&str, &str, NonZeroUsize)> {
+    match arguments {
+        [folder, page] => Some((folder, page, NonZeroUsize::MAX)),
+        [folder, page, max_connections] => Some((folder, page, max_connections.parse().ok()?)),
+        _ => None,
+    }
+}
+
 fn main() -> ExitCode {
     let arguments: Vec<String> = std::env::args().skip(1).collect();
-    let [folder, page] = &arguments[..] else {
-        eprintln!("usage: proxy FOLDER PAGE");
+    let Some((folder, page, max_connections)) = parse_arguments(&arguments) else {
+        eprintln!("usage: proxy FOLDER PAGE [MAX_CONNECTIONS, from 1 up]");
         return ExitCode::from(2);
     };
 
-    let origin = Arc::new(Folder(folder.into()));
+    let (url, origin) = (format!("{SITE}{page}"), Arc::new(Folder(folder.into())));
     let options = Options::with_defaults();
-    match proxy::serve(&format!("{SITE}{page}"), &options, origin, &mut io::stdout().lock()) {
+    match proxy::serve_limited(&url, &options, max_connections, origin, &mut io::stdout().lock()) {
         Ok(()) => ExitCode::SUCCESS,
         Err(error) => {
             eprintln!("{error}");

@@ -62,3 +62,23 @@ fn no_spelling_reaches_a_file_that_is_hidden_or_outside_the_site() {
         }
     }
 }
+
+#[test]
+fn a_limit_on_connections_keeps_a_page_within_a_few_open_files() {
+    let site = new_site("limit");
+    fs::write(site.join("index.html"), "<esi:include src='a'/>".repeat(999)).unwrap();
+    fs::write(site.join("a"), "a".repeat(20_000)).unwrap();
+    let run = |limit| {
+        let mut shell = Command::new("sh");
+        shell.args(["-c", "ulimit -n 32 && exec \"$@\"", "sh", env!("CARGO_BIN_EXE_proxy")]);
+        shell.arg(&site).args(["index.html", limit]).output().unwrap()
+    };
+
+    for limit in ["1", "8"] {
+        let run = run(limit);
+        assert!(run.status.success() && run.stdout == b"a".repeat(999 * 20_000));
+    }
+    for limit in ["0", "-1", "many"] {
+        assert_eq!(run(limit).status.code(), Some(2));
+    }
+}
