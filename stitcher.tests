@@ -709,3 +709,28 @@ test "the typos that README.md lists go unnoticed" {
   expect page.push(shell, body) == Update { output: sent.bytes }
   expect page.finish(shell) == Update {} and page.status() == :complete
 }
+
+test "a src that isn't http or https gives way to its alt" {
+  src = each("file:///etc/passwd", "ftp://shop.example/a", "mailto:a@b")
+  var page = new_page()
+  expect page.push(shell, "<esi:include src=\"{src}\" alt=\"HTTP://CDN.Example:80/a\"/>")
+    == Update {
+      fetch: [Request { source: first, url: "http://cdn.example/a" }],
+      failures: [failure("/", :bad_src)],
+    }
+}
+
+test "a page's URL has to be http or https" {
+  expect Stitcher(each("localhost:8080/shop", "file:///a/b")) fails BadPageUrl {}
+  expect Stitcher("http://localhost:8080/shop").status() == :waiting_on(shell)
+  expect "{BadPageUrl {}}".contains("http or https")
+}
+
+test "a fragment can't be redirected to a local file" {
+  var page = page_with_nav()
+  expect page.redirect(first, "file:///etc/passwd") == Update {
+    fetch: [request(second, "/old")],
+    cancel: [first],
+    failures: [failure("/nav", :bad_src)],
+  }
+}
