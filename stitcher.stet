@@ -206,6 +206,7 @@ export fn Stitcher.new(page_url: Str, options: Options = Options {}) -> Stitcher
       and result.open.size == 1
       and result.open.get(shell) is some(source)
       and source.is_unread(options, is_shell: true)
+      and address.is_web_url(source.lineage.url())
       and source.lineage.depth() == 0
       and source.lineage.has(source.lineage.url())
       and source.lineage.was_requested_by(source.lineage.url())
@@ -235,6 +236,7 @@ export fn Stitcher.push(edit self, source: SourceId, chunk: [u8]) -> Update fail
   claim if fails { identical(self, old self) } else { @is_told_by(result, old self) }
   claim if succeeds { @spares_others(old self, source, result) }
   claim if succeeds { @opens_only_requested(old self, result) }
+  claim if succeeds { result.requests_only_web_urls() }
 
   claim if succeeds and (old @open).get(source) is some(before) {
     // It only fails if it's too long, or has a tag that's broken or one too many.
@@ -367,6 +369,7 @@ export fn Stitcher.finish(edit self, source: SourceId) -> Update fails NotOpen {
   claim if fails { identical(self, old self) } else { @is_told_by(result, old self) }
   claim if succeeds { @spares_others(old self, source, result) }
   claim if succeeds { @opens_only_requested(old self, result) }
+  claim if succeeds { result.requests_only_web_urls() }
 
   // The page goes on with what the fragment delivered in its place, unless it ended inside a tag.
   claim if succeeds and source != shell and (old @open).get(source) is some(ended) {
@@ -439,6 +442,7 @@ export fn Stitcher.abandon(edit self, source: SourceId) -> Update fails NotOpen 
   claim if fails { identical(self, old self) } else { @is_told_by(result, old self) }
   claim if succeeds { @spares_others(old self, source, result) }
   claim if succeeds { @opens_only_requested(old self, result) }
+  claim if succeeds { result.requests_only_web_urls() }
 
   claim if succeeds and source != shell { @gives_way(old self, source, result) }
   claim if succeeds and source == shell {
@@ -469,6 +473,7 @@ export fn Stitcher.redirect(edit self, source: SourceId, location: Str) -> Updat
   claim if fails { identical(self, old self) } else { @is_told_by(result, old self) }
   claim if succeeds { @spares_others(old self, source, result) }
   claim if succeeds { @opens_only_requested(old self, result) }
+  claim if succeeds { result.requests_only_web_urls() }
 
   // It moves to the location, and keeps all else that it had, unless the location is refused.
   claim if succeeds and (old @open).get(source) is some(before) {
@@ -509,6 +514,9 @@ export fn Stitcher.redirect(edit self, source: SourceId, location: Str) -> Updat
   claim if succeeds and @open.get(source) is some(after) {
     not after.lineage.is_inside(after.lineage.url())
   }
+
+  // Nor is it left to follow a redirect to a local file.
+  claim if succeeds and @open.get(source) is some(after) { address.is_web_url(after.lineage.url()) }
 
   edit moving = @open.get(source) else fail NotOpen { source }
   if moving.has_delivered { fail TooLate { source } }

@@ -6,13 +6,21 @@ import url
 
 must only panic explicitly
 
+pub spec fn is_web_url(full_url: [u8]) -> Bool {
+  "http://".bytes.is_prefix_of(full_url) or "https://".bytes.is_prefix_of(full_url)
+}
+
 // Returns the URL that a tag's `src` names in the document at `base`, or none if it names none.
 pub fn of_include(base: Str, src: Str) -> Text? {
+  claim if result is some(found) { is_web_url(found) }
+
   normalize(try url.resolve(base, decode_references(src).trim()))
 }
 
 // The same for a redirect's `Location`. That's a header, so it has no character references.
 pub fn of_location(base: Str, location: Str) -> Text? {
+  claim if result is some(found) { is_web_url(found) }
+
   normalize(try url.resolve(base, location.trim()))
 }
 
@@ -36,7 +44,11 @@ fn reference_at(after: Str) -> (Text, Int)? {
 }
 
 // Returns none unless the URL is absolute.
-pub fn of_page(page_url: Str) -> Text? { normalize(try url.resolve(page_url, page_url)) }
+pub fn of_page(page_url: Str) -> Text? {
+  claim if result is some(found) { is_web_url(found) }
+
+  normalize(try url.resolve(page_url, page_url))
+}
 
 // What a URL names, whichever of its characters are escaped. It's only for comparing. A request
 // keeps its escapes, since an origin may check a signature over them.

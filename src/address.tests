@@ -43,3 +43,14 @@ test "a URL that's included by its full name stays the same" (src: Text) {
   full = of_include(base, src) else return
   expect of_include(base, full.replace("&", "&amp;")) == full
 }
+
+test "just http and https are valid, in any letter case and wherever the URL is given" {
+  scheme = each("http", "https", "HTTP", "hTtpS", "htt", "httpx", "https+x", "ws", "ftp", "FILE")
+  rest = each("://shop.example/a", "://shop.example/é", ":///a", ":/a", ":a", ":8080/a")
+  is_valid = scheme.lower_ascii() is "http" | "https" and rest.starts_with("://shop")
+  written = scheme + rest
+  found = each(of_page(written), of_include(base, written), of_location(base, written))
+  expect (found is not none) == is_valid
+}
+
+expect of_include(base, "&#102;ile&colon;///etc/passwd") is none

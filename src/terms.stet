@@ -99,6 +99,10 @@ spec fn Stitcher.opens_only_requested(self, before: Stitcher, update: Update) ->
   }
 }
 
+spec fn Update.requests_only_web_urls(self) -> Bool {
+  every request in @fetch { address.is_web_url(request.url) }
+}
+
 spec fn Stitcher.keeps(self, before: Stitcher, source: SourceId) -> Bool {
   identical(@open.get(source), before.open.get(source))
     and @assembly.draft(source) == before.assembly.draft(source)
