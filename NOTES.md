@@ -32,6 +32,7 @@
 13. A removed part that holds the start of another of its name fails its source, however it's cut into
     chunks, and none of it is sent.
 14. If its origins answer, a page completes under any limit on the sample proxy's connections.
+15. Only `http` and `https` URLs are ever requested.
 
 ## Other rules
 - An include tag is ESI's `<esi:include src="…"/>`, and its fallback is what stands between
@@ -62,6 +63,8 @@
   truncated.
 - A tag's name is in lowercase, and its attributes are quoted. It counts wherever it stands, even in an
   HTML comment or a script. Anything else passes through unchanged, including a stray end tag.
+- Only an `http` or `https` URL is valid, in any letter case, whether it's the page's, a `src`, an `alt` or a
+  location. Hosts are left to the proxy.
 - A `src` that isn't UTF-8 is refused, like any other that names no valid URL, so its `alt` is tried.
 - An include gets its fallback at once if it has no `src`, has two, or has attributes that can't be read,
   whatever its `alt`. A tag that closes itself has an empty fallback.

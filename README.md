@@ -16,6 +16,7 @@ order while the fragments arrive in any order. The proxy does all the fetching a
 - **No other ESI is read.** `<esi:try>`, `<esi:choose>`, variables and the rest pass through to the
   visitor as text, and the includes in every branch are requested and sent. `onerror` has no effect.
 - **An `alt` is a backup.** It's requested, as a new source, only once the `src` has failed or been refused.
+- **Only `http` and `https` URLs are valid,** for the page, a `src`, an `alt` or a redirect.
 - **A query is requested as it's written,** so `?a=1&reg_id=2` needs no escaping. Only a numeric character
   reference, or a named one that ends in `;`, such as `&amp;`, is decoded.
 - **Tags count in comments and scripts too.** So `<!-- use <esi:include> here -->` truncates a shell,
@@ -162,7 +163,7 @@ levels of the largest fragments would hold 2 GiB. So lower the limits to what yo
   those in a chunk are requested before it can be paused.
 - Stop reading a paused source, since what's pushed to it is still held. If the client is slow, stop
   pushing altogether.
-- Decide which hosts and schemes to fetch, even after a redirect, and time out slow fetches, not counting
+- Decide which hosts to fetch, even after a redirect, and time out slow fetches, not counting
   the time that they're paused.
 
 ## What's proved
@@ -170,7 +171,8 @@ These hold for a new page, and for every call on it, in any order. The claims ar
 [stitcher.stet](stitcher.stet), and their terms in [src/terms.stet](src/terms.stet).
 
 The rules about URLs share one gap. Which URL a `src`, an `alt` or a location names, whether it's valid, and
-whether two URLs are the same are only tested. What's proved is what the library does with those answers.
+whether two URLs are the same are only tested, apart from the rule on schemes.
+What's proved is what the library does with those answers.
 
 - **Chunks.** The same text and tags are found wherever a source is cut: those that
   [a reader of one byte at a time](src/scanner/grammar.stet) finds. A source with no `<esi:include`,
@@ -204,6 +206,8 @@ whether two URLs are the same are only tested. What's proved is what the library
   invalid, too long or circular cancels the source: a fragment gets its backup or its fallback, and the
   shell is truncated. The call fails, and does nothing, just when the source has delivered a byte or isn't
   open.
+- **Schemes.** Every URL that's requested begins with `http://` or `https://`. So does the page's own, and that
+  of each redirect that's accepted.
 - **Cycles.** No include is requested if it names its own document, or one that its document is inside. No
   source is redirected to a document that it's inside. A document is known by its first URL and its current
   one, and not by any that it was redirected through.

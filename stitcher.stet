@@ -63,8 +63,8 @@ pub data Update {
   failures: List<Failure> = [],
 }
 
-// A fragment to fetch. The URL is absolute, and comes from the page, so it may name any host or
-// scheme. Fail the source if it's one that you won't fetch.
+// A fragment to fetch. The URL is an absolute http or https one. It comes from the page, so it may
+// name any host. Fail the source if it's one that you won't fetch.
 pub data Request { source: SourceId, url: Text }
 
 // A source that failed, by its current URL, or an include that was refused. If an include has no
@@ -96,11 +96,11 @@ pub type Status =
   // The shell failed, and all that came before that point has been sent.
   | truncated(Reason)
 
-// The page's URL isn't absolute.
+// The page's URL isn't an absolute http or https one.
 pub data BadPageUrl {}
 
 BadPageUrl is Shown {
-  fn text(self) -> Text { "the page's URL isn't an absolute URL" }
+  fn text(self) -> Text { "the page's URL isn't an absolute http or https URL" }
 }
 
 // The source has ended, was canceled or was never requested, so the call did nothing. That's normal
@@ -340,6 +340,7 @@ export fn Stitcher.push(edit self, source: SourceId, chunk: [u8]) -> Update fail
 
   prove @spares_others(old self, source, update) and @opens_only_requested(old self, update)
   prove @open.has(source) == (problem is none)
+  prove update.requests_only_web_urls()
 
   prove if (problem is none or source == shell) and (old @open).get(source) is some(before) {
     every request in update.fetch { not before.lineage.has(request.url) }
@@ -588,6 +589,7 @@ fn Stitcher.place(edit self, source: SourceId, take tokens: List<Token>, edit up
   }
 
   claim every request in update.fetch { not parent.has(request.url) }
+  claim update.requests_only_web_urls()
   claim every other: SourceId {
     other == source or @assembly.draft(other) == (old @assembly).draft(other)
   }

@@ -7,6 +7,8 @@ import url
 must only panic explicitly
 
 pub spec fn is_web_url(full_url: [u8]) -> Bool {
+  opaque
+
   "http://".bytes.is_prefix_of(full_url) or "https://".bytes.is_prefix_of(full_url)
 }
 
@@ -43,7 +45,7 @@ fn reference_at(after: Str) -> (Text, Int)? {
   if after.starts_with("#") or after[size - 1] == ';' { (text, size) } else { none }
 }
 
-// Returns none unless the URL is absolute.
+// Returns none unless it's an absolute http or https URL.
 pub fn of_page(page_url: Str) -> Text? {
   claim if result is some(found) { is_web_url(found) }
 
@@ -83,17 +85,21 @@ fn escaped_byte(escape: [u8]) -> u8? { u8.of(try (try escape.slice(1, 3)).parse_
 
 // Resolving has already removed dot segments and put the host in lowercase.
 fn normalize(resolved: Str) -> Text? {
+  claim if result is some(found) { is_web_url(found) }
+
   parts = try url.parse(resolved)
   scheme = try parts.normalized_scheme()
+  usual_port = try default_port(scheme)
   url.Parts {
     ..parts,
     raw_scheme: scheme,
-    port: if parts.port == default_port(scheme) { none } else { parts.port },
-    path: if parts.path.is_empty() and parts.raw_host is not none { "/" } else { parts.path },
+    port: if parts.port == usual_port { none } else { parts.port },
+    path: if parts.path.is_empty() { "/" } else { parts.path },
     fragment: none,
   }.text()
 }
 
+// No other scheme is valid, or an origin could have the proxy fetch its own files.
 table default_port(scheme: Str) -> u16? {
   "http"  => 80
   "https" => 443
