@@ -734,3 +734,32 @@ test "a fragment can't be redirected to a local file" {
     failures: [failure("/nav", :bad_src)],
   }
 }
+
+test "bars, carets and braces are requested as written, whatever else needs escaping" {
+  (src, path) = each(
+    ("/Zürich?f=a|b", "/Z%C3%BCrich?f=a|b"),
+    ("/p?f=a|b#é", "/p?f=a|b"),
+    (`/{a}^?f=a%7Cb|c&q=é`, `/{a}^?f=a%7Cb|c&q=%C3%A9`),
+  )
+
+  var page = new_page()
+  expect page.push(shell, tag(src)) == Update { fetch: [request(first, path)] }
+}
+
+test "a bar stays as written in a location" {
+  var page = page_with_nav()
+  expect page.redirect(first, "/ü/a|b/") == Update {}
+  expect page.push(first, `<esi:include src="menu"/>`).fetch
+    == [request(second, "/%C3%BC/a|b/menu")]
+}
+
+test "a bar stays as written in the page's URL" {
+  var page = Stitcher("{site}/a|b/é/")
+  expect page.push(shell, tag("x")).fetch == [request(first, "/a|b/%C3%A9/x")]
+}
+
+test "a bar is the same as its escape in a cycle" {
+  var page = new_page()
+  _ = page.deliver(shell, tag("/a|b"))
+  expect page.push(first, tag("/a%7Cb")) == Update { failures: [failure("/a%7Cb", :circular)] }
+}
