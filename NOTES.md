@@ -82,6 +82,8 @@
 - A named reference in a `src` is one of HTML's names, whole, with its `;`. A numeric one is read as in
   HTML, so it needs no `;`. Any other `&` stays as written, and nothing is decoded twice. A character
   that a URL can't hold, such as a space, is percent-encoded.
+- `|`, `^`, `{` and `}` stay as written in a path or a query, whatever else the URL holds, and whether it's the
+  page's, a `src`, an `alt` or a location. Each is still the same as its escape in a cycle.
 - A source's URL is the one that it was requested by, until a redirect is accepted. Its `src`s and `alt`s
   are resolved against that URL, its failure is logged under it, and it alone counts as buffered bytes.
 - A redirect's location is resolved against the source's current URL, and spelled as a requested URL is.

@@ -18,7 +18,8 @@ order while the fragments arrive in any order. The proxy does all the fetching a
 - **An `alt` is a backup.** It's requested, as a new source, only once the `src` has failed or been refused.
 - **Only `http` and `https` URLs are valid,** for the page, a `src`, an `alt` or a redirect.
 - **A query is requested as it's written,** so `?a=1&reg_id=2` needs no escaping. Only a numeric character
-  reference, or a named one that ends in `;`, such as `&amp;`, is decoded.
+  reference, or a named one that ends in `;`, such as `&amp;`, is decoded. A character that a URL can't hold,
+  such as a space or `é`, is escaped, but `|`, `^`, `{` and `}` never are.
 - **Tags count in comments and scripts too.** So `<!-- use <esi:include> here -->` truncates a shell,
   and a visitor's words that an origin doesn't escape can cause a fetch.
 - **A fallback can't hold an include.** One that does fails the source that it's in, even if the fallback

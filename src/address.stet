@@ -16,14 +16,14 @@ pub spec fn is_web_url(full_url: [u8]) -> Bool {
 pub fn of_include(base: Str, src: Str) -> Text? {
   claim if result is some(found) { is_web_url(found) }
 
-  normalize(try url.resolve(base, decode_references(src).trim()))
+  resolve(base, decode_references(src).trim())
 }
 
 // The same for a redirect's `Location`. That's a header, so it has no character references.
 pub fn of_location(base: Str, location: Str) -> Text? {
   claim if result is some(found) { is_web_url(found) }
 
-  normalize(try url.resolve(base, location.trim()))
+  resolve(base, location.trim())
 }
 
 fn decode_references(src: Str) -> Text {
@@ -45,11 +45,11 @@ fn reference_at(after: Str) -> (Text, Int)? {
   if after.starts_with("#") or after[size - 1] == ';' { (text, size) } else { none }
 }
 
-// Returns none unless it's an absolute http or https URL.
+// Returns none unless it's an absolute http or https URL, with no white space around it.
 pub fn of_page(page_url: Str) -> Text? {
   claim if result is some(found) { is_web_url(found) }
 
-  normalize(try url.resolve(page_url, page_url))
+  if page_url == page_url.trim() { resolve(page_url, page_url) } else { none }
 }
 
 // What a URL names, whichever of its characters are escaped. It's only for comparing. A request
@@ -82,6 +82,29 @@ pub fn identity_of(full_url: Str) -> Identity {
 }
 
 fn escaped_byte(escape: [u8]) -> u8? { u8.of(try (try escape.slice(1, 3)).parse_digits(16)) }
+
+fn resolve(base: Str, reference: Str) -> Text? {
+  // Left to itself, `url.resolve` would use `url.repair` if anything needed escaping.
+  if reference.bytes.find_in(kept) is none { return normalize(try url.resolve(base, reference)) }
+  normalize(try url.resolve(base, try repair(reference)))
+}
+
+// These stay as they're written, since an origin may check a signature over them.
+const kept = ascii_set(`|^{}~`)
+
+// Escapes what a URL can't hold. `url.repair` would also escape all of `kept` but the tilde, so a
+// tilde stands in for each of them.
+fn repair(reference: Str) -> Text? {
+  var repaired = (try url.repair(reference.split_in(kept).join("~"))).into_bytes()
+  var originals = reference.bytes.filter(byte => kept.has(byte))
+  for at in reverse 0..repaired.size {
+    if repaired[at] == '~' {
+      repaired[at] = originals.pop() else panic("a repair adds no tilde")
+    }
+  }
+
+  repaired.into_text()
+}
 
 // Resolving has already removed dot segments and put the host in lowercase.
 fn normalize(resolved: Str) -> Text? {

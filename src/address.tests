@@ -15,6 +15,11 @@ expect of_location(base, "/a\r\nCookie: b") is none
 expect of_page("HTTP://Shop.Example:80") == "http://shop.example/"
 expect of_page("http://shop.example:443/a/../b") == "http://shop.example:443/b"
 expect of_page("/index.html") is none
+expect of_page(" https://shop.example/a|b") is none
+
+// A bar is only valid after the host.
+expect of_include(base, "//a|b/é") is none and of_include(base, "//a|b@cdn.example/é") is none
+expect of_include(base, "//a~b/^/../|é") == "https://a~b/|%C3%A9"
 
 // A `%` that begins no escape is itself, and what's decoded isn't decoded again.
 expect identity_of("x:?off=5%") == identity_of("x:?off=5%25")
