@@ -82,6 +82,9 @@ pub table Reason    | description: Str {
   too_deep          | "the include is deeper than max_depth"
   too_large         | "the fragment is longer than max_fragment_bytes"
   too_many_includes | "the fragment has more includes than max_fragment_includes"
+  bad_location      | "a redirect's location isn't a valid http or https URL"
+  location_too_long | "a redirect's location is longer than max_url_bytes"
+  circular_location | "a redirect leads to a document that the fragment is inside"
 }
 
 Reason is Shown {

@@ -545,12 +545,15 @@ test "a location that's invalid or too long fails its fragment" {
   expect page.redirect(first, "https://b d/") == Update {
     fetch: [request(second, "/old")],
     cancel: [first],
-    failures: [failure("/nav", :bad_src)],
+    failures: [failure("/nav", :bad_location)],
   }
 
   expect page.redirect(second, "/123456789") == Update {}
-  expect page.redirect(second, "/1234567890")
-    == Update { output: "no]", cancel: [second], failures: [failure("/123456789", :url_too_long)] }
+  expect page.redirect(second, "/1234567890") == Update {
+    output: "no]",
+    cancel: [second],
+    failures: [failure("/123456789", :location_too_long)],
+  }
 
   expect page.status() == :complete
 }
@@ -563,7 +566,8 @@ test "a redirected shell's includes are resolved against its new URL" {
 }
 
 test "a location that's invalid or too long truncates the shell" {
-  (location, reason) = each(("https://b d/", Reason.bad_src), ("/1234567890", Reason.url_too_long))
+  (location, reason) =
+    each(("https://b d/", Reason.bad_location), ("/1234567890", Reason.location_too_long))
   var page = Stitcher("{site}/", Options { max_url_bytes: 30 })
   expect page.redirect(shell, location)
     == Update { cancel: [shell], failures: [failure("/", reason)] }
@@ -617,7 +621,7 @@ test "a fragment that's redirected to a document that it's inside fails as circu
   expect page.redirect(second, each("/", "/en/", "a", "//SHOP.example:443/%61#top")) == Update {
     fetch: [request(third, "/old")],
     cancel: [second],
-    failures: [failure("/c", :circular)],
+    failures: [failure("/c", :circular_location)],
   }
 }
 
@@ -634,8 +638,11 @@ test "a cycle through a URL that a fragment only passed through ends at the next
   _ = page.redirect(first, "/v1/nav/")
   _ = page.redirect(first, "/v2/nav/")
   expect page.deliver(first, tag("/v1/nav/", "loop")) == ""
-  expect page.redirect(second, "/v2/nav/")
-    == Update { output: "loop]", cancel: [second], failures: [failure("/v1/nav/", :circular)] }
+  expect page.redirect(second, "/v2/nav/") == Update {
+    output: "loop]",
+    cancel: [second],
+    failures: [failure("/v1/nav/", :circular_location)],
+  }
 }
 
 test "a page and its fragment may both pass through one URL" {
@@ -726,13 +733,16 @@ test "a page's URL has to be http or https" {
   expect "{BadPageUrl {}}".contains("http or https")
 }
 
-test "a fragment can't be redirected to a local file" {
+test "a fragment can't be redirected to a local file, nor its backup to the page" {
   var page = page_with_nav()
   expect page.redirect(first, "file:///etc/passwd") == Update {
     fetch: [request(second, "/old")],
     cancel: [first],
-    failures: [failure("/nav", :bad_src)],
+    failures: [failure("/nav", :bad_location)],
   }
+
+  expect page.redirect(second, "/")
+    == Update { output: "no]", cancel: [second], failures: [failure("/old", :circular_location)] }
 }
 
 test "bars, carets and braces are requested as written, whatever else needs escaping" {
@@ -762,4 +772,20 @@ test "a bar is the same as its escape in a cycle" {
   var page = new_page()
   _ = page.deliver(shell, tag("/a|b"))
   expect page.push(first, tag("/a%7Cb")) == Update { failures: [failure("/a%7Cb", :circular)] }
+}
+
+test "a location that's too long isn't blamed on an include" {
+  var page = page_with_nav(Options { max_url_bytes: 30 })
+  expect page.redirect(first, "/1234567890") == Update {
+    fetch: [request(second, "/old")],
+    cancel: [first],
+    failures: [failure("/nav", :location_too_long)],
+  }
+}
+
+test "the log says that it was a redirect that was refused" {
+  var page = page_with_nav(Options { max_url_bytes: 30 })
+  update = page.redirect(first, each("https://b d/", "/1234567890", "/"))
+  words = "{update.failures[0].reason}"
+  expect words.contains("redirect") and not words.contains("include")
 }

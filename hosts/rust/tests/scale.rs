@@ -218,7 +218,10 @@ fn the_deepest_fragment_is_redirected_again_and_again() {
     }
 
     let update = run.page.redirect(deepest, &"é/".repeat(1 << 20)).unwrap();
-    assert_eq!((update.failures[0].reason, update.cancel), (Reason::UrlTooLong, vec![deepest]));
+    assert_eq!(
+        (update.failures[0].reason, update.cancel),
+        (Reason::LocationTooLong, vec![deepest])
+    );
     run.sent += update.output.len();
     run.expect_complete("many redirects", "no".len());
 }
