@@ -514,6 +514,14 @@ export fn Stitcher.redirect(edit self, source: SourceId, location: Str) -> Updat
     @shell_failure == old @shell_failure
   }
 
+  // A refusal is logged under the URL that the source had, and the redirect gets the blame.
+  claim if succeeds and not @open.has(source) and (old @open).get(source) is some(before) {
+    result.failures.first() is some(logged)
+      and logged.url == before.lineage.url()
+      and logged.reason.blames_redirect()
+      and if source == shell { @shell_failure == logged.reason }
+  }
+
   // The caller is never left to fetch a document for a place inside that same document.
   claim if succeeds and @open.get(source) is some(after) {
     not after.lineage.is_inside(after.lineage.url())
@@ -773,7 +781,7 @@ fn admit_redirect(lineage: Lineage, location: Str, options: Options) -> Lineage 
   claim if redirected_url(location, lineage, options) is some(url) {
     succeeds and result.has_moved(lineage, url)
   } else {
-    fails
+    fails reason and reason.blames_redirect()
   }
 
   url = address.of_location(lineage.url(), location) else fail :bad_src

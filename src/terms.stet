@@ -181,6 +181,10 @@ spec fn redirected_url(location: Str, lineage: Lineage, options: Options) -> Tex
   if url.size <= options.max_url_bytes and not lineage.is_inside(url) { url } else { none }
 }
 
+spec fn Reason.blames_redirect(self) -> Bool {
+  self is :bad_location | :location_too_long | :circular_location
+}
+
 // The URL to request when a tag is read. It's only the `alt`'s if the `src` is refused.
 spec fn url_to_request(include: Include, parent: Lineage, options: Options) -> Text? {
   if admitted_url(include.src, parent, options) is some(url) { return url }

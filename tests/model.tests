@@ -203,11 +203,11 @@ fn Site.redirect(self, edit path: List<Visit>, location: Location) -> Reason? {
   target = match location {
     :relative(name) => beside(path, name)
     :absolute(address) => address
-    :invalid => return :bad_src
+    :invalid => return :bad_location
   }
 
-  if url_of(target).size > @options.max_url_bytes { return :url_too_long }
-  if is_on(path[..path.size - 1], target) { return :circular }
+  if url_of(target).size > @options.max_url_bytes { return :location_too_long }
+  if is_on(path[..path.size - 1], target) { return :circular_location }
   path[path.size - 1].current = target
   none
 }
@@ -581,20 +581,25 @@ fn random_moved_site(seed: u64) -> Site {
   site
 }
 
+const redirect_reasons: List<Reason> = [:bad_location, :location_too_long, :circular_location]
+
 test "a page agrees with the model after every call" {
   var reasons = Set<Reason>()
   for seed in 0..12_000 {
     reasons.add_all(serve(random_site(u64(seed)), u64(seed), obeys: seed % 4 != 0))
   }
 
-  // The sites have to meet every way of failing, including any that's added later.
-  expect reasons == Set.of(Reason.all)
+  // The sites have to meet every other way of failing, including any that's added later.
+  expect reasons == Set.of(Reason.all).difference(Set.of(redirect_reasons))
 }
 
 test "so does a page with redirects" {
+  var reasons = Set<Reason>()
   for seed in 0..8000 {
-    _ = serve(random_moved_site(u64(seed)), u64(seed), obeys: seed % 4 != 0)
+    reasons.add_all(serve(random_moved_site(u64(seed)), u64(seed), obeys: seed % 4 != 0))
   }
+
+  expect reasons == Set.of(Reason.all)
 }
 
 test "so do the other sites that a longer search tries" (site: u64, order: u64, obeys: Bool) {
