@@ -94,8 +94,8 @@
 - A source's first URL and its current one count toward a cycle. Those in between don't, since a page and
   its fragments may all pass through one, such as `/set-cookie`.
 - A location that names no valid URL, one beyond `max_url_bytes` or a circular one fails its source as a
-  push can, even if that's the shell. The reason is the first that applies of `bad_src`, `url_too_long` and
-  `circular`.
+  push can, even if that's the shell. The reason, in the log and in a truncated status, is the first that
+  applies of `bad_location`, `location_too_long` and `circular_location`.
 - Once a source has delivered a byte, even one that's held or dropped, a redirect of it does nothing and
   fails as too late, whatever its location. An empty chunk delivers none.
 - URLs are requested and compared with the scheme and host in lowercase, and without dot segments, a

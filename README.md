@@ -106,8 +106,8 @@ fn main() -> Result<(), Box<dyn std::error::Error>> {
 ```
 
 - A location that's invalid, beyond `max_url_bytes` or that of a document that the source is inside fails
-  the source, as `BadSrc`, `UrlTooLong` or `Circular`. That's logged under the URL that it had until then,
-  in the same words as for an include.
+  the source, as `BadLocation`, `LocationTooLong` or `CircularLocation`. That's logged under the URL that it
+  had until then, in words that name the redirect.
 - A document counts toward a cycle by the URL that it was requested by, and by its current one.
 - Once the source has delivered a byte, the call fails with `TooLate`, and does nothing. Its error is a
   `StitcherRedirectFailure`, which holds either that or `NotOpen`.
@@ -205,8 +205,9 @@ What's proved is what the library does with those answers.
 - **Redirects.** A source's includes are resolved against the last location that was accepted for it. A
   redirect that's accepted changes only that source's URL, and so the count and who is paused. One that's
   invalid, too long or circular cancels the source: a fragment gets its backup or its fallback, and the
-  shell is truncated. The call fails, and does nothing, just when the source has delivered a byte or isn't
-  open.
+  shell is truncated. That's logged under the URL that it had, by one of the redirect's own three reasons, which
+  a truncated status gives too. The call fails, and does nothing, just when the source has delivered a byte or
+  isn't open.
 - **Schemes.** Every URL that's requested begins with `http://` or `https://`. So does the page's own, and that
   of each redirect that's accepted.
 - **Cycles.** No include is requested if it names its own document, or one that its document is inside. No
@@ -231,7 +232,8 @@ are checked on every call, such as that the count fits in memory, and would pani
   Nor does a removed part whose end tag has lost one.
 - Where a hidden block begins and ends.
 - Which other sources a failed fragment cancels.
-- An update's `failures`, and which reason a push or a redirect gives for truncating the page.
+- Which of its three reasons a refused redirect gets, the rest of an update's `failures`, and which reason a
+  push gives for truncating the page.
 - That an include with a backup counts its 512 bytes just once.
 - Who is paused while the buffers are between half full and full.
 - That a page with no redirects gets the updates that it always did.

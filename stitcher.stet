@@ -784,9 +784,9 @@ fn admit_redirect(lineage: Lineage, location: Str, options: Options) -> Lineage 
     fails reason and reason.blames_redirect()
   }
 
-  url = address.of_location(lineage.url(), location) else fail :bad_src
-  if url.size > options.max_url_bytes { fail :url_too_long }
-  lineage.redirected(url) else fail :circular
+  url = address.of_location(lineage.url(), location) else fail :bad_location
+  if url.size > options.max_url_bytes { fail :location_too_long }
+  lineage.redirected(url) else fail :circular_location
 }
 
 fn Stitcher.begin(
@@ -838,6 +838,10 @@ fn Stitcher.close_failed(edit self, source: SourceId, reason: Reason, edit updat
   claim source != shell
     or (identical(@assembly, old @assembly) and update.cancel == old update.cancel)
   claim @shell_failure == if source == shell { some(reason) } else { old @shell_failure }
+  claim if (old update.failures).is_empty() and (old @open).get(source) is some(failed) {
+    update.failures.first() == Failure { url: failed.lineage.url(), reason }
+  }
+
   claim every other: SourceId {
     @is_paused(other) == ((old self).is_paused(other) and @open.has(other))
   }
@@ -933,6 +937,7 @@ fn Stitcher.conclude(edit self, take update: Update) -> Update {
   claim if (old self).is_linked() { @is_linked() }
   claim @is_regulated() and @is_told_by(result, old self)
   claim identical(result.fetch, update.fetch) and identical(result.cancel, update.cancel)
+  claim identical(result.failures, update.failures)
   claim identical(@open, old @open) and identical(@assembly.drafts, old @assembly.drafts)
   claim @options == old @options
     and @last_id == old @last_id
