@@ -237,3 +237,35 @@ fn many_fragments_are_redirected() {
     }
     run.expect_complete("many redirected fragments", COUNT * HTML.len());
 }
+
+#[test]
+fn the_longest_urls_keep_their_bars() {
+    let options = Options::with_defaults();
+    let mut run = Run::new();
+    let bars = "|".repeat(options.max_url_bytes - "https://site.example/%C3%A9".len());
+    for _ in 0..1000 {
+        let update =
+            run.page.push(SHELL, format!("<esi:include src='é{bars}'/>").as_bytes()).unwrap();
+        assert!(update.fetch[0].url == format!("https://site.example/%C3%A9{bars}"));
+        run.deliver(update.fetch[0].source, "");
+    }
+
+    let tag = format!("<esi:include src='{}'/>", "|é".repeat(options.max_tag_bytes / 3 - 10));
+    assert_eq!(
+        run.page.push(SHELL, tag.as_bytes()).unwrap().failures[0].reason,
+        Reason::UrlTooLong
+    );
+    run.deliver(SHELL, "");
+    run.expect_complete("longest URLs", 0);
+}
+
+#[test]
+fn a_nested_part_is_found_at_the_end_of_the_largest_fragment() {
+    let start_tag = "<esi:remove>";
+    let size = Options::with_defaults().max_fragment_bytes - 2 * start_tag.len();
+    let mut run = Run::new();
+    run.deliver(SHELL, "<esi:include src='a'>no</esi:include>");
+    run.push(run.requested[0], &format!("{start_tag}{}", repeat_to(HTML, size)), CHUNK_BYTES);
+    let update = run.page.push(run.requested[0], start_tag.as_bytes()).unwrap();
+    assert_eq!((update.failures[0].reason, update.output), (Reason::NestedTag, b"no".to_vec()));
+}
