@@ -126,7 +126,8 @@ That goes for a limit in an HTTP client's pool or at an origin too. Keep yours b
 has room for its extra connection. For an origin that allows 8, one page's limit can be at most 7.
 
 ## Typos that go unnoticed
-One mistyped end tag fails its source, as `NestedTag` or `UnclosedTag`. These don't, and nothing is logged.
+A typo in a removed part's end tag fails its source, as `NestedTag` or `UnclosedTag`, if it's the only one.
+These don't, and nothing is logged.
 
 | Typo | Example | Result |
 |-|-|-|
@@ -164,16 +165,17 @@ levels of the largest fragments would hold 2 GiB. So lower the limits to what yo
   those in a chunk are requested before it can be paused.
 - Stop reading a paused source, since what's pushed to it is still held. If the client is slow, stop
   pushing altogether.
-- Decide which hosts to fetch, even after a redirect, and time out slow fetches, not counting
-  the time that they're paused.
+- Decide which hosts to fetch, even after a redirect, and time out slow fetches, not counting the time that
+  they're paused or in line.
+- If you limit connections, [make an exception for the awaited source](#limiting-connections).
 
 ## What's proved
 These hold for a new page, and for every call on it, in any order. The claims are in
 [stitcher.stet](stitcher.stet), and their terms in [src/terms.stet](src/terms.stet).
 
 The rules about URLs share one gap. Which URL a `src`, an `alt` or a location names, whether it's valid, and
-whether two URLs are the same are only tested, apart from the rule on schemes.
-What's proved is what the library does with those answers.
+whether two URLs are the same are only tested, apart from the rule on schemes. What's proved is what the
+library does with those answers.
 
 - **Chunks.** The same text and tags are found wherever a source is cut: those that
   [a reader of one byte at a time](src/scanner/grammar.stet) finds. A source with no `<esi:include`,
@@ -181,8 +183,8 @@ What's proved is what the library does with those answers.
   form of tag and marker is only tested.
 - **Removed parts.** Outside a fallback, an `<esi:remove>` or `<esi:comment>`
   [gives no text and no include](src/scanner/removed_laws.stet), even if its source ends inside it. Unless it
-  closes itself, it ends at the first end tag of its name, or breaks its source if a start tag of its name
-  comes first. Nothing else inside it does either, and nothing after its start tag is held. If a source
+  closes itself, it ends at the first end tag of its name. If the start of a tag of its name comes first, that
+  breaks the source, and no other tag inside it does. Nothing after its start tag is held. If a source
   finishes with just the name, such as a bare `<esi:remove`, that's text.
 - **Order.** The page is sent from front to back, with each finished fragment in its include's place,
   whichever finishes first. A push adds just what it found to the end of its own source. Every other source
@@ -229,7 +231,7 @@ are checked on every call, such as that the count fits in memory, and would pani
 - Reading a tag's `src` and `alt`, decoding their references, and resolving and comparing URLs. That
   includes requesting a query as it's written.
 - That an include which has lost one byte after its name doesn't quietly swallow the text that follows.
-  Nor does a removed part whose end tag has lost one.
+  The same goes for a removed part whose end tag has lost one.
 - Where a hidden block begins and ends.
 - Which other sources a failed fragment cancels.
 - Which of its three reasons a refused redirect gets, the rest of an update's `failures`, and which reason a
