@@ -684,6 +684,10 @@ fn Stitcher.place_include(edit self, parent: SourceId, take include: Include, ed
   claim @options == old @options
   claim parent == shell or identical(@assembly.queue, old @assembly.queue)
   claim every other: SourceId {
+    other == parent or @assembly.draft(other) == (old @assembly).draft(other)
+  }
+
+  claim every other: SourceId {
     old @last_id < Int(other) <= @last_id or identical(@open.get(other), (old @open).get(other))
   }
 
