@@ -221,7 +221,7 @@ library does with those answers.
 - **Pausing.** The source that the output waits on is never paused. While `buffered_bytes()` is at
   `buffer_bytes` or over it, every other open source is paused. Once it's below that, and no more than half
   of it, none is. Each update's `pause` and `resume` name exactly the open sources that changed.
-- **The count.** `buffered_bytes()` is the total of what's held, by the rule in [NOTES.md](NOTES.md).
+- **The count.** `buffered_bytes()` is the total of what's held, by the rule in [NOTES.md](NOTES.md#buffered-bytes).
   The share of a tag that's still arriving is only tested, and nothing is proved about real memory.
 
 The proofs are about calls that return. That each call does return is only tested. A few assumptions

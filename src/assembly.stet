@@ -52,7 +52,7 @@ pub spec fn are_newer(pieces: [Piece], parent: SourceId) -> Bool {
   }
 }
 
-// What pieces count for in the buffers, by the rule in NOTES.md.
+// What pieces count for in the buffers, by "Buffered bytes" in NOTES.md.
 spec fn weight(pieces: [Piece]) -> Int {
   pieces.sum(piece => match piece {
     :text(bytes) => bytes.size

@@ -130,7 +130,7 @@ spec fn Stitcher.is_told_by(self, update: Update, before: Stitcher) -> Bool {
   }
 }
 
-// What a source counts for in the buffers, by the rule in NOTES.md.
+// What a source counts for in the buffers, by "Buffered bytes" in NOTES.md.
 spec fn Source.weight(self) -> Int {
   alt_size = if @backup is some(backup) { backup.alt.size } else { 0 }
   @lineage.url().size + alt_size + @fallback.size + @scanner.size()

@@ -453,7 +453,8 @@ fn Proxy.parts(self, source: SourceId) -> List<Part> {
   parts + [:text(fetch.reading.text)]
 }
 
-// Counts the parts that can't be sent yet, and the sources that are arriving, as NOTES.md says to.
+// Counts the parts that can't be sent yet, and the sources that are arriving, by "Buffered bytes"
+// in NOTES.md.
 fn Proxy.buffered(self, unsent: [Part]) -> Int {
   var total = 0
   for part in unsent {
