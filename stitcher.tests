@@ -19,6 +19,26 @@ fn Stitcher.deliver(edit self, source: SourceId, body: Str) -> List<u8> {
   start + @finish(source).output
 }
 
+// Pushes all of a source, or as much as it takes to fail it, and returns the updates as one.
+fn Stitcher.push_in_chunks(edit self, source: SourceId, body: Str, chunk_size: Int) -> Update {
+  var updates = List<Update>()
+  for chunk in body.bytes.chunks(chunk_size) {
+    if @open.has(source) { updates.push(@push(source, chunk)) }
+  }
+
+  Update {
+    output: updates.flat_map(update => update.output),
+    fetch: updates.flat_map(update => update.fetch),
+    cancel: updates.flat_map(update => update.cancel),
+    pause: updates.flat_map(update => update.pause),
+    resume: updates.flat_map(update => update.resume),
+    failures: updates.flat_map(update => update.failures),
+  }
+}
+
+// These sizes push a source whole, and a byte at a time.
+const chunk_sizes = [1000, 1]
+
 expect Stitcher("/no/host") fails BadPageUrl {}
 
 test "a shell without includes streams straight through" {
@@ -653,16 +673,6 @@ test "a page and its fragment may both pass through one URL" {
   expect page.deliver(first, "N") == "N" and page.status() == :complete
 }
 
-// Pushes all of a shell, or as much as it takes to fail it.
-fn Stitcher.push_in_chunks(edit self, body: Str, chunk_size: Int) -> List<Update> {
-  var updates = List<Update>()
-  for chunk in body.bytes.chunks(chunk_size) {
-    if @open.has(shell) { updates.push(@push(shell, chunk)) }
-  }
-
-  updates
-}
-
 test "a removed part that holds a start tag of its own name truncates the shell" {
   body = each(
     `A<esi:remove>x</esi:remov><p>Price</p><esi:include src="/cart"/><esi:remove>y</esi:remove>Z`,
@@ -670,11 +680,10 @@ test "a removed part that holds a start tag of its own name truncates the shell"
   )
 
   var page = new_page()
-  updates = page.push_in_chunks(body, each(1000, 1))
+  expect page.push_in_chunks(shell, body, each(chunk_sizes))
+    == Update { output: "A", cancel: [shell], failures: [failure("/", :nested_tag)] }
+
   expect page.status() == :truncated(:nested_tag)
-  expect updates.flat_map(update => update.output) == "A"
-  expect updates.flat_map(update => update.failures) == [failure("/", :nested_tag)]
-  expect updates.all(update => update.fetch.is_empty())
 }
 
 test "a removed part may hold a tag of any other name, and anything in its attributes" {
@@ -682,9 +691,8 @@ test "a removed part may hold a tag of any other name, and anything in its attri
     + "<esi:remove>a<esi:comment>c</esi:comment><esi:removed></esi:remove>Z"
 
   var page = new_page()
-  updates = page.push_in_chunks(body, each(1000, 1)) + [page.finish(shell)]
-  expect updates.flat_map(update => update.output) == "ABZ" and page.status() == :complete
-  expect updates.all(update => update.failures.is_empty())
+  expect page.push_in_chunks(shell, body, each(chunk_sizes)) == Update { output: "ABZ" }
+  expect page.finish(shell) == Update {} and page.status() == :complete
 }
 
 test "it's the byte after the inner tag's name that fails a fragment" {
@@ -788,4 +796,90 @@ test "the log says that it was a redirect that was refused" {
   update = page.redirect(first, each("https://b d/", "/1234567890", "/"))
   words = "{update.failures[0].reason}"
   expect words.contains("redirect") and not words.contains("include")
+}
+
+test "other ESI passes through as text, and the includes in every branch are sent" {
+  body = `<esi:choose><esi:when test="x"><esi:include src="/a"/></esi:when><esi:otherwise>`
+    + `<esi:include src="/b" onerror="continue">no</esi:include>`
+    + `</esi:otherwise></esi:choose>$(HTTP_HOST)`
+
+  var page = new_page()
+  expect page.push_in_chunks(shell, body, each(chunk_sizes)) == Update {
+    output: `<esi:choose><esi:when test="x">`,
+    fetch: [request(first, "/a"), request(second, "/b")],
+  }
+
+  expect page.finish(shell) == Update {} and page.push(first, "A") == Update {}
+  expect page.finish(first) == Update { output: "A</esi:when><esi:otherwise>" }
+  expect page.abandon(second) == Update {
+    output: `no</esi:otherwise></esi:choose>$(HTTP_HOST)`,
+    failures: [failure("/b", :fetch_failed)],
+  }
+
+  expect page.status() == :complete
+}
+
+test "a tag counts in a script or a comment" {
+  body = `<script>"<esi:include src="/a"/>"</script><!-- use <esi:include> here -->Z`
+  var page = new_page()
+  expect page.push_in_chunks(shell, body, each(chunk_sizes))
+    == Update { output: `<script>"`, fetch: [request(first, "/a")] }
+
+  expect page.finish(shell) == Update { failures: [failure("/", :unclosed_tag)] }
+  expect page.deliver(first, "A") == `A"</script><!-- use `
+  expect page.status() == :truncated(:unclosed_tag)
+}
+
+test "a hidden block ends where an ordinary comment in it does" {
+  body = `[<!--esi <!-- cart --><esi:include src="/a"/> -->]`
+  var page = new_page()
+  expect page.push_in_chunks(shell, body, each(chunk_sizes))
+    == Update { output: "[ <!-- cart ", fetch: [request(first, "/a")] }
+
+  expect page.finish(shell) == Update {} and page.push(first, "A") == Update {}
+  expect page.finish(first) == Update { output: "A -->]" } and page.status() == :complete
+}
+
+test "what's left can join into new markup, which is sent and not read" {
+  body = `<scr<esi:comment/>ipt><esi:include src="/a"/>lude src="/secret"/>`
+  var page = new_page()
+  size = each(chunk_sizes)
+  expect page.push_in_chunks(shell, body, size)
+    == Update { output: "<script>", fetch: [request(first, "/a")] }
+
+  expect page.finish(shell) == Update {}
+  expect page.push_in_chunks(first, "<esi:inc", size) == Update {}
+  expect page.finish(first) == Update { output: `<esi:include src="/secret"/>` }
+  expect page.status() == :complete
+}
+
+test "some URLs that a browser takes are refused" {
+  src = each("https://münchen.example/", `/a\b`, "12:30.html", "/a\tb")
+  var page = new_page()
+  expect page.push_in_chunks(shell, backed(src, "/b"), each(chunk_sizes))
+    == Update { fetch: [request(first, "/b")], failures: [failure("/", :bad_src)] }
+}
+
+test "a colon is valid after a path's first slash, and a backslash in a query" {
+  (src, path) = each(("./12:30.html", "/12:30.html"), (`/a?q=x\y`, "/a?q=x%5Cy"))
+  var page = new_page()
+  expect page.push_in_chunks(shell, backed(src, "/b"), each(chunk_sizes))
+    == Update { fetch: [request(first, path)] }
+}
+
+test "a password in the page's URL is requested and logged with its relative includes" {
+  (near, far) = ("https://u:pw@shop.example/a", "https://cdn.example/b")
+  body = `<esi:include src="/a">no</esi:include><esi:include src="//cdn.example/b">no</esi:include>`
+  var page = Stitcher("https://u:pw@shop.example/")
+  expect page.push_in_chunks(shell, body, each(chunk_sizes)) == Update {
+    fetch: [Request { source: first, url: near }, Request { source: second, url: far }],
+  }
+
+  expect page.finish(shell) == Update {}
+  for (source, url) in [(first, near), (second, far)] {
+    expect page.abandon(source)
+      == Update { output: "no", failures: [Failure { url, reason: :fetch_failed }] }
+  }
+
+  expect page.status() == :complete
 }

@@ -82,3 +82,32 @@ fn a_limit_on_connections_keeps_a_page_within_a_few_open_files() {
         assert_eq!(run(limit).status.code(), Some(2));
     }
 }
+
+#[test]
+fn the_fetch_beyond_the_limit_gets_its_fallback() {
+    let site = new_site("fetches");
+    let shell = "<esi:include src=\"a\">-</esi:include>".repeat(1000);
+    fs::write(site.join("index.html"), shell).unwrap();
+    fs::write(site.join("a"), "A").unwrap();
+
+    for arguments in [&["index.html"][..], &["index.html", "1"], &["index.html", "8"]] {
+        let run =
+            Command::new(env!("CARGO_BIN_EXE_proxy")).arg(&site).args(arguments).output().unwrap();
+        assert_eq!(run.stdout, ("A".repeat(999) + "-").as_bytes());
+        assert_eq!(run.stderr, b"https://site.example/a: the fetch failed\n");
+        assert_eq!(run.status.code(), Some(0));
+    }
+}
+
+#[test]
+fn a_page_that_is_missing_is_logged_and_fails_the_command() {
+    let site = new_site("missing");
+    let run =
+        Command::new(env!("CARGO_BIN_EXE_proxy")).arg(site).arg("gone.html").output().unwrap();
+    assert_eq!(run.stdout, b"");
+    assert_eq!(
+        run.stderr,
+        b"https://site.example/gone.html: the fetch failed\ntruncated: the fetch failed\n"
+    );
+    assert_eq!(run.status.code(), Some(1));
+}
