@@ -171,7 +171,7 @@ levels of the largest fragments would hold 2 GiB. So lower the limits to what yo
 
 ## What's proved
 These hold for a new page, and for every call on it, in any order. The claims are in
-[stitcher.stet](stitcher.stet), and their terms in [src/terms.stet](src/terms.stet).
+[stitcher.stet](stitcher.stet), and their terms in [src/stitcher/terms.stet](src/stitcher/terms.stet).
 
 The rules about URLs share one gap. Which URL a `src`, an `alt` or a location names, whether it's valid, and
 whether two URLs are the same are only tested, apart from the rule on schemes. What's proved is what the

@@ -5,7 +5,8 @@
 
 pub module
 
-part src/terms, proofs/stitcher
+part src/stitcher/source, src/stitcher/admission, src/stitcher/placing, src/stitcher/failing
+part src/stitcher/terms, proofs/stitcher
 
 import ./src/address
 import ./src/assembly { Assembly, Outcome, Piece, are_newer, rendered, slots_in }
@@ -119,48 +120,6 @@ pub data TooLate { source: SourceId }
 
 TooLate is Shown {
   fn text(self) -> Text { "it's too late to redirect source {Int(@source)}" }
-}
-
-// An include's `alt`, as it was written. `parent` is the document that has the tag, which may have
-// finished by the time that the backup is needed.
-type Backup { alt: List<u8>, parent: Lineage }
-
-// A source that's still arriving.
-type Source {
-  lineage: Lineage,
-  scanner: Scanner,
-  // What to try if it fails. A backup has none of its own.
-  backup: Backup?,
-  fallback: List<u8>,
-  // How many more bytes it may deliver, or none for the shell.
-  allowance: Size?,
-  // Once it has delivered a byte, its URL can't change.
-  has_delivered: Bool = false,
-}
-
-fn Source.size(self) -> Size {
-  @lineage.url().size + @scanner.size() + (@backup?.alt.size else 0) + @fallback.size
-}
-
-// Adds the tokens that the chunk completes. Returns why the source has failed, if it has.
-fn Source.read(edit self, chunk: [u8], edit tokens: List<Token>) -> Reason? {
-  proved require tokens.is_empty()
-  claim (result is none) == (old self).can_take(chunk)
-  claim if result is none { @has_taken(old self, chunk) }
-  claim if result is none or old @allowance is none {
-    marks_of(tokens) == (old self).reading(chunk).marks
-  }
-
-  claim @lineage == old @lineage and @backup == old @backup and @fallback == old @fallback
-  claim (@allowance is none) == (old @allowance is none)
-
-  if not chunk.is_empty() { @has_delivered = true }
-  if @allowance is some(left) {
-    @allowance = Size.of(left - chunk.size) else return :too_large
-  }
-
-  @scanner.push(chunk, edit tokens) catch broken { return reason_for(broken) }
-  none
 }
 
 // One page that's being assembled.
@@ -574,366 +533,6 @@ export fn Stitcher.buffered_bytes(self) -> Int {
   claim result == @assembly.total_weight() + @open.values().sum(source => source.weight())
 
   @assembly.size() + @open_size.bytes
-}
-
-table reason_for(broken: BrokenTag) -> Reason {
-  :unclosed => :unclosed_tag
-  :nested   => :nested_tag
-  :too_long => :tag_too_long
-  :too_many => :too_many_includes
-}
-
-fn Stitcher.place(edit self, source: SourceId, take tokens: List<Token>, edit update: Update) {
-  proved require @open.has(source) and update.fetch.is_empty()
-  spec parent = (old @open)[source].lineage
-  claim if (old self).is_linked() { @is_linked() }
-  claim @has_requested(
-    old self,
-    wanted_in(marks_of(tokens), parent, @options),
-    update.fetch,
-    parent,
-  )
-  claim every outcome: Outcome {
-    @unsent(source, outcome)
-      == (old self).unsent(source, outcome)
-        + spelled(marks_of(tokens), update.fetch, parent, @options, outcome)
-  }
-
-  claim every request in update.fetch { not parent.has(request.url) }
-  claim update.requests_only_web_urls()
-  claim every other: SourceId {
-    other == source or @assembly.draft(other) == (old @assembly).draft(other)
-  }
-
-  claim every other: SourceId {
-    old @last_id < Int(other) <= @last_id or identical(@open.get(other), (old @open).get(other))
-  }
-
-  claim identical(@throttle.paused, old @throttle.paused)
-  claim identical(@assembly.settled, old @assembly.settled)
-  claim source == shell or identical(@assembly.queue, old @assembly.queue)
-  claim update.cancel == old update.cancel and @options == old @options
-
-  for at, token in take tokens {
-    invariant if (old self).is_linked() { @is_linked() }
-    invariant @options == old @options
-    invariant every other: SourceId {
-      other == source or @assembly.draft(other) == (old @assembly).draft(other)
-    }
-
-    invariant source == shell or identical(@assembly.queue, old @assembly.queue)
-    invariant every other: SourceId {
-      old @last_id < Int(other) <= @last_id or identical(@open.get(other), (old @open).get(other))
-    }
-
-    invariant @has_requested(
-      old self,
-      wanted_in(marks_of((old tokens)[..at]), parent, @options),
-      update.fetch,
-      parent,
-    )
-    invariant every outcome: Outcome {
-      @unsent(source, outcome)
-        == (old self).unsent(source, outcome)
-          + spelled(marks_of((old tokens)[..at]), update.fetch, parent, @options, outcome)
-    }
-
-    proof one_more_token((old tokens)[..at], token, parent, @options)
-    prove (old tokens)[..at + 1] == (old tokens)[..at] + [token]
-    spec before = self
-    match take token {
-      :text(bytes) => {
-        spec text = bytes
-        @assembly.add(source, :text(bytes))
-
-        // This step and the next keep the proof quick.
-        prove every outcome: Outcome {
-          @unsent(source, outcome) == before.unsent(source, outcome) + text
-        }
-      }
-      :include(include) => {
-        spec found = include
-        spec earlier = update.fetch
-        @place_include(source, include, edit update)
-        proof one_more_include(
-          marks_of((old tokens)[..at]),
-          found,
-          earlier,
-          update.fetch,
-          parent,
-          @options,
-        )
-        prove every outcome: Outcome {
-          @unsent(source, outcome)
-            == (old self).unsent(source, outcome) + spelled(
-              marks_of((old tokens)[..at]) + [Mark.include(found)],
-              update.fetch,
-              parent,
-              @options,
-              outcome,
-            )
-        }
-      }
-    }
-  }
-}
-
-fn Stitcher.place_include(edit self, parent: SourceId, take include: Include, edit update: Update) {
-  claim if (old self).is_linked() { @is_linked() }
-
-  claim @options == old @options
-  claim parent == shell or identical(@assembly.queue, old @assembly.queue)
-  claim every other: SourceId {
-    other == parent or @assembly.draft(other) == (old @assembly).draft(other)
-  }
-
-  claim every other: SourceId {
-    old @last_id < Int(other) <= @last_id or identical(@open.get(other), (old @open).get(other))
-  }
-
-  // A fragment that's requested knows all that it's inside, so a cycle through it will be seen.
-  claim if (old @open).get(parent) is some(outer) {
-    if url_to_request(include, outer.lineage, @options) is some(url) {
-      update.fetch == old update.fetch + [Request { source: SourceId(@last_id), url }]
-        and @last_id == old @last_id + 1
-        and @open.get(SourceId(@last_id)) is some(child)
-        and child.lineage.is_child(outer.lineage, url)
-        and child.backup == backup_to_keep(include, outer.lineage, @options)
-        and child.fallback == include.fallback
-        and child.is_unread(@options, is_shell: false)
-        and every outcome: Outcome {
-          @unsent(parent, outcome)
-            == (old self).unsent(parent, outcome) + (outcome.get(SourceId(@last_id)) else [])
-        }
-    } else {
-      update.fetch == old update.fetch and @last_id == old @last_id and every outcome: Outcome {
-        @unsent(parent, outcome) == (old self).unsent(parent, outcome) + include.fallback
-      }
-    }
-  }
-
-  including = @open.get(parent) else panic("only an open source is read")
-  choice = choose(including.lineage, include, @options, edit update.failures)
-    else return @assembly.add(parent, :text(include.fallback))
-
-  source = @new_id()
-  update.fetch.push(Request { source, url: choice.lineage.url() })
-  @begin(source, choice.lineage, choice.backup, include.fallback)
-  @assembly.add(parent, :slot(source))
-}
-
-fn Stitcher.new_id(edit self) -> SourceId {
-  @last_id = Size.of(@last_id + 1) else panic("a page makes fewer than 2^56 requests")
-  SourceId(@last_id)
-}
-
-// The fragment to fetch for an include, and what's left to try if it fails.
-type Choice { lineage: Lineage, backup: Backup? }
-
-// Returns none if the include gets its fallback at once.
-fn choose(
-  parent: Lineage,
-  include: Include,
-  options: Options,
-  edit failures: List<Failure>,
-) -> Choice? {
-  claim if url_to_request(include, parent, options) is some(url) {
-    result is some(choice)
-      and choice.lineage.is_child(parent, url)
-      and choice.backup == backup_to_keep(include, parent, options)
-  } else {
-    result is none
-  }
-
-  backup = if include.alt is some(alt) { some(Backup { alt, parent }) } else { none }
-  lineage = admit(parent, include.src, options) catch refusal {
-    failures.push(refusal)
-    return Choice { lineage: try admit_backup(backup, options, edit failures), backup: none }
-  }
-
-  Choice { lineage, backup }
-}
-
-fn admit_backup(backup: Backup?, options: Options, edit failures: List<Failure>) -> Lineage? {
-  needed = try backup
-  admit(needed.parent, needed.alt.utf8(), options) catch refusal {
-    failures.push(refusal)
-    return none
-  }
-}
-
-// Decides whether a `src` or an `alt` is fetched.
-fn admit(parent: Lineage, attribute: Str?, options: Options) -> Lineage fails Failure {
-  claim succeeds == (admitted_url(attribute, parent, options) is not none)
-  claim if succeeds {
-    admitted_url(attribute, parent, options) is some(url) and result.is_child(parent, url)
-  }
-
-  written = attribute else fail Failure { url: parent.url(), reason: :bad_src }
-  url = address.of_include(parent.url(), written)
-    else fail Failure { url: parent.url(), reason: :bad_src }
-
-  if url.size > options.max_url_bytes { fail Failure { url: parent.url(), reason: :url_too_long } }
-
-  child = parent.child(url) else fail Failure { url, reason: :circular }
-  if child.depth() > options.max_depth { fail Failure { url, reason: :too_deep } }
-  child
-}
-
-// Decides whether a source may move to a redirect's location.
-fn admit_redirect(lineage: Lineage, location: Str, options: Options) -> Lineage fails Reason {
-  claim if redirected_url(location, lineage, options) is some(url) {
-    succeeds and result.has_moved(lineage, url)
-  } else {
-    fails reason and reason.blames_redirect()
-  }
-
-  url = address.of_location(lineage.url(), location) else fail :bad_location
-  if url.size > options.max_url_bytes { fail :location_too_long }
-  lineage.redirected(url) else fail :circular_location
-}
-
-fn Stitcher.begin(
-  edit self,
-  source: SourceId,
-  take lineage: Lineage,
-  take backup: Backup?,
-  take fallback: List<u8>,
-) {
-  proved require not @open.has(source)
-    and not @assembly.settled.has(source)
-    and 0 <= Int(source) <= @last_id
-
-  allowance = if source == shell { none } else { some(@options.max_fragment_bytes) }
-  max_includes = if source == shell { none } else { some(@options.max_fragment_includes) }
-  scanner = Scanner(@options.max_tag_bytes, max_includes)
-  opened = Source { lineage, scanner, backup, fallback, allowance }
-  @open_size.add(opened.size())
-  @open[source] = opened
-  @throttle.add(source)
-}
-
-fn Stitcher.close(edit self, source: SourceId) -> Source {
-  closed = @open.swap_remove(source) else panic("only an open source is closed")
-  @open_size.subtract(closed.size())
-  @throttle.remove(source)
-  closed
-}
-
-fn Stitcher.close_failed(edit self, source: SourceId, reason: Reason, edit update: Update) {
-  claim if (old self).is_linked() { @is_linked() }
-  claim not @open.has(source) and @options == old @options
-  claim if source == shell {
-    update.fetch == old update.fetch
-      and @last_id == old @last_id
-      and every other, _ in @open { (old @open).has(other) }
-  } else if (old update.fetch).is_empty() and (old @open).get(source) is some(failed) {
-    @opens_only_requested(old self, update)
-      and @requests_backup(failed, update)
-      and every outcome: Outcome {
-        if (old @assembly).fits(outcome)
-            and (outcome.get(source) else []) == failed.substitute(update, outcome) {
-          @assembly.fits(outcome)
-        }
-      }
-  }
-
-  claim identical(@assembly.queue, old @assembly.queue)
-  claim source != shell
-    or (identical(@assembly, old @assembly) and update.cancel == old update.cancel)
-  claim @shell_failure == if source == shell { some(reason) } else { old @shell_failure }
-  claim if (old update.failures).is_empty() and (old @open).get(source) is some(failed) {
-    update.failures.first() == Failure { url: failed.lineage.url(), reason }
-  }
-
-  claim every other: SourceId {
-    @is_paused(other) == ((old self).is_paused(other) and @open.has(other))
-  }
-
-  claim if (old update.cancel).is_empty() { @spares_others(old self, source, update) }
-
-  failed = @close(source)
-  update.failures.push(Failure { url: failed.lineage.url(), reason })
-  if source == shell {
-    @shell_failure = reason
-    return
-  }
-
-  prove if (old self).is_linked() { @is_linked_without(source) }
-  lineage = admit_backup(failed.backup, @options, edit update.failures)
-    else return @discard(source, :text(failed.fallback), edit update.cancel)
-
-  backup = @new_id()
-  @discard(source, :backup(backup), edit update.cancel)
-  update.fetch.push(Request { source: backup, url: lineage.url() })
-  @begin(backup, lineage, none, failed.fallback)
-}
-
-// Puts a substitute in a failed fragment's place, and cancels whatever is still open inside it.
-fn Stitcher.discard(
-  edit self,
-  fragment: SourceId,
-  take substitute: Piece,
-  edit cancel: List<SourceId>,
-) {
-  proved require not @open.has(fragment) and not @assembly.settled.has(fragment)
-  proved require 0 < Int(fragment) <= @last_id and are_newer([substitute], fragment)
-  claim if (old self).is_linked_without(fragment) {
-    every source: SourceId {
-      @assembly.slots(source) == Int(@needs_slot(source)) + slots_in([substitute], source)
-        and (@is_arriving(source) or not @assembly.drafts.has(source))
-    }
-  }
-
-  claim every outcome: Outcome {
-    if (old @assembly).fits(outcome)
-        and (outcome.get(fragment) else []) == rendered([substitute], outcome) {
-      @assembly.fits(outcome)
-    }
-  }
-
-  claim every other: SourceId {
-    cancel.has(other)
-        == ((old cancel).has(other) or ((old @open).has(other) and not @open.has(other)))
-      and @is_paused(other) == ((old self).is_paused(other) and @open.has(other))
-      and if @open.has(other) { @keeps(old self, other) }
-  }
-
-  claim every other, _ in @assembly.settled {
-    other == fragment or (old @assembly).settled.has(other)
-  }
-
-  claim identical(@assembly.queue, old @assembly.queue)
-
-  dropped = @assembly.reject(fragment, substitute)
-  prove if (old self).is_linked_without(fragment) {
-    every other: SourceId {
-      @assembly.slots(other) - slots_in([old substitute], other)
-        == if dropped.has(other) { 0 } else { (old @assembly).slots(other) }
-    }
-  }
-
-  for at, inside in dropped {
-    invariant every other: SourceId {
-      @is_paused(other) == ((old self).is_paused(other) and @open.has(other))
-    }
-
-    invariant every other: SourceId {
-      identical(
-        @open.get(other),
-        if dropped[..at].has(other) { none } else { (old @open).get(other) },
-      )
-    }
-
-    invariant every other: SourceId {
-      cancel.has(other)
-        == ((old cancel).has(other) or ((old @open).has(other) and not @open.has(other)))
-    }
-
-    if not @open.has(inside) { continue }
-    _ = @close(inside)
-    cancel.push(inside)
-  }
 }
 
 // Every call ends here.
