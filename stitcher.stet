@@ -142,6 +142,10 @@ pub type Stitcher {
   claim @throttle.capacity == @options.buffer_bytes
   claim if @open.get(shell) is some(source) { source.allowance is none }
   claim every pub method { @options == old @options }
+  // A call that fails does nothing.
+  claim every pub method {
+    if fails { identical(self, old self) }
+  }
   claim every pub method {
     if (old self).is_regulated() { @is_regulated() }
   }
@@ -195,10 +199,7 @@ export fn Stitcher.new(page_url: Str, options: Options = Options {}) -> Stitcher
 // Takes a source's next bytes. A chunk may end anywhere, even inside a tag.
 export fn Stitcher.push(edit self, source: SourceId, chunk: [u8]) -> Update fails NotOpen {
   claim fails == not (old @open).has(source)
-  claim if fails { identical(self, old self) } else { @is_told_by(result, old self) }
-  claim if succeeds { @spares_others(old self, source, result) }
-  claim if succeeds { @opens_only_requested(old self, result) }
-  claim if succeeds { result.requests_only_web_urls() }
+  claim if succeeds { @gives_true_update(old self, source, result) }
 
   claim if succeeds and (old @open).get(source) is some(before) {
     // It only fails if it's too long, or has a tag that's broken or one too many.
@@ -329,10 +330,7 @@ export fn Stitcher.push(edit self, source: SourceId, chunk: [u8]) -> Update fail
 // Says that all of a source has been pushed.
 export fn Stitcher.finish(edit self, source: SourceId) -> Update fails NotOpen {
   claim fails == not (old @open).has(source)
-  claim if fails { identical(self, old self) } else { @is_told_by(result, old self) }
-  claim if succeeds { @spares_others(old self, source, result) }
-  claim if succeeds { @opens_only_requested(old self, result) }
-  claim if succeeds { result.requests_only_web_urls() }
+  claim if succeeds { @gives_true_update(old self, source, result) }
 
   // The page goes on with what the fragment delivered in its place, unless it ended inside a tag.
   claim if succeeds and source != shell and (old @open).get(source) is some(ended) {
@@ -402,10 +400,7 @@ export fn Stitcher.finish(edit self, source: SourceId) -> Update fails NotOpen {
 // else its fallback. The shell has neither, so the page ends where the shell did.
 export fn Stitcher.abandon(edit self, source: SourceId) -> Update fails NotOpen {
   claim fails == not (old @open).has(source)
-  claim if fails { identical(self, old self) } else { @is_told_by(result, old self) }
-  claim if succeeds { @spares_others(old self, source, result) }
-  claim if succeeds { @opens_only_requested(old self, result) }
-  claim if succeeds { result.requests_only_web_urls() }
+  claim if succeeds { @gives_true_update(old self, source, result) }
 
   claim if succeeds and source != shell { @gives_way(old self, source, result) }
   claim if succeeds and source == shell {
@@ -433,10 +428,7 @@ export fn Stitcher.redirect(edit self, source: SourceId, location: Str) -> Updat
     fails NotOpen
   }
 
-  claim if fails { identical(self, old self) } else { @is_told_by(result, old self) }
-  claim if succeeds { @spares_others(old self, source, result) }
-  claim if succeeds { @opens_only_requested(old self, result) }
-  claim if succeeds { result.requests_only_web_urls() }
+  claim if succeeds { @gives_true_update(old self, source, result) }
 
   // It moves to the location, and keeps all else that it had, unless the location is refused.
   claim if succeeds and (old @open).get(source) is some(before) {

@@ -79,6 +79,19 @@ spec fn Stitcher.ends_shell(self, before: Stitcher, tail: [u8], update: Update) 
   }
 }
 
+// What a caller can rely on in the update from any call about a source.
+spec fn Stitcher.gives_true_update(
+  self,
+  before: Stitcher,
+  source: SourceId,
+  update: Update,
+) -> Bool {
+  @is_told_by(update, before)
+    and @spares_others(before, source, update)
+    and @opens_only_requested(before, update)
+    and update.requests_only_web_urls()
+}
+
 // Any other source that was open is either canceled, or just as it was, with all that it delivered.
 spec fn Stitcher.spares_others(self, before: Stitcher, source: SourceId, update: Update) -> Bool {
   every other: SourceId {
