@@ -6,7 +6,7 @@
 pub module
 
 part src/stitcher/source, src/stitcher/admission, src/stitcher/placing, src/stitcher/failing
-part src/stitcher/terms, proofs/stitcher
+part src/stitcher/terms, src/stitcher/call_terms, proofs/stitcher
 
 import ./src/address
 import ./src/assembly { Assembly, Outcome, Piece, are_newer, rendered, slots_in }
@@ -200,69 +200,13 @@ export fn Stitcher.new(page_url: Str, options: Options = Options {}) -> Stitcher
 export fn Stitcher.push(edit self, source: SourceId, chunk: [u8]) -> Update fails NotOpen {
   claim fails == not (old @open).has(source)
   claim if succeeds { @gives_true_update(old self, source, result) }
-
-  claim if succeeds and (old @open).get(source) is some(before) {
-    // It only fails if it's too long, or has a tag that's broken or one too many.
-    if @open.get(source) is some(after) {
-      before.can_take(chunk) and after.has_taken(before, chunk)
-    } else {
-      not before.can_take(chunk)
-    }
-  }
-
-  // Just what was found in the chunk is requested, and added to the end of the source.
-  claim if succeeds and (old @open).get(source) is some(before) {
-    if source == shell or @open.has(source) {
-      @has_placed(old self, source, before.reading(chunk).marks, before.lineage, result)
-    }
-  }
-
-  // Each request uses up one of a fragment's includes, so all its pushes together can't request
-  // more than it began with. The shell never comes to have a limit.
-  claim if succeeds
-      and (old @open).get(source) is some(before)
-      and @open.get(source) is some(after) {
-    if before.includes_left() is some(limit) {
-      after.includes_left() is some(left) and result.fetch.size + left <= limit
-    } else {
-      after.includes_left() is none
-    }
-  }
-
-  // Only a fragment that fails takes others with it.
-  claim if succeeds and (source == shell or @open.has(source)) {
-    result.cancel == if @open.has(source) { [] } else { [shell] }
-  }
-
-  // The caller is told to drop a source that has failed, or it would go on pushing to it.
-  claim if succeeds { result.cancel.has(source) == not @open.has(source) }
-
-  // A fragment sends nothing while it could still fail.
-  claim if succeeds and source != shell {
-    if @open.has(source) {
-      if (old @assembly).is_drained() { result.output.is_empty() }
-    } else {
-      @gives_way(old self, source, result)
-    }
-  }
-
-  // A fragment's new bytes come after all that it has delivered.
-  claim if succeeds and source != shell and @open.has(source) {
-    every outcome: Outcome {
-      rendered((old @assembly).draft(source), outcome)
-        .is_prefix_of(rendered(@assembly.draft(source), outcome))
-    }
-  }
-
-  // The shell's new bytes come after all that the page already has.
-  claim if succeeds and source == shell {
-    every outcome: Outcome {
-      if (old @assembly).fits(outcome) {
-        (old @assembly).rest(outcome).is_prefix_of(result.output + @assembly.rest(outcome))
-          and @assembly.fits(outcome)
-      }
-    }
-  }
+  claim if succeeds { @takes_chunk_or_fails(old self, source, chunk) }
+  claim if succeeds { @places_what_was_found(old self, source, chunk, result) }
+  claim if succeeds { @counts_requests(old self, source, result) }
+  claim if succeeds { @cancels_only_on_failure(source, result) }
+  claim if succeeds { @holds_fragment_back(old self, source, result) }
+  claim if succeeds { @only_appends(old self, source, result) }
+  claim if succeeds { @requests_no_cycle(old self, source, result) }
 
   // A push only ends the shell by failing it, and then the page can't count as complete.
   claim if succeeds and source == shell and not @open.has(shell) {
@@ -271,57 +215,17 @@ export fn Stitcher.push(edit self, source: SourceId, chunk: [u8]) -> Update fail
     @shell_failure == old @shell_failure
   }
 
-  // Nothing is requested that the document with the tag is itself a part of.
-  claim if succeeds and (old @open).get(source) is some(before) {
-    every request in result.fetch {
-      if source == shell or @open.has(source) {
-        not before.lineage.has(request.url)
-      } else {
-        before.backup is some(backup) and not backup.parent.has(request.url)
-      }
-    }
-  }
-
-  edit reading = @open.get(source) else fail NotOpen { source }
-  proof includes_are_limited(reading.scanner.reading([]), chunk)
+  edit arriving = @open.get(source) else fail NotOpen { source }
   var tokens = List<Token>(), update = Update {}
-  @open_size.subtract(reading.size())
-  problem = reading.read(chunk, edit tokens)
-  @open_size.add(reading.size())
+  @open_size.subtract(arriving.size())
+  problem = arriving.read(chunk, edit tokens)
+  @open_size.add(arriving.size())
 
   // A fragment that's about to fail has no use for its includes.
   if problem is none or source == shell { @place(source, tokens, edit update) }
-
-  // The steps here and below keep the proof quick.
-  prove update.cancel.is_empty() and @spares_others(old self, source, update)
-  prove @opens_only_requested(old self, update)
-
   if problem is some(reason) {
     @close_failed(source, reason, edit update)
     update.cancel.push(source)
-  }
-
-  prove @spares_others(old self, source, update) and @opens_only_requested(old self, update)
-  prove @open.has(source) == (problem is none)
-  prove update.requests_only_web_urls()
-
-  prove if (problem is none or source == shell) and (old @open).get(source) is some(before) {
-    every request in update.fetch { not before.lineage.has(request.url) }
-  }
-
-  prove if (problem is none or source == shell) and (old @open).get(source) is some(before) {
-    marks = before.reading(chunk).marks
-    @has_requested(
-      old self,
-      wanted_in(marks, before.lineage, @options),
-      update.fetch,
-      before.lineage,
-    )
-      and every outcome: Outcome {
-        @unsent(source, outcome)
-          == (old self).unsent(source, outcome)
-            + spelled(marks, update.fetch, before.lineage, @options, outcome)
-      }
   }
 
   @conclude(update)

@@ -32,9 +32,11 @@ fn Source.read(edit self, chunk: [u8], edit tokens: List<Token>) -> Reason? {
     marks_of(tokens) == (old self).reading(chunk).marks
   }
 
+  claim if result is none { @has_spent(old self, include_count(marks_of(tokens))) }
   claim @lineage == old @lineage and @backup == old @backup and @fallback == old @fallback
   claim (@allowance is none) == (old @allowance is none)
 
+  proof includes_are_limited(@scanner.reading([]), chunk)
   if not chunk.is_empty() { @has_delivered = true }
   if @allowance is some(left) {
     @allowance = Size.of(left - chunk.size) else return :too_large

@@ -154,6 +154,15 @@ spec fn Source.reading(self, chunk: [u8]) -> Reading { @scanner.reading([]).read
 
 spec fn Source.includes_left(self) -> Size? { @scanner.reading([]).includes_left }
 
+// At least `count` of its includes have been used up. The shell never comes to have a limit.
+spec fn Source.has_spent(self, before: Source, count: Int) -> Bool {
+  if before.includes_left() is some(limit) {
+    @includes_left() is some(left) and count + left <= limit
+  } else {
+    @includes_left() is none
+  }
+}
+
 spec fn Source.can_take(self, chunk: [u8]) -> Bool {
   chunk.size <= (@allowance else chunk.size) and not @reading(chunk).is_broken
 }
