@@ -235,68 +235,21 @@ export fn Stitcher.push(edit self, source: SourceId, chunk: [u8]) -> Update fail
 export fn Stitcher.finish(edit self, source: SourceId) -> Update fails NotOpen {
   claim fails == not (old @open).has(source)
   claim if succeeds { @gives_true_update(old self, source, result) }
-
-  // The page goes on with what the fragment delivered in its place, unless it ended inside a tag.
-  claim if succeeds and source != shell and (old @open).get(source) is some(ended) {
-    if ended.scanner.finish() returns tail {
-      not @open.has(source)
-        and result.cancel.is_empty()
-        and result.fetch.is_empty()
-        and every outcome: Outcome {
-          if (old @assembly).fits(outcome)
-              and (outcome.get(source) else [])
-                == rendered((old @assembly).draft(source), outcome) + tail {
-            @continues(old self, result, outcome)
-          }
-        }
-    } else {
-      @gives_way(old self, source, result)
-    }
-  }
-
-  // The shell ends with the text that it held back, or else just before the tag that it's inside.
-  claim if succeeds and source == shell and (old @open).get(shell) is some(ended) {
-    if ended.scanner.finish() returns tail {
-      @ends_shell(old self, tail, result) and @shell_failure == old @shell_failure
-    } else {
-      @ends_shell(old self, [], result) and @shell_failure == :unclosed_tag
-    }
-  }
-
+  claim if succeeds and source != shell { @finishes_fragment(old self, source, result) }
   claim if succeeds and source == shell {
-    result.cancel.is_empty() and result.fetch.is_empty()
+    @finishes_shell(old self, result)
   } else {
     @shell_failure == old @shell_failure
   }
 
-  reading = @open.get(source) else fail NotOpen { source }
+  ended = @open.get(source) else fail NotOpen { source }
   var update = Update {}
-  tail = reading.scanner.finish() catch broken {
+  tail = ended.scanner.finish() catch broken {
     @close_failed(source, reason_for(broken), edit update)
     return @conclude(update)
   }
 
-  @assembly.add(source, :text(tail))
-  _ = @close(source)
-  if source != shell { @assembly.accept(source) }
-  prove if (old self).is_linked() { @is_linked() } by {
-    prove every other: SourceId { @assembly.slots(other) == (old @assembly).slots(other) }
-    prove every other: SourceId {
-      @assembly.settled.has(other)
-        == ((old @assembly).settled.has(other) or (other == source and source != shell))
-    }
-
-    prove every other: SourceId {
-      @open.has(other) == ((old @open).has(other) and other != source)
-    }
-
-    prove every other: SourceId {
-      if @assembly.drafts.has(other) {
-        (old @assembly).drafts.has(other) and (other != source or source == shell)
-      }
-    }
-  }
-
+  @close_finished(source, tail)
   @conclude(update)
 }
 
@@ -333,29 +286,9 @@ export fn Stitcher.redirect(edit self, source: SourceId, location: Str) -> Updat
   }
 
   claim if succeeds { @gives_true_update(old self, source, result) }
-
-  // It moves to the location, and keeps all else that it had, unless the location is refused.
-  claim if succeeds and (old @open).get(source) is some(before) {
-    if redirected_url(location, before.lineage, @options) is some(url) {
-      @open.get(source) is some(after)
-        and after.lineage.has_moved(before.lineage, url)
-        and after == Source { ..before, lineage: after.lineage }
-    } else {
-      not @open.has(source) and result.cancel.has(source)
-    }
-  }
-
-  // A redirect that's accepted requests, cancels and sends nothing, and leaves the page as it was.
-  claim if succeeds and @open.has(source) {
-    result.fetch.is_empty()
-      and result.cancel.is_empty()
-      and identical(@assembly.drafts, old @assembly.drafts)
-      and (if (old @assembly).is_drained() { result.output.is_empty() })
-      and every outcome: Outcome {
-        if (old @assembly).fits(outcome) { @continues(old self, result, outcome) }
-      }
-  }
-
+  claim if succeeds { @moves_or_fails(old self, source, location, result) }
+  claim if succeeds and @open.has(source) { @leaves_page_alone(old self, result) }
+  claim if succeeds and not @open.has(source) { @logs_refused_redirect(old self, source, result) }
   claim if succeeds and source != shell and not @open.has(source) {
     @gives_way(old self, source, result)
   }
@@ -367,14 +300,6 @@ export fn Stitcher.redirect(edit self, source: SourceId, location: Str) -> Updat
       and result.fetch.is_empty()
   } else {
     @shell_failure == old @shell_failure
-  }
-
-  // A refusal is logged under the URL that the source had, and the redirect gets the blame.
-  claim if succeeds and not @open.has(source) and (old @open).get(source) is some(before) {
-    result.failures.first() is some(logged)
-      and logged.url == before.lineage.url()
-      and logged.reason.blames_redirect()
-      and if source == shell { @shell_failure == logged.reason }
   }
 
   // The caller is never left to fetch a document for a place inside that same document.

@@ -1,6 +1,8 @@
-// What `push` claims, with a name for each rule. None of this is built.
+// What `push`, `finish` and `redirect` claim, with a name for each rule. None of this is built.
 
 part of stitcher
+
+// ---- push
 
 // A source only fails if it's too long, or has a tag that's broken or one too many.
 spec fn Stitcher.takes_chunk_or_fails(
@@ -88,4 +90,87 @@ spec fn Stitcher.requests_no_cycle(
       pushed.backup is some(backup) and not backup.parent.has(request.url)
     }
   }
+}
+
+// ---- finish
+
+// The page goes on with what the fragment delivered in its place, unless it ended inside a tag.
+spec fn Stitcher.finishes_fragment(
+  self,
+  before: Stitcher,
+  source: SourceId,
+  update: Update,
+) -> Bool {
+  ended = before.open.get(source) else return false
+  if ended.scanner.finish() returns tail {
+    not @open.has(source)
+      and update.cancel.is_empty()
+      and update.fetch.is_empty()
+      and every outcome: Outcome {
+        if before.assembly.fits(outcome)
+            and (outcome.get(source) else [])
+              == rendered(before.assembly.draft(source), outcome) + tail {
+          @continues(before, update, outcome)
+        }
+      }
+  } else {
+    @gives_way(before, source, update)
+  }
+}
+
+// The shell ends with the text that it held back, or else just before the tag that it's inside.
+spec fn Stitcher.finishes_shell(self, before: Stitcher, update: Update) -> Bool {
+  ended = before.open.get(shell) else return false
+  update.cancel.is_empty()
+    and update.fetch.is_empty()
+    and if ended.scanner.finish() returns tail {
+      @ends_shell(before, tail, update) and @shell_failure == before.shell_failure
+    } else {
+      @ends_shell(before, [], update) and @shell_failure == :unclosed_tag
+    }
+}
+
+// ---- redirect
+
+// The source moves to the location, and keeps all else that it had, unless the location is refused.
+spec fn Stitcher.moves_or_fails(
+  self,
+  before: Stitcher,
+  source: SourceId,
+  location: Str,
+  update: Update,
+) -> Bool {
+  moving = before.open.get(source) else return false
+  if redirected_url(location, moving.lineage, @options) is some(url) {
+    @open.get(source) is some(after)
+      and after.lineage.has_moved(moving.lineage, url)
+      and after == Source { ..moving, lineage: after.lineage }
+  } else {
+    not @open.has(source) and update.cancel.has(source)
+  }
+}
+
+// Nothing is requested, canceled or sent, and the page is as it was.
+spec fn Stitcher.leaves_page_alone(self, before: Stitcher, update: Update) -> Bool {
+  update.fetch.is_empty()
+    and update.cancel.is_empty()
+    and identical(@assembly.drafts, before.assembly.drafts)
+    and (if before.assembly.is_drained() { update.output.is_empty() })
+    and every outcome: Outcome {
+      if before.assembly.fits(outcome) { @continues(before, update, outcome) }
+    }
+}
+
+// A refusal is logged under the URL that the source had, and the redirect gets the blame.
+spec fn Stitcher.logs_refused_redirect(
+  self,
+  before: Stitcher,
+  source: SourceId,
+  update: Update,
+) -> Bool {
+  refused = before.open.get(source) else return false
+  update.failures.first() is some(logged)
+    and logged.url == refused.lineage.url()
+    and logged.reason.blames_redirect()
+    and if source == shell { @shell_failure == logged.reason }
 }

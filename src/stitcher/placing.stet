@@ -2,6 +2,26 @@
 
 part of stitcher
 
+// Ends a source with the text that its scanner held back. A fragment can be sent from then on.
+fn Stitcher.close_finished(edit self, source: SourceId, take tail: List<u8>) {
+  proved require @open.has(source)
+  claim if (old self).is_linked() { @is_linked() }
+  claim not @open.has(source)
+  claim every outcome: Outcome {
+    if source == shell {
+      @assembly.rest(outcome) == (old @assembly).rest(outcome) + tail
+        and @assembly.fits(outcome) == (old @assembly).fits(outcome)
+    } else if (old @assembly).fits(outcome)
+        and (outcome.get(source) else []) == (old self).unsent(source, outcome) + tail {
+      @assembly.rest(outcome) == (old @assembly).rest(outcome) and @assembly.fits(outcome)
+    }
+  }
+
+  @assembly.add(source, :text(tail))
+  _ = @close(source)
+  if source != shell { @assembly.accept(source) }
+}
+
 fn Stitcher.place(edit self, source: SourceId, take tokens: List<Token>, edit update: Update) {
   proved require @open.has(source) and update.fetch.is_empty()
   spec parent = (old @open)[source].lineage
