@@ -25,24 +25,51 @@ proof fn none_is_left_below(page: Stitcher, limit: Int) {
   if limit > 0 { none_is_left_below(page, limit - 1) }
 }
 
-proof fn one_more_token(tokens: [Token], token: Token, parent: Lineage, options: Options) {
-  (before, after) = (marks_of(tokens), marks_of(tokens + [token]))
-  claim if token is :include(include) { after == before + [Mark.include(include)] }
-
-  claim if token is :text(bytes) {
-    wanted_in(after, parent, options) == wanted_in(before, parent, options)
-      and every requests: List<Request>, outcome: Outcome {
-        spelled(after, requests, parent, options, outcome)
-          == spelled(before, requests, parent, options, outcome) + bytes
-      }
+// One turn of the loop in `place`, which takes the page from `before` to `after`.
+proof fn adds_token(
+  start: Stitcher,
+  before: Stitcher,
+  after: Stitcher,
+  source: SourceId,
+  parent: Lineage,
+  tokens: [Token],
+  token: Token,
+  earlier: [Request],
+  requests: [Request],
+) {
+  require start.open.get(source) is some(outer) and outer.lineage == parent
+  require before.has_added(start, source, marks_of(tokens), parent, earlier)
+  require before.only_extends(start, source) and after.only_extends(before, source)
+  require match token {
+    :text(bytes) => after.has_appended(before, source, bytes)
+      and after.last_id == before.last_id
+      and requests == earlier
+    :include(include) => after.has_included(before, source, include, earlier, requests)
   }
 
-  if token is :text(bytes) { text_is_itself(before, bytes, parent, options) }
+  claim after.has_added(start, source, marks_of(tokens + [token]), parent, requests)
+
+  match token {
+    :text(bytes) => {
+      prove marks_of(tokens + [token]) == marks_of(tokens) + as_text(bytes)
+      text_is_itself(marks_of(tokens), bytes, requests, parent, after.options)
+    }
+    :include(include) => {
+      prove marks_of(tokens + [token]) == marks_of(tokens) + [Mark.include(include)]
+      one_more_include(marks_of(tokens), include, earlier, requests, parent, after.options)
+    }
+  }
 }
 
-proof fn text_is_itself(marks: [Mark], text: [u8], parent: Lineage, options: Options) {
+proof fn text_is_itself(
+  marks: [Mark],
+  text: [u8],
+  requests: [Request],
+  parent: Lineage,
+  options: Options,
+) {
   claim wanted_in(marks + as_text(text), parent, options) == wanted_in(marks, parent, options)
-  claim every requests: List<Request>, outcome: Outcome {
+  claim every outcome: Outcome {
     spelled(marks + as_text(text), requests, parent, options, outcome)
       == spelled(marks, requests, parent, options, outcome) + text
   }
@@ -51,7 +78,7 @@ proof fn text_is_itself(marks: [Mark], text: [u8], parent: Lineage, options: Opt
 
   if text.last() is some(last) {
     earlier = text[..text.size - 1]
-    text_is_itself(marks, earlier, parent, options)
+    text_is_itself(marks, earlier, requests, parent, options)
   }
 }
 

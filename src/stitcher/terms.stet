@@ -284,6 +284,74 @@ spec fn Stitcher.unsent(self, source: SourceId, outcome: Outcome) -> [u8] {
   if source == shell { @assembly.rest(outcome) } else { rendered(@assembly.draft(source), outcome) }
 }
 
+spec fn Stitcher.has_appended(self, before: Stitcher, source: SourceId, text: [u8]) -> Bool {
+  every outcome: Outcome {
+    @unsent(source, outcome) == before.unsent(source, outcome) + text
+  }
+}
+
+// The include adds its fragment to the end of its parent, and a request to those that came earlier,
+// or else just adds its fallback. The fragment knows all that it's inside, so a cycle through it
+// will be seen.
+spec fn Stitcher.has_included(
+  self,
+  before: Stitcher,
+  parent: SourceId,
+  include: Include,
+  earlier: [Request],
+  requests: [Request],
+) -> Bool {
+  outer = before.open.get(parent) else return false
+  if url_to_request(include, outer.lineage, @options) is some(url) {
+    requests == earlier + [Request { source: SourceId(@last_id), url }]
+      and @last_id == before.last_id + 1
+      and @open.get(SourceId(@last_id)) is some(child)
+      and child.lineage.is_child(outer.lineage, url)
+      and child.backup == backup_to_keep(include, outer.lineage, @options)
+      and child.fallback == include.fallback
+      and child.is_unread(@options, is_shell: false)
+      and every outcome: Outcome {
+        @unsent(parent, outcome)
+          == before.unsent(parent, outcome) + (outcome.get(SourceId(@last_id)) else [])
+      }
+  } else {
+    requests == earlier
+      and @last_id == before.last_id
+      and @has_appended(before, parent, include.fallback)
+  }
+}
+
+// The marks are at the end of the source, and their includes have been requested.
+spec fn Stitcher.has_added(
+  self,
+  before: Stitcher,
+  source: SourceId,
+  marks: [Mark],
+  parent: Lineage,
+  requests: [Request],
+) -> Bool {
+  @has_requested(before, wanted_in(marks, parent, @options), requests, parent)
+    and every outcome: Outcome {
+      @unsent(source, outcome)
+        == before.unsent(source, outcome) + spelled(marks, requests, parent, @options, outcome)
+    }
+}
+
+// Nothing has changed but what's in the source, and the new sources that it has opened.
+spec fn Stitcher.only_extends(self, before: Stitcher, source: SourceId) -> Bool {
+  @options == before.options
+    and (if before.is_linked() { @is_linked() })
+    and identical(@throttle.paused, before.throttle.paused)
+    and identical(@assembly.settled, before.assembly.settled)
+    and (source == shell or identical(@assembly.queue, before.assembly.queue))
+    and every other: SourceId {
+      (other == source or @assembly.draft(other) == before.assembly.draft(other))
+        and (before.last_id < Int(other) <= @last_id
+          or identical(@open.get(other), before.open.get(other)))
+    }
+}
+
+// The same as `has_added`, once what was ready has been sent.
 spec fn Stitcher.has_placed(
   self,
   before: Stitcher,
