@@ -83,48 +83,78 @@ pub fn identity_of(full_url: Str) -> Identity {
 
 fn escaped_byte(escape: [u8]) -> u8? { u8.of(try (try escape.slice(1, 3)).parse_digits(16)) }
 
+// These stay as they're written, since an origin may check a signature over them.
+const kept = ascii_set(`|^{}`)
+
+// If a reference holds anything that a URL can't, `url.resolve` escapes that, and all of `kept`
+// with it. So one that has any of `kept` is escaped beforehand. That would give the same URL for
+// the others too, which only skip it to save a copy.
 fn resolve(base: Str, reference: Str) -> Text? {
-  // Left to itself, `url.resolve` would use `url.repair` if anything needed escaping.
   if reference.bytes.find_in(kept) is none { return normalize(try url.resolve(base, reference)) }
-  normalize(try url.resolve(base, try repair(reference)))
+  normalize(try url.resolve(base, try escape(reference)))
 }
 
-// These stay as they're written, since an origin may check a signature over them.
-const kept = ascii_set(`|^{}~`)
+type Part = path | query | fragment
 
-// Escapes what a URL can't hold. `url.repair` would also escape all of `kept` but the tilde, so a
-// tilde stands in for each of them.
-fn repair(reference: Str) -> Text? {
-  var repaired = (try url.repair(reference.split_in(kept).join("~"))).into_bytes()
-  var originals = reference.bytes.filter(byte => kept.has(byte))
-  for at in reverse 0..repaired.size {
-    if repaired[at] == '~' {
-      repaired[at] = originals.pop() else panic("a repair adds no tilde")
+const hex_digits = "0123456789ABCDEF"
+
+// Escapes just what a URL can't hold after its host. What mustn't be mended, such as a tab or a
+// space in the user's name, is left for `url.resolve` to refuse.
+fn escape(reference: [u8]) -> Text? {
+  start = path_start(reference)
+  var escaped = copy reference[..start], part = Part.path
+  for at in start..reference.size {
+    byte = reference[at]
+    if byte == '?' and part is :path { part = :query }
+    if byte == '#' { part = :fragment }
+    if needs_escape(reference, at, part) {
+      escaped.extend(['%', hex_digits[byte / 16], hex_digits[byte % 16]])
+    } else {
+      escaped.push(byte)
     }
   }
 
-  repaired.into_text()
+  escaped.into_text()
 }
 
-// Resolving has already removed dot segments and put the host in lowercase.
+fn needs_escape(reference: [u8], at: Size, part: Part) -> Bool {
+  require at < reference.size
+
+  match reference[at] {
+    ' ' | '"' | '<' | '>' | '`' | 0x80..=0xff => true
+    // In a query, a `%` may stand for itself.
+    '%' => part is not :query and escaped_byte(reference[at..]) is none
+    // A browser would read one in a path as a slash, so there it's refused.
+    '\\' => part is not :path
+    else => false
+  }
+}
+
+const host_ends = ascii_set("/?#")
+
+// Returns where the path begins, if that's after a host, and otherwise 0.
+fn path_start(reference: [u8]) -> Int {
+  slash = reference.find_in_or_end(host_ends)
+  has_host = reference[slash..].starts_with("//") and (slash == 0 or reference[slash - 1] == ':')
+  if has_host { slash + 2 + reference[slash + 2..].find_in_or_end(host_ends) } else { 0 }
+}
+
+// Resolving has already removed dot segments and put the scheme and the host in lowercase.
 fn normalize(resolved: Str) -> Text? {
   claim if result is some(found) { is_web_url(found) }
 
   parts = try url.parse(resolved)
-  scheme = try parts.normalized_scheme()
-  usual_port = try default_port(scheme)
+  scheme = try Scheme.from_name(try parts.raw_scheme)
   url.Parts {
     ..parts,
-    raw_scheme: scheme,
-    port: if parts.port == usual_port { none } else { parts.port },
+    port: if parts.port == scheme.default_port { none } else { parts.port },
     path: if parts.path.is_empty() { "/" } else { parts.path },
     fragment: none,
   }.text()
 }
 
 // No other scheme is valid, or an origin could have the proxy fetch its own files.
-table default_port(scheme: Str) -> u16? {
-  "http"  => 80
-  "https" => 443
-  else    => none
+table Scheme | default_port: u16 {
+  http       | 80
+  https      | 443
 }

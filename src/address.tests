@@ -1,3 +1,5 @@
+import random
+
 const base = "https://shop.example/parts/nav?lang=en"
 
 expect of_include(base, "menu") == "https://shop.example/parts/menu"
@@ -59,3 +61,42 @@ test "just http and https are valid, in any letter case and wherever the URL is 
 }
 
 expect of_include(base, "&#102;ile&colon;///etc/passwd") is none
+
+const scraps = [
+  "/",
+  "/",
+  "//",
+  "https://",
+  "a",
+  "é",
+  " ",
+  "\t",
+  `\`,
+  "<",
+  "|",
+  "^",
+  "~",
+  "%",
+  "%7",
+  "%41",
+  ":",
+  "@",
+  "?",
+  "#",
+  "..",
+]
+
+// This is what lets `resolve` take either of its paths.
+test "escaping beforehand changes nothing but how the kept characters are spelled" {
+  var rng = random.new(1)
+  for _ in 0..50_000 {
+    reference = List.filled_by(rng.below(7), _ => scraps[rng.below(scraps.size)]).join("")
+    if reference != reference.trim() { continue }
+    ours = resolved_by_library(escape(reference) else panic("what's escaped is UTF-8"))
+    theirs = resolved_by_library(reference)
+    expect ours.map(found => identity_of(found)) == theirs.map(found => identity_of(found))
+    if reference.bytes.find_in(kept) is none { expect ours == theirs }
+  }
+}
+
+fn resolved_by_library(reference: Str) -> Text? { normalize(try url.resolve(base, reference)) }

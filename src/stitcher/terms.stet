@@ -191,6 +191,8 @@ spec fn Source.is_unread(self, options: Options, is_shell: Bool) -> Bool {
 
 // The URL that a `src` or an `alt` names, or none if it's to be refused.
 spec fn admitted_url(attribute: Str?, parent: Lineage, options: Options) -> Text? {
+  opaque
+
   url = try address.of_include(parent.url(), try attribute)
   is_within_limits =
     url.size <= options.max_url_bytes and parent.documents.size <= options.max_depth
