@@ -1,8 +1,9 @@
 //! A small proxy around the stitcher. It reads each source on a thread of its own.
 
-use std::collections::{HashMap, HashSet, VecDeque};
+use std::collections::{HashMap, VecDeque};
 use std::error::Error;
 use std::io::{self, ErrorKind, Read, Write};
+use std::mem;
 use std::num::NonZeroUsize;
 use std::panic::{catch_unwind, AssertUnwindSafe};
 use std::sync::mpsc::{channel, Receiver, Sender};
@@ -43,15 +44,7 @@ pub fn serve_limited(
 ) -> Result<(), Box<dyn Error>> {
     let mut page = Stitcher::new(page_url, options)?;
     let (events, inbox) = channel();
-    let mut fetches = Fetches {
-        origin,
-        events,
-        open: HashMap::new(),
-        requested: 0,
-        line: VecDeque::new(),
-        connected: HashSet::new(),
-        max_connections: max_connections.get(),
-    };
+    let mut fetches = Fetches::new(origin, events, max_connections);
     fetches.request(Request { source: SHELL, url: page_url.to_owned() });
 
     loop {
@@ -94,58 +87,118 @@ enum Event {
     Failed,
 }
 
-#[derive(Default)]
 struct Fetch {
-    /// Each permit lets the thread read one chunk. Dropping this ends the thread. It's `None` until
-    /// the fetch has had its turn.
-    permits: Option<Sender<()>>,
-    is_reading: bool,
+    state: State,
+    /// The page may pause a source before it has a connection.
     is_paused: bool,
+}
+
+enum State {
+    /// It's beyond `MAX_FETCHES`, so it never gets a connection. Its failure is on its way.
+    Refused,
+    /// It has no connection until its turn comes.
+    Waiting { url: String },
+    /// Its thread has a connection, and reads one chunk for each permit.
+    Connected { permits: Sender<()>, is_reading: bool },
+    /// It was canceled, but its connection counts until its thread reports that it's closed.
+    Closing,
 }
 
 struct Fetches {
     origin: Arc<dyn Origin>,
     events: Sender<(SourceId, Event)>,
-    open: HashMap<SourceId, Fetch>,
-    requested: usize,
-    /// The fetches that are waiting for a connection, oldest first.
-    line: VecDeque<Request>,
-    /// The sources that have a connection. One that's canceled keeps it until its thread reports.
-    connected: HashSet<SourceId>,
+    /// Every fetch that isn't over yet.
+    by_source: HashMap<SourceId, Fetch>,
+    /// The order of the turns. A fetch that's no longer `Waiting` when its turn comes is skipped.
+    turns: VecDeque<SourceId>,
+    /// How many more fetches the page may make.
+    fetches_left: usize,
+    /// How many fetches are `Connected` or `Closing`.
+    connections: usize,
     max_connections: usize,
 }
 
 impl Fetches {
-    fn request(&mut self, request: Request) {
-        self.open.insert(request.source, Fetch::default());
-        if self.requested == MAX_FETCHES {
-            return self.reporter(request.source)(Event::Failed);
+    fn new(
+        origin: Arc<dyn Origin>,
+        events: Sender<(SourceId, Event)>,
+        max_connections: NonZeroUsize,
+    ) -> Fetches {
+        Fetches {
+            origin,
+            events,
+            by_source: HashMap::new(),
+            turns: VecDeque::new(),
+            fetches_left: MAX_FETCHES,
+            connections: 0,
+            max_connections: max_connections.get(),
         }
+    }
 
-        self.requested += 1;
-        self.line.push_back(request);
+    fn apply(&mut self, update: &Update) {
+        for request in &update.fetch {
+            self.request(request.clone());
+        }
+        for source in &update.cancel {
+            self.cancel(*source);
+        }
+        for source in &update.pause {
+            self.fetch(*source).is_paused = true;
+        }
+        for source in &update.resume {
+            self.fetch(*source).is_paused = false;
+            self.read_next(*source);
+        }
+    }
+
+    fn fetch(&mut self, source: SourceId) -> &mut Fetch {
+        self.by_source.get_mut(&source).expect("a source that the page wants has a fetch")
+    }
+
+    fn request(&mut self, Request { source, url }: Request) {
+        let state = if self.fetches_left > 0 {
+            self.fetches_left -= 1;
+            self.turns.push_back(source);
+            State::Waiting { url }
+        } else {
+            // To abandon it here would give a second update in the middle of applying this one. So
+            // its failure is queued, and the main loop abandons it like any other that fails.
+            self.reporter(source)(Event::Failed);
+            State::Refused
+        };
+        self.by_source.insert(source, Fetch { state, is_paused: false });
+    }
+
+    fn cancel(&mut self, source: SourceId) {
+        let fetch = self.fetch(source);
+        match fetch.state {
+            // This drops its permits, which ends its thread.
+            State::Connected { .. } | State::Closing => fetch.state = State::Closing,
+            State::Refused | State::Waiting { .. } => _ = self.by_source.remove(&source),
+        }
     }
 
     fn give_turns(&mut self, awaited: SourceId) {
         // Paused sources keep their connections until the awaited one has ended, so it can't wait
-        // for those. The extra one is free, unless the last awaited source is just closing it.
-        if self.connected.len() <= self.max_connections {
-            let place = self.line.iter().position(|request| request.source == awaited);
-            if let Some(request) = place.and_then(|place| self.line.remove(place)) {
-                self.connect(request);
-            }
+        // for those. It may take one extra, which is only in use if the last awaited source is
+        // still closing it.
+        let is_extra_in_use = self.connections > self.max_connections;
+        if !is_extra_in_use {
+            self.connect_if_waiting(awaited);
         }
 
-        while self.connected.len() < self.max_connections {
-            let Some(request) = self.line.pop_front() else { break };
-            self.connect(request);
+        while self.connections < self.max_connections {
+            let Some(source) = self.turns.pop_front() else { break };
+            self.connect_if_waiting(source);
         }
     }
 
-    fn connect(&mut self, Request { source, url }: Request) {
-        let (permits, granted) = channel();
-        self.open.get_mut(&source).expect("it's open").permits = Some(permits);
-        self.connected.insert(source);
+    fn connect_if_waiting(&mut self, source: SourceId) {
+        let Some(fetch) = self.by_source.get_mut(&source) else { return };
+        let State::Waiting { url } = &mut fetch.state else { return };
+        let (url, (permits, granted)) = (mem::take(url), channel());
+        fetch.state = State::Connected { permits, is_reading: false };
+        self.connections += 1;
         self.read_next(source);
 
         let (origin, report) = (self.origin.clone(), self.reporter(source));
@@ -168,38 +221,27 @@ impl Fetches {
 
     /// Returns false if the source was canceled while the event was on its way.
     fn receive(&mut self, source: SourceId, event: &Event) -> bool {
-        if !matches!(event, Event::Chunk(_)) {
-            self.connected.remove(&source);
-            return self.open.remove(&source).is_some();
-        }
-        let Some(fetch) = self.open.get_mut(&source) else { return false };
-        fetch.is_reading = false;
-        true
-    }
-
-    fn apply(&mut self, update: &Update) {
-        for request in &update.fetch {
-            self.request(request.clone());
-        }
-        for source in &update.cancel {
-            self.open.remove(source);
-            self.line.retain(|request| request.source != *source);
-        }
-        for (sources, is_paused) in [(&update.pause, true), (&update.resume, false)] {
-            for source in sources {
-                self.open.get_mut(source).expect("it's open").is_paused = is_paused;
+        let Some(fetch) = self.by_source.get_mut(&source) else { return false };
+        let is_wanted = !matches!(fetch.state, State::Closing);
+        if let Event::Chunk(_) = event {
+            if let State::Connected { is_reading, .. } = &mut fetch.state {
+                *is_reading = false;
             }
+        } else {
+            if let State::Connected { .. } | State::Closing = fetch.state {
+                self.connections -= 1;
+            }
+            self.by_source.remove(&source);
         }
-        for source in &update.resume {
-            self.read_next(*source);
-        }
+        is_wanted
     }
 
+    /// Permits one more chunk, unless the source is paused or is already reading one.
     fn read_next(&mut self, source: SourceId) {
-        let Some(fetch) = self.open.get_mut(&source) else { return };
-        let Some(permits) = &fetch.permits else { return };
-        if !fetch.is_paused && !fetch.is_reading {
-            fetch.is_reading = true;
+        let Some(fetch) = self.by_source.get_mut(&source) else { return };
+        let State::Connected { permits, is_reading } = &mut fetch.state else { return };
+        if !fetch.is_paused && !*is_reading {
+            *is_reading = true;
             let _ = permits.send(()); // If its thread has gone, its failure is on its way.
         }
     }
