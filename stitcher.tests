@@ -5,9 +5,24 @@ const first = SourceId(1)
 const second = SourceId(2)
 const third = SourceId(3)
 
-fn new_page() -> Stitcher { Stitcher("{site}/") }
+const small_buffers = Options { buffer_bytes: 10_000 }
 
-fn tag(src: Str, fallback: Str = "") -> Text { "<esi:include src='{src}'>{fallback}</esi:include>" }
+fn new_page(options: Options = Options {}) -> Stitcher { Stitcher("{site}/", options) }
+
+// The shell has finished, and the output is waiting on its only include, as the source `first`.
+// The include's fallback is "no", and a `]` follows it.
+fn page_awaiting(src: Str, alt: Str? = none, options: Options = Options {}) -> Stitcher {
+  var page = new_page(options)
+  expect page.push(shell, "[{tag(src, "no", alt)}]")
+    == Update { output: "[", fetch: [request(first, src)] }
+  expect page.finish(shell) == Update {}
+  page
+}
+
+fn tag(src: Str, fallback: Str = "", alt: Str? = none) -> Text {
+  backup = if alt is some(url) { " alt='{url}'" } else { "" }
+  "<esi:include src='{src}'{backup}>{fallback}</esi:include>"
+}
 
 fn request(source: SourceId, path: Str) -> Request { Request { source, url: "{site}{path}" } }
 
@@ -168,10 +183,8 @@ test "a call about a source that isn't open changes nothing" {
   expect page == before
 }
 
-fn small_page() -> Stitcher { Stitcher("{site}/", Options { buffer_bytes: 10_000 }) }
-
 test "full buffers pause the later sources, until the output has moved on" {
-  var page = small_page()
+  var page = new_page(small_buffers)
   _ = page.push(shell, tag("/a") + tag("/b"))
   expect page.push(second, "b".repeat(5000)) == Update {}
   expect page.push(second, "b".repeat(5000)).pause.sorted() == [shell, second]
@@ -186,7 +199,7 @@ test "full buffers pause the later sources, until the output has moved on" {
 }
 
 test "the awaited fragment may outgrow the buffers, and its includes wait for it" {
-  var page = small_page()
+  var page = new_page(small_buffers)
   _ = page.push(shell, tag("/a"))
   expect page.push(first, "a".repeat(20_000)) == Update { pause: [shell] }
   expect page.push(first, tag("/b") + "a".repeat(20_000))
@@ -196,7 +209,7 @@ test "the awaited fragment may outgrow the buffers, and its includes wait for it
 }
 
 test "the shell isn't paused while the output waits for the rest of its tag" {
-  var page = small_page()
+  var page = new_page(small_buffers)
   expect page.push(shell, "<esi:include src='/a'>" + "f".repeat(20_000)) == Update {}
   expect page.buffered_bytes() > 20_000
   expect page.push(shell, "</esi:include>")
@@ -204,13 +217,13 @@ test "the shell isn't paused while the output waits for the rest of its tag" {
 }
 
 test "a shell of nothing but tags fills the buffers too" {
-  var page = small_page()
+  var page = new_page(small_buffers)
   expect page.push(shell, tag("/a").repeat(20)).pause.size == 20
   expect not page.is_paused(first)
 }
 
 test "a fragment may be as long as the limit, and the shell longer" {
-  var page = Stitcher("{site}/", Options { max_fragment_bytes: 4 })
+  var page = new_page(Options { max_fragment_bytes: 4 })
   _ = page.deliver(shell, tag("/a") + tag("/b", "no b"))
   expect page.deliver(first, "1234") == "1234"
   _ = page.push(second, "123")
@@ -218,15 +231,8 @@ test "a fragment may be as long as the limit, and the shell longer" {
     == Update { output: "no b", cancel: [second], failures: [failure("/b", :too_large)] }
 }
 
-// The shell has finished, and the output is waiting on its only fragment, /f.
-fn page_awaiting_fragment(options: Options = Options {}) -> Stitcher {
-  var page = Stitcher("{site}/", options)
-  expect page.deliver(shell, "[{tag("/f", "no")}]") == "["
-  page
-}
-
 test "by default, a fragment may have 1,000 includes" {
-  var page = page_awaiting_fragment()
+  var page = page_awaiting("/f")
   requests = page.push(first, `<esi:include src="/b"/>`.repeat(1000)).fetch
   var output = page.finish(first).output
   for inner in requests { output += page.deliver(inner.source, "B") }
@@ -234,7 +240,7 @@ test "by default, a fragment may have 1,000 includes" {
 }
 
 test "by default, a fragment with 1,001 includes gets its fallback" {
-  var page = page_awaiting_fragment()
+  var page = page_awaiting("/f")
   update = page.push(first, `<esi:include src="/b"/>`.repeat(1001))
   expect update.fetch.size == 0
   expect update.output == "no]" and page.status() == :complete
@@ -243,7 +249,7 @@ test "by default, a fragment with 1,001 includes gets its fallback" {
 const two_includes = `x<esi:include src="/a"/><esi:include src="/b"/>`
 
 test "a fragment's includes count only toward that fragment" {
-  var page = page_awaiting_fragment(Options { max_fragment_includes: 2 })
+  var page = page_awaiting("/f", options: Options { max_fragment_includes: 2 })
   var updates: List<Update> = [page.push(first, two_includes), page.finish(first)]
   updates += [
     page.push(second, `A<esi:include src="/b"/><esi:include src="/b"/>`),
@@ -258,7 +264,7 @@ test "a fragment's includes count only toward that fragment" {
 }
 
 test "one include too many fails a fragment, even if it wouldn't be requested" {
-  var page = page_awaiting_fragment(Options { max_fragment_includes: 2 })
+  var page = page_awaiting("/f", options: Options { max_fragment_includes: 2 })
   _ = page.push(first, two_includes)
   expect page.deliver(second, "A") == ""
   expect page.push(first, each("<esi:include/>", tag("/f"), tag("/c"))) == Update {
@@ -271,7 +277,7 @@ test "one include too many fails a fragment, even if it wouldn't be requested" {
 }
 
 test "a push with too many includes requests none of them" {
-  var page = page_awaiting_fragment(Options { max_fragment_includes: 2 })
+  var page = page_awaiting("/f", options: Options { max_fragment_includes: 2 })
   expect page.push(first, "{two_includes}<esi:include/>")
     == Update { output: "no]", cancel: [first], failures: [failure("/f", :too_many_includes)] }
 
@@ -279,13 +285,13 @@ test "a push with too many includes requests none of them" {
 }
 
 test "an include only counts once its tag is complete" {
-  var page = page_awaiting_fragment(Options { max_fragment_includes: 0 })
+  var page = page_awaiting("/f", options: Options { max_fragment_includes: 0 })
   expect page.push(first, tag("/a").trim_suffix(">")) == Update {}
   expect page.push(first, ">").failures == [failure("/f", :too_many_includes)]
 }
 
 test "the shell may have any number of includes" {
-  var page = Stitcher("{site}/", Options { max_fragment_includes: 0 })
+  var page = new_page(Options { max_fragment_includes: 0 })
   fragments = [first, second, third]
   expect page.push(shell, `<esi:include src="/b"/>`.repeat(3))
     == Update { fetch: fragments.map(source => request(source, "/b")) }
@@ -296,7 +302,7 @@ test "the shell may have any number of includes" {
 }
 
 test "a chain that never repeats a URL ends at the depth limit" {
-  var page = Stitcher("{site}/", Options { max_depth: 2 })
+  var page = new_page(Options { max_depth: 2 })
   _ = page.deliver(shell, tag("?n=1"))
   _ = page.deliver(first, tag("?n=2"))
   expect page.push(second, tag("?n=3", "enough"))
@@ -305,7 +311,7 @@ test "a chain that never repeats a URL ends at the depth limit" {
 }
 
 test "a URL may be as long as the limit, and no longer" {
-  var page = Stitcher("{site}/", Options { max_url_bytes: site.size + 2 })
+  var page = new_page(Options { max_url_bytes: site.size + 2 })
   expect page.push(shell, tag("/ab", "no") + tag("/a")) == Update {
     output: "no",
     fetch: [request(first, "/a")],
@@ -314,7 +320,7 @@ test "a URL may be as long as the limit, and no longer" {
 }
 
 test "a tag that goes on and on ends the shell" {
-  var page = Stitcher("{site}/", Options { max_tag_bytes: 100 })
+  var page = new_page(Options { max_tag_bytes: 100 })
   expect page.push(shell, "a<esi:include src='" + "x".repeat(100))
     == Update { output: "a", cancel: [shell], failures: [failure("/", :tag_too_long)] }
 
@@ -342,60 +348,52 @@ test "a page that includes itself is refused, though its query looks like a refe
     == Update { output: "no", failures: [failure(path, :circular)] }
 }
 
-fn backed(src: Str, alt: Str) -> Text {
-  "<esi:include src=\"{src}\" alt=\"{alt}\">no</esi:include>"
-}
-
-// The shell has finished, and the output is waiting on the src of its only include.
-fn page_with_backup(src: Str, alt: Str, options: Options = Options {}) -> Stitcher {
-  var page = Stitcher("{site}/", options)
-  expect page.push(shell, "[{backed(src, alt)}]")
-    == Update { output: "[", fetch: [request(first, src)] }
-  expect page.finish(shell) == Update {}
-  page
-}
-
 test "an alt that isn't needed is never requested or logged" {
-  var page = page_with_backup("/a", each("/b", "/", "https://bad host/"))
+  var page = page_awaiting("/a", alt: each("/b", "/", "https://bad host/"))
   expect page.push(first, "A") == Update {}
   expect page.finish(first) == Update { output: "A]" } and page.status() == :complete
 }
 
-test "a failed src gives way to its alt, and a failed alt to the fallback" {
+test "a failed src gives way to its alt, which may name the same URL" {
   alt = each("/b", "/a")
-  var page = page_with_backup("/a", alt)
+  var page = page_awaiting("/a", alt)
   _ = page.push(first, "A")
   expect page.abandon(first)
     == Update { fetch: [request(second, alt)], failures: [failure("/a", :fetch_failed)] }
 
-  if each(true, false) {
-    expect page.deliver(second, "B") == "B]"
-  } else {
-    expect page.abandon(second) == Update { output: "no]", failures: [failure(alt, :fetch_failed)] }
-  }
+  expect page.deliver(second, "B") == "B]" and page.status() == :complete
+}
 
+test "a failed alt gives way to the fallback" {
+  alt = each("/b", "/a")
+  var page = page_awaiting("/a", alt)
+  _ = page.push(first, "A")
+  _ = page.abandon(first)
+  expect page.abandon(second) == Update { output: "no]", failures: [failure(alt, :fetch_failed)] }
   expect page.status() == :complete
 }
 
 test "a fragment that finishes inside a tag gives way to its alt" {
-  var page = page_with_backup("/a", "/b")
+  var page = page_awaiting("/a", alt: "/b")
   _ = page.push(first, "A<esi:include ")
   expect page.finish(first)
     == Update { fetch: [request(second, "/b")], failures: [failure("/a", :unclosed_tag)] }
 }
 
-test "a refused src gives way at once, and its alt is decoded and refused as a src is" {
-  var page = new_page()
-  _ = page.deliver(shell, `[<esi:include src="/d/f"/>]`)
-  refusal = failure("/d/f", :circular)
-  if each(true, false) {
-    expect page.push(first, backed("f", "g?x=1&amp;y=2&reg_id=3"))
-      == Update { fetch: [request(second, "/d/g?x=1&y=2&reg_id=3")], failures: [refusal] }
-  } else {
-    expect page.push(first, backed("f", "/"))
-      == Update { failures: [refusal, failure("/", :circular)] }
-    expect page.finish(first).output == "no]"
+test "a refused src gives way at once, and its alt is decoded as a src is" {
+  var page = page_awaiting("/d/f")
+  expect page.push(first, tag("f", "no", alt: "g?x=1&amp;y=2&reg_id=3")) == Update {
+    fetch: [request(second, "/d/g?x=1&y=2&reg_id=3")],
+    failures: [failure("/d/f", :circular)],
   }
+}
+
+test "an alt is refused as a src is, and then the fallback is sent" {
+  var page = page_awaiting("/d/f")
+  expect page.push(first, tag("f", "no", alt: "/"))
+    == Update { failures: [failure("/d/f", :circular), failure("/", :circular)] }
+
+  expect page.finish(first).output == "no]"
 }
 
 test "a src or an alt that names no URL is refused" {
@@ -419,7 +417,7 @@ test "a tag without just one src that can be read gets no backup" {
 }
 
 test "a backup is inside the document that has its tag, even once that has finished" {
-  var page = Stitcher("{site}/", Options { max_depth: 2 })
+  var page = new_page(Options { max_depth: 2 })
   _ = page.deliver(shell, `[<esi:include src="/d/f"/>]`)
   _ = page.deliver(first, `<esi:include src="/x/a" alt="b"/>`)
   expect page.abandon(second).fetch == [request(third, "/d/b")]
@@ -431,7 +429,7 @@ test "a backup is inside the document that has its tag, even once that has finis
 
 test "a canceled fragment gets no backup, and a tag with an alt counts once" {
   inner = `<esi:include src="/a" alt="/b"/>`
-  var page = page_with_backup("/f", "/g", Options { max_fragment_includes: 1 })
+  var page = page_awaiting("/f", alt: "/g", options: Options { max_fragment_includes: 1 })
   _ = page.push(first, "x{inner}")
   expect page.push(first, `<esi:include src="/c"/>`) == Update {
     fetch: [request(third, "/g")],
@@ -445,7 +443,7 @@ test "a canceled fragment gets no backup, and a tag with an alt counts once" {
 }
 
 test "a backup is paused unless the output is waiting on it" {
-  var page = Stitcher("{site}/", Options { buffer_bytes: 1 })
+  var page = new_page(Options { buffer_bytes: 1 })
   _ = page.deliver(shell, `<esi:include src="/a" alt="/b"/><esi:include src="/c" alt="/d"/>`)
   later = page.abandon(second)
   expect later.fetch == [request(third, "/d")] and later.pause == [third]
@@ -456,13 +454,13 @@ test "a backup is paused unless the output is waiting on it" {
 }
 
 test "an alt counts as it was written while its src is arriving" {
-  var page = page_with_backup("/a", "b?c&amp;d")
+  var page = page_awaiting("/a", alt: "b?c&amp;d")
   expect page.buffered_bytes() == 512 + "{site}/a".size + "b?c&amp;d".size + "no]".size
   _ = page.abandon(first)
   expect page.buffered_bytes() == 512 + "{site}/b?c&d".size + "no]".size
 }
 
-test "a removed part isn't buffered, and truncates the shell if it's never closed" {
+test "a removed part isn't buffered, however long it is" {
   var page = new_page()
   expect page.push(shell, "a<esi:remove>") == Update { output: "a" }
   chunk = "x".repeat(16 << 10)
@@ -470,22 +468,25 @@ test "a removed part isn't buffered, and truncates the shell if it's never close
     expect page.push(shell, chunk) == Update {} and page.buffered_bytes() < 1000
   }
 
-  if each(true, false) {
-    expect page.deliver(shell, "</esi:remove>b") == "b" and page.status() == :complete
-  } else {
-    expect page.finish(shell).output == "" and page.status() == :truncated(:unclosed_tag)
-  }
+  expect page.deliver(shell, "</esi:remove>b") == "b" and page.status() == :complete
+}
+
+test "a removed part that's never closed truncates the shell, however long it is" {
+  var page = new_page()
+  expect page.push_in_chunks(shell, "a<esi:remove>" + "x".repeat(100 << 20), 16 << 10)
+    == Update { output: "a" }
+  expect page.finish(shell).output == "" and page.status() == :truncated(:unclosed_tag)
 }
 
 test "a comment that runs on into the page fails its fragment" {
-  var page = page_awaiting_fragment()
+  var page = page_awaiting("/f")
   expect page.push(first, `x<esi:comment text="oops" Hello<br/>y`)
     == Update { output: "no]", cancel: [first], failures: [failure("/f", :unclosed_tag)] }
 }
 
 test "a removed part counts toward a fragment's size" {
   body = "<esi:remove>x</esi:remove>"
-  var page = page_awaiting_fragment(Options { max_fragment_bytes: body.size })
+  var page = page_awaiting("/f", options: Options { max_fragment_bytes: body.size })
   expect page.push(first, body) == Update {}
   expect page.push(first, "y").failures == [failure("/f", :too_large)]
 }
@@ -495,16 +496,17 @@ test "a template with every kind of markup reads the same a byte at a time" {
     + `<esi:remove><a href="/n">n</a><esi:include src="/x"></esi:remove >c`
     + `<!--esi <esi:include src="/n"/><esi:remove>--></esi:remove> -->d<!--esimate-->e`
 
-  var page = new_page(), updates = List<Update>()
-  for chunk in body.bytes.chunks(each(1, 1000)) { updates.push(page.push(shell, chunk)) }
-  updates += [page.finish(shell), page.push(first, "N-->"), page.finish(first)]
-  expect updates.flat_map(update => update.fetch) == [request(first, "/n")]
-  expect updates.flat_map(update => update.output) == "abc N--> d<!--esimate-->e"
-  expect updates.all(update => update.failures.is_empty()) and page.status() == :complete
+  var page = new_page()
+  expect page.push_in_chunks(shell, body, each(chunk_sizes))
+    == Update { output: "abc ", fetch: [request(first, "/n")] }
+
+  expect page.finish(shell) == Update {} and page.push(first, "N-->") == Update {}
+  expect page.finish(first) == Update { output: "N--> d<!--esimate-->e" }
+  expect page.status() == :complete
 }
 
 test "a hidden block ends with its source" {
-  var page = page_awaiting_fragment()
+  var page = page_awaiting("/f")
   expect page.push(first, "x<!--esi y--") == Update {}
   expect page.finish(first) == Update { output: "x y--]" }
 }
@@ -515,12 +517,8 @@ test "a hidden block is sent as it comes, short of what could begin its end" {
   expect page.abandon(shell).output == ""
 }
 
-fn page_with_nav(options: Options = Options {}) -> Stitcher {
-  page_with_backup("/nav", "old", options)
-}
-
 test "a redirected fragment's srcs and alts are resolved against its new URL" {
-  var page = page_with_nav()
+  var page = page_awaiting("/nav", alt: "old")
   expect page.buffered_bytes() == 542
   expect page.redirect(first, "/v2/nav/") == Update {} and page.buffered_bytes() == 546
   expect page.push(first, `<esi:include src="menu" alt="../plain"/>`)
@@ -532,7 +530,7 @@ test "a redirected fragment's srcs and alts are resolved against its new URL" {
 }
 
 test "a redirected fragment fails under its new URL, and keeps its backup and its fallback" {
-  var page = page_with_nav()
+  var page = page_awaiting("/nav", alt: "old")
   expect page.redirect(first, "HTTPS://CDN.Example:443/a/b/") == Update {}
   expect page.redirect(first, "../list?x=1&amp;y=2#top") == Update {}
   expect page.abandon(first) == Update {
@@ -548,7 +546,7 @@ test "a redirected fragment fails under its new URL, and keeps its backup and it
 }
 
 test "a fragment may be redirected to a URL that it had before, and gets no deeper" {
-  var page = page_with_nav(Options { max_depth: 2 })
+  var page = page_awaiting("/nav", alt: "old", options: Options { max_depth: 2 })
   for location in ["/set-cookie", "/nav", "/v2/nav/"] {
     expect page.redirect(first, location) == Update {}
   }
@@ -561,11 +559,13 @@ test "a fragment may be redirected to a URL that it had before, and gets no deep
 }
 
 test "a location that's invalid or too long fails its fragment" {
-  var page = page_with_nav(Options { max_url_bytes: 30 })
-  expect page.redirect(first, "https://b d/") == Update {
+  (location, reason) =
+    each(("https://b d/", Reason.bad_location), ("/1234567890", Reason.location_too_long))
+  var page = page_awaiting("/nav", alt: "old", options: Options { max_url_bytes: 30 })
+  expect page.redirect(first, location) == Update {
     fetch: [request(second, "/old")],
     cancel: [first],
-    failures: [failure("/nav", :bad_location)],
+    failures: [failure("/nav", reason)],
   }
 
   expect page.redirect(second, "/123456789") == Update {}
@@ -588,7 +588,7 @@ test "a redirected shell's includes are resolved against its new URL" {
 test "a location that's invalid or too long truncates the shell" {
   (location, reason) =
     each(("https://b d/", Reason.bad_location), ("/1234567890", Reason.location_too_long))
-  var page = Stitcher("{site}/", Options { max_url_bytes: 30 })
+  var page = new_page(Options { max_url_bytes: 30 })
   expect page.redirect(shell, location)
     == Update { cancel: [shell], failures: [failure("/", reason)] }
 
@@ -596,7 +596,7 @@ test "a location that's invalid or too long truncates the shell" {
 }
 
 test "a redirect is too late after the first byte, but not after an empty chunk" {
-  var page = page_with_nav()
+  var page = page_awaiting("/nav", alt: "old")
   expect page.push(first, "") == Update {}
   expect page.redirect(first, "/v2/nav/") == Update {}
   expect page.push(first, "<esi:inc") == Update {}
@@ -607,7 +607,7 @@ test "a redirect is too late after the first byte, but not after an empty chunk"
 }
 
 test "a late redirect changes nothing, even if the bytes were sent or dropped" {
-  (start, source) = each((new_page(), shell), (page_with_nav(), first))
+  (start, source) = each((new_page(), shell), (page_awaiting("/nav", alt: "old"), first))
   var page = start
   _ = page.push(source, each("x", "<esi:comment/>"))
   _ = page.push(source, "")
@@ -617,7 +617,7 @@ test "a late redirect changes nothing, even if the bytes were sent or dropped" {
 }
 
 test "a redirect can fill the buffers, or empty them" {
-  var page = Stitcher("{site}/", Options { buffer_bytes: 1100 })
+  var page = new_page(Options { buffer_bytes: 1100 })
   _ = page.deliver(shell, `<esi:include src="/a"/><esi:include src="/b"/>`)
   expect page.buffered_bytes() == 1068
   expect page.redirect(second, "/" + "x".repeat(40)) == Update { pause: [second] }
@@ -626,7 +626,7 @@ test "a redirect can fill the buffers, or empty them" {
   expect page.push(first, "A") == Update {}
   expect page.finish(first) == Update { output: "A", resume: [second] }
 
-  page = small_page()
+  page = new_page(small_buffers)
   _ = page.push(shell, tag("/a"))
   expect page.redirect(first, "x".repeat(10_000)) == Update { pause: [shell] }
   expect page.redirect(first, "/a") == Update { resume: [shell] }
@@ -636,7 +636,7 @@ test "a fragment that's redirected to a document that it's inside fails as circu
   var page = new_page()
   _ = page.redirect(shell, "/en/")
   _ = page.deliver(shell, tag("/a"))
-  _ = page.deliver(first, backed("/b", "/old"))
+  _ = page.deliver(first, tag("/b", "no", alt: "/old"))
   expect page.redirect(second, "/c") == Update {}
   expect page.redirect(second, each("/", "/en/", "a", "//SHOP.example:443/%61#top")) == Update {
     fetch: [request(third, "/old")],
@@ -646,7 +646,7 @@ test "a fragment that's redirected to a document that it's inside fails as circu
 }
 
 test "a redirected fragment can't include itself, by its old URL or its new one" {
-  var page = page_with_nav()
+  var page = page_awaiting("/nav", alt: "old")
   _ = page.redirect(first, "/v2/nav/")
   path = each("/nav", "/v2/nav/")
   expect page.push(first, tag(path, "loop")) == Update { failures: [failure(path, :circular)] }
@@ -654,7 +654,7 @@ test "a redirected fragment can't include itself, by its old URL or its new one"
 }
 
 test "a cycle through a URL that a fragment only passed through ends at the next redirect" {
-  var page = page_with_nav()
+  var page = page_awaiting("/nav", alt: "old")
   _ = page.redirect(first, "/v1/nav/")
   _ = page.redirect(first, "/v2/nav/")
   expect page.deliver(first, tag("/v1/nav/", "loop")) == ""
@@ -696,7 +696,7 @@ test "a removed part may hold a tag of any other name, and anything in its attri
 }
 
 test "it's the byte after the inner tag's name that fails a fragment" {
-  var page = page_with_backup("/nav", "/old")
+  var page = page_awaiting("/nav", alt: "/old")
   expect page.push(first, "A<esi:remove>a<esi:remove") == Update {}
   expect page.push(first, ">b</esi:remove>secret</esi:remove>Z") == Update {
     fetch: [request(second, "/old")],
@@ -742,7 +742,7 @@ test "a page's URL has to be http or https" {
 }
 
 test "a fragment can't be redirected to a local file, nor its backup to the page" {
-  var page = page_with_nav()
+  var page = page_awaiting("/nav", alt: "old")
   expect page.redirect(first, "file:///etc/passwd") == Update {
     fetch: [request(second, "/old")],
     cancel: [first],
@@ -765,7 +765,7 @@ test "bars, carets and braces are requested as written, whatever else needs esca
 }
 
 test "a bar stays as written in a location" {
-  var page = page_with_nav()
+  var page = page_awaiting("/nav", alt: "old")
   expect page.redirect(first, "/ü/a|b/") == Update {}
   expect page.push(first, `<esi:include src="menu"/>`).fetch
     == [request(second, "/%C3%BC/a|b/menu")]
@@ -782,17 +782,8 @@ test "a bar is the same as its escape in a cycle" {
   expect page.push(first, tag("/a%7Cb")) == Update { failures: [failure("/a%7Cb", :circular)] }
 }
 
-test "a location that's too long isn't blamed on an include" {
-  var page = page_with_nav(Options { max_url_bytes: 30 })
-  expect page.redirect(first, "/1234567890") == Update {
-    fetch: [request(second, "/old")],
-    cancel: [first],
-    failures: [failure("/nav", :location_too_long)],
-  }
-}
-
 test "the log says that it was a redirect that was refused" {
-  var page = page_with_nav(Options { max_url_bytes: 30 })
+  var page = page_awaiting("/nav", alt: "old", options: Options { max_url_bytes: 30 })
   update = page.redirect(first, each("https://b d/", "/1234567890", "/"))
   words = "{update.failures[0].reason}"
   expect words.contains("redirect") and not words.contains("include")
@@ -856,14 +847,14 @@ test "what's left can join into new markup, which is sent and not read" {
 test "some URLs that a browser takes are refused" {
   src = each("https://münchen.example/", `/a\b`, "12:30.html", "/a\tb")
   var page = new_page()
-  expect page.push_in_chunks(shell, backed(src, "/b"), each(chunk_sizes))
+  expect page.push_in_chunks(shell, tag(src, "no", alt: "/b"), each(chunk_sizes))
     == Update { fetch: [request(first, "/b")], failures: [failure("/", :bad_src)] }
 }
 
 test "a colon is valid after a path's first slash, and a backslash in a query" {
   (src, path) = each(("./12:30.html", "/12:30.html"), (`/a?q=x\y`, "/a?q=x%5Cy"))
   var page = new_page()
-  expect page.push_in_chunks(shell, backed(src, "/b"), each(chunk_sizes))
+  expect page.push_in_chunks(shell, tag(src, "no", alt: "/b"), each(chunk_sizes))
     == Update { fetch: [request(first, path)] }
 }
 
