@@ -1,7 +1,10 @@
 // Finds the include tags in a stream of bytes, wherever its chunks are cut. It drops removed parts,
 // and the markers of hidden blocks.
 
-part scanner/grammar, scanner/lemmas, scanner/removed, scanner/removed_laws
+part scanner/removed, scanner/grammar, scanner/lemmas, scanner/removed_laws
+
+import ./scanner/attributes { find_urls, read_attributes }
+import ./scanner/plain { is_plain_at, plain_size }
 
 must only panic explicitly
 
@@ -50,10 +53,10 @@ pub fn Scanner.push(edit self, chunk: [u8], edit tokens: List<Token>) fails Brok
     invariant @reading(tokens).read(rest) == whole
 
     if @state is :text and @held.is_empty() {
-      plain = plain_size(rest, @is_in_block)
-      proof skips_text(@reading(tokens), rest, plain)
-      add_text(edit tokens, rest[..plain])
-      rest = rest[plain..]
+      text_size = plain_size(rest, @is_in_block)
+      proof skips_text(@reading(tokens), rest, text_size)
+      add_text(edit tokens, rest[..text_size])
+      rest = rest[text_size..]
     } else if @state is :removed(removed) and not removed.may_be_in_tag() {
       dropped = rest.find_or_end('<')
       proof skips_removed(@reading(tokens), rest, dropped)
@@ -179,39 +182,6 @@ fn continues(markup: [u8], held: [u8], byte: u8) -> Bool {
   markup.get(held.size) == byte and markup.starts_with(held)
 }
 
-// How many bytes it takes to tell ordinary HTML, including its comments, from a tag or a marker.
-const lookahead = 5
-
-// Returns how many of the first bytes are surely just text. The last few never are, since they
-// could be markup that's cut off.
-simd fn plain_size(bytes: [u8], is_in_block: Bool) -> Int {
-  claim 0 <= result <= bytes.size and every at in 0..result { is_plain_at(bytes, at, is_in_block) }
-
-  end = max(bytes.size - lookahead, 0)
-
-  // With a loop for each, ordinary HTML doesn't pay for the search for a block's end.
-  if is_in_block {
-    for at in 0..end {
-      if may_be_tag(bytes, at) or may_end_block(bytes, at) { return at }
-    }
-  } else {
-    for at in 0..end {
-      if may_be_tag(bytes, at) or may_start_block(bytes, at) { return at }
-    }
-  }
-
-  end
-}
-
-// These test two bytes of `<esi:`, `<!--e` and `-->` that are seldom found together otherwise.
-inline fn may_be_tag(bytes: [u8], at: Int) -> Bool { bytes[at] == '<' and bytes[at + 4] == ':' }
-
-inline fn may_start_block(bytes: [u8], at: Int) -> Bool {
-  bytes[at + 1] == '!' and bytes[at + 4] == 'e'
-}
-
-inline fn may_end_block(bytes: [u8], at: Int) -> Bool { bytes[at] == '-' and bytes[at + 2] == '>' }
-
 fn add_text(edit tokens: List<Token>, bytes: [u8]) {
   claim marks_of(tokens) == marks_of(old tokens) + as_text(bytes)
 
@@ -227,40 +197,4 @@ fn read_include(start_tag: [u8], fallback: [u8]) -> Include fails BrokenTag {
   (src, alt) = find_urls(attributes)
   if attributes.contains(opener) or (src is none and attributes.has('<')) { fail :unclosed }
   Include { src, alt, fallback }
-}
-
-// Returns an include's `src` and its `alt`.
-fn find_urls(attributes: [u8]) -> (Text?, List<u8>?) {
-  found = read_attributes(attributes) else return (none, none)
-  :once(src) = found.src else return (none, none)
-  :once(alt) = found.alt else return (src.utf8(), none)
-  (src.utf8(), alt)
-}
-
-type Attribute = missing | once([u8]) | repeated
-data Attributes { src: Attribute = :missing, alt: Attribute = :missing }
-
-fn Attribute.given(self, value: [u8]) -> Attribute {
-  if self is :missing { :once(value) } else { :repeated }
-}
-
-// Returns none unless all the attributes have the form name="value" or name='value'.
-fn read_attributes(attributes: [u8]) -> Attributes? {
-  var found = Attributes {}, rest = attributes.trim()
-  while not rest.is_empty() {
-    (before, after) = rest.cut('=')
-    name = before.trim_end()
-    if name.is_empty() or name.any(byte => byte.is_space()) { return none }
-
-    quoted = (try after).trim_start()
-    quote = try quoted.first()
-    if quote is not '"' | '\'' { return none }
-    (value, tail) = quoted[1..].cut(quote)
-    rest = (try tail).trim_start()
-
-    if name == "src" { found.src = found.src.given(value) }
-    if name == "alt" { found.alt = found.alt.given(value) }
-  }
-
-  found
 }

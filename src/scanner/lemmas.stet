@@ -1,16 +1,5 @@
 part of scanner
 
-// No tag or marker begins at this byte, whatever the next chunk brings.
-spec fn is_plain_at(bytes: [u8], at: Int, is_in_block: Bool) -> Bool {
-  0 <= at <= bytes.size - 5
-    and not (bytes[at] == '<' and bytes[at + 4] == ':')
-    and if is_in_block {
-      not (bytes[at] == '-' and bytes[at + 2] == '>')
-    } else {
-      not (bytes[at + 1] == '!' and bytes[at + 4] == 'e')
-    }
-}
-
 // Text that can't begin any markup may be taken all at once.
 proof fn skips_text(reading: Reading, bytes: [u8], count: Int) {
   require reading.state is :text and reading.held.size == 0 and not reading.is_broken
