@@ -16,8 +16,13 @@ pub type Token = text(List<u8>) | include(Include)
 // Why a source can't be read past a tag: there's no telling where it ends, or it's one too many.
 pub type BrokenTag = unclosed | nested | too_long | too_many
 
-const opener = "<esi:include"
-const closer = "</esi:include"
+// Every tag that's read. A start tag begins with its opener, and an end tag with its closer.
+table Tag | opener: Str    | closer: Str {
+  include | "<esi:include" | "</esi:include"
+  remove  | "<esi:remove"  | "</esi:remove"
+  comment | "<esi:comment" | "</esi:comment"
+}
+
 const block_start = "<!--esi"
 const block_end = "-->"
 
@@ -122,13 +127,13 @@ fn Scanner.read_text_byte(edit self, byte: u8, edit tokens: List<Token>) {
 
 // Whether what's held, and then the byte, could begin a tag or a marker.
 fn Scanner.could_be_markup(self, byte: u8) -> Bool {
-  continues(opener, @held, byte)
-    or continues(Removal.remove.opener, @held, byte)
-    or continues(Removal.comment.opener, @held, byte)
+  Tag.all.any(tag => continues(tag.opener, @held, byte))
     or continues(if @is_in_block { block_end } else { block_start }, @held, byte)
 }
 
-fn Scanner.read_start_tag_byte(edit self, byte: u8, edit tokens: List<Token>) fails BrokenTag {
+// This and `read_fallback_byte` are inline, since a call for each byte would slow a long tag.
+inline fn Scanner.read_start_tag_byte(edit self, byte: u8, edit tokens: List<Token>)
+    fails BrokenTag {
   if byte == '>' and removal_of(@held) is some(removal) { return @begin_removed_part(removal) }
   if byte == '>' and @held.strip_suffix("/") is some(start_tag) {
     return @complete_tag(read_include(start_tag, []), edit tokens)
@@ -151,9 +156,10 @@ fn Scanner.begin_removed_part(edit self, removal: Removal) fails BrokenTag {
   @held = []
 }
 
-fn Scanner.read_fallback_byte(edit self, byte: u8, edit tokens: List<Token>) fails BrokenTag {
-  if is_after_name(byte) and @body.ends_with(opener) { fail :nested }
-  if byte == '>' and @body.trim_end().strip_suffix(closer) is some(fallback) {
+inline fn Scanner.read_fallback_byte(edit self, byte: u8, edit tokens: List<Token>)
+    fails BrokenTag {
+  if is_after_name(byte) and @body.ends_with(Tag.include.opener) { fail :nested }
+  if byte == '>' and @body.trim_end().strip_suffix(Tag.include.closer) is some(fallback) {
     start_tag = @held.strip_suffix(">") else panic("a fallback follows a whole start tag")
     return @complete_tag(read_include(start_tag, fallback), edit tokens)
   }
@@ -173,9 +179,7 @@ fn Scanner.complete_tag(edit self, take include: Include, edit tokens: List<Toke
 // Whether the byte ends a tag's name, as the `d` doesn't in `<esi:included>`.
 fn is_after_name(byte: u8) -> Bool { byte.is_space() or byte is '/' | '>' }
 
-fn is_opener(held: [u8]) -> Bool {
-  held == opener or held == Removal.remove.opener or held == Removal.comment.opener
-}
+fn is_opener(held: [u8]) -> Bool { Tag.all.any(tag => held == tag.opener) }
 
 // Whether the markup begins with `held` and then the byte.
 fn continues(markup: [u8], held: [u8], byte: u8) -> Bool {
@@ -193,6 +197,7 @@ fn add_text(edit tokens: List<Token>, bytes: [u8]) {
 // A start tag that lacks a quote or its `>` runs on until some other tag seems to end it. To
 // replace all of that with a fallback would quietly lose a part of the page.
 fn read_include(start_tag: [u8], fallback: [u8]) -> Include fails BrokenTag {
+  opener = Tag.include.opener
   attributes = start_tag.strip_prefix(opener) else panic("a start tag begins with its name")
   (src, alt) = find_urls(attributes)
   if attributes.contains(opener) or (src is none and attributes.has('<')) { fail :unclosed }

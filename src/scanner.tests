@@ -224,9 +224,9 @@ const passages = [
 fn random_tag(edit rng: random.Rng, has_typo: Bool) -> Text {
   quote = ["'", "\""][rng.below(2)]
   rest = "src={quote}/x{quote}" + ["/>", " />", ">none</esi:include>"][rng.below(3)]
-  if not has_typo { return "{opener} {rest}" }
+  if not has_typo { return "<esi:include {rest}" }
   lost = rng.below(rest.size)
-  "{opener} {rest[..lost]}{rest[lost + 1..]}"
+  "<esi:include {rest[..lost]}{rest[lost + 1..]}"
 }
 
 // Returns the text of a source with a `|` for each include.

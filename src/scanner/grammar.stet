@@ -75,10 +75,13 @@ spec fn Reading.step(self, byte: u8) -> Reading {
       else => Reading { ..longer, state: :start_tag }
     }
     :quoted(quote) => if byte == quote { Reading { ..longer, state: :start_tag } } else { longer }
-    :fallback if ends_name and @body.ends_with(opener) => Reading { ..self, is_broken: true }
+    :fallback if ends_name and @body.ends_with("<esi:include") => Reading {
+      ..self,
+      is_broken: true,
+    }
     else => if byte == '>'
         and @body.size <= Size.max_items()
-        and @body.trim_end().strip_suffix(closer) is some(fallback) {
+        and @body.trim_end().strip_suffix("</esi:include") is some(fallback) {
       @with_include(fallback)
     } else {
       Reading { ..self, body: @body + [byte] }
@@ -126,6 +129,7 @@ spec fn Reading.with_text(self, bytes: [u8]) -> Reading {
 spec fn Reading.with_include(self, fallback: [u8]) -> Reading {
   require fallback.size <= Size.max_items()
 
+  opener = "<esi:include"
   is_whole = opener.size < @held.size <= Size.max_items()
   attributes = if is_whole { @held[opener.size..@held.size - 1] } else { [] }
   (src, alt) = find_urls(attributes)

@@ -2,15 +2,15 @@
 
 part of scanner
 
-table Removal | opener: Str    | closer: Str {
-  remove      | "<esi:remove"  | "</esi:remove"
-  comment     | "<esi:comment" | "</esi:comment"
-}
+// Any tag but an include is dropped, with all that's in it.
+type Removal = Tag where it is not :include
 
 // Returns none for an include's start tag.
 fn removal_of(start_tag: [u8]) -> Removal? {
-  if start_tag.starts_with(Removal.remove.opener) { return :remove }
-  if start_tag.starts_with(Removal.comment.opener) { :comment } else { none }
+  claim (result is some(:remove)) == start_tag.starts_with("<esi:remove")
+  claim (result is some(:comment)) == start_tag.starts_with("<esi:comment")
+
+  Removal.of(try Tag.all.first_where(tag => start_tag.starts_with(tag.opener)))
 }
 
 // A removed part whose start tag has been read.
