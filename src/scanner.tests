@@ -188,26 +188,40 @@ test "markup in a fallback stays as it is, and doesn't end the block that it's i
     == Scan { tokens: [include("-->", fallback), text("c")] }
 }
 
-table Scrap | text: Str {
-  angle     | "<"
-  half_name | "<esi:"
-  name      | "<esi:include"
-  attribute | " src='/x'"
-  quote     | "'"
-  slash     | "/"
-  end       | ">"
-  end_tag   | "</esi:include>"
-  whole_tag | "<esi:include src='/y'/>"
-  start_tag | "<esi:include src='/z'>"
-  words     | "some words of text"
+table Scrap     | text: Str {
+  angle         | "<"
+  half_name     | "<esi:"
+  attribute     | " src='/x'"
+  quote         | "'"
+  slash         | "/"
+  end           | ">"
+  words         | "some words of text"
+  include_name  | "<esi:include"
+  include_start | "<esi:include src='/z'>"
+  include_end   | "</esi:include>"
+  whole_include | "<esi:include src='/y'/>"
+  remove_name   | "<esi:remove"
+  remove_start  | "<esi:remove>"
+  remove_end    | "</esi:remove>"
+  comment_name  | "<esi:comment"
+  comment_end   | "</esi:comment>"
+  whole_comment | "<esi:comment text='c'/>"
+  block_start   | "<!--esi"
+  dash          | "-"
+  block_end     | "-->"
 }
 
-test "any jumble of tags reads the same in chunks of any size" (scraps: List<Scrap>, limit: u8) {
+test "any jumble of tags and markers reads the same in chunks of any size" (
+  scraps: List<Scrap>,
+  limit: u8,
+) {
   _ = scan(scraps.map(scrap => scrap.text).join(""), limit)
 }
 
-test "bytes without a tag come through unchanged" (bytes: List<u8>) {
-  if bytes.is_empty() or bytes.contains("<esi:include") { return }
+const markup_starts = ["<esi:include", "<esi:remove", "<esi:comment", "<!--esi"]
+
+test "bytes without a tag or a hidden block come through unchanged" (bytes: List<u8>) {
+  if bytes.is_empty() or markup_starts.any(start => bytes.contains(start)) { return }
   expect scan(bytes) == Scan { tokens: [text(bytes)] }
 }
 
