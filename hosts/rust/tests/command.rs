@@ -1,6 +1,16 @@
+//! Runs the sample command on folders of files.
+
 use std::fs;
 use std::path::{Path, PathBuf};
-use std::process::Command;
+use std::process::{Command, Output};
+
+/// Runs the command on a folder, with a limit on its open files if one is given.
+fn run(site: &Path, arguments: &[&str], max_open_files: Option<usize>) -> Output {
+    let setup = max_open_files.map_or(String::new(), |count| format!("ulimit -n {count} && "));
+    let mut shell = Command::new("sh");
+    shell.args(["-c", &format!("{setup}exec \"$@\""), "sh", env!("CARGO_BIN_EXE_proxy")]);
+    shell.arg(site).args(arguments).output().unwrap()
+}
 
 /// Makes an empty site, inside a folder that only this test uses.
 fn new_site(test: &str) -> PathBuf {
@@ -17,10 +27,19 @@ fn new_site(test: &str) -> PathBuf {
 fn include(site: &Path, src: &str) -> String {
     let page = format!("<esi:include src='{src}'>fallback</esi:include>");
     fs::write(site.join("index.html"), page).unwrap();
-    let run =
-        Command::new(env!("CARGO_BIN_EXE_proxy")).arg(site).arg("index.html").output().unwrap();
-    assert!(run.status.success());
-    String::from_utf8(run.stdout).unwrap()
+    let output = run(site, &["index.html"], None);
+    assert!(output.status.success());
+    String::from_utf8(output.stdout).unwrap()
+}
+
+#[test]
+fn the_command_prints_the_sample_site() {
+    let output = run(Path::new("site"), &["index.html"], None);
+    assert!(output.status.success());
+    assert_eq!(
+        String::from_utf8(output.stdout).unwrap(),
+        "<h1>Shop</h1>\n<nav>2 items Home</nav>\n<p>No offers today.</p>\n<footer>Goodbye</footer>\n"
+    );
 }
 
 #[test]
@@ -68,18 +87,12 @@ fn a_limit_on_connections_keeps_a_page_within_a_few_open_files() {
     let site = new_site("limit");
     fs::write(site.join("index.html"), "<esi:include src='a'/>".repeat(999)).unwrap();
     fs::write(site.join("a"), "a".repeat(20_000)).unwrap();
-    let run = |limit| {
-        let mut shell = Command::new("sh");
-        shell.args(["-c", "ulimit -n 32 && exec \"$@\"", "sh", env!("CARGO_BIN_EXE_proxy")]);
-        shell.arg(&site).args(["index.html", limit]).output().unwrap()
-    };
-
     for limit in ["1", "8"] {
-        let run = run(limit);
-        assert!(run.status.success() && run.stdout == b"a".repeat(999 * 20_000));
+        let output = run(&site, &["index.html", limit], Some(32));
+        assert!(output.status.success() && output.stdout == b"a".repeat(999 * 20_000));
     }
     for limit in ["0", "-1", "many"] {
-        assert_eq!(run(limit).status.code(), Some(2));
+        assert_eq!(run(&site, &["index.html", limit], None).status.code(), Some(2));
     }
 }
 
@@ -91,23 +104,20 @@ fn the_fetch_beyond_the_limit_gets_its_fallback() {
     fs::write(site.join("a"), "A").unwrap();
 
     for arguments in [&["index.html"][..], &["index.html", "1"], &["index.html", "8"]] {
-        let run =
-            Command::new(env!("CARGO_BIN_EXE_proxy")).arg(&site).args(arguments).output().unwrap();
-        assert_eq!(run.stdout, ("A".repeat(999) + "-").as_bytes());
-        assert_eq!(run.stderr, b"https://site.example/a: the fetch failed\n");
-        assert_eq!(run.status.code(), Some(0));
+        let output = run(&site, arguments, None);
+        assert_eq!(output.stdout, ("A".repeat(999) + "-").as_bytes());
+        assert_eq!(output.stderr, b"https://site.example/a: the fetch failed\n");
+        assert_eq!(output.status.code(), Some(0));
     }
 }
 
 #[test]
 fn a_page_that_is_missing_is_logged_and_fails_the_command() {
-    let site = new_site("missing");
-    let run =
-        Command::new(env!("CARGO_BIN_EXE_proxy")).arg(site).arg("gone.html").output().unwrap();
-    assert_eq!(run.stdout, b"");
+    let output = run(&new_site("missing"), &["gone.html"], None);
+    assert_eq!(output.stdout, b"");
     assert_eq!(
-        run.stderr,
+        output.stderr,
         b"https://site.example/gone.html: the fetch failed\ntruncated: the fetch failed\n"
     );
-    assert_eq!(run.status.code(), Some(1));
+    assert_eq!(output.status.code(), Some(1));
 }

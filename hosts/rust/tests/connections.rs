@@ -1,15 +1,14 @@
 //! Serves pages from an origin that only has the connections that the page's limit allows.
 
-use proxy::{serve_limited, Origin};
+mod common;
+
+use common::{body, breaks_off_after, page_with, Body};
 use std::collections::HashMap;
-use std::io::{self, Cursor, ErrorKind, Read};
-use std::sync::mpsc::channel;
+use std::io::{self, Read};
 use std::sync::{Arc, Barrier, Condvar, Mutex};
-use std::thread::{self, sleep};
+use std::thread::sleep;
 use std::time::Duration;
 use stet_stitcher::Options;
-
-const SITE: &str = "https://shop.example/";
 
 #[derive(Clone, Default)]
 struct Usage {
@@ -21,36 +20,30 @@ struct Usage {
     opened: Vec<String>,
 }
 
+/// Beyond `size` connections, it makes further fetches wait.
 #[derive(Default)]
 struct Pool {
+    size: usize,
     usage: Mutex<Usage>,
     freed: Condvar,
 }
 
-/// Serves each path from a function. Beyond `size` connections, it makes further fetches wait.
-struct PooledSite<F> {
-    site: F,
-    size: usize,
-    pool: Arc<Pool>,
-}
-
-impl<F: Fn(&str) -> Box<dyn Read> + Send + Sync> Origin for PooledSite<F> {
-    fn open(&self, url: &str) -> io::Result<Box<dyn Read>> {
-        let path = url.strip_prefix(SITE).unwrap();
-        let mut usage = self.pool.usage.lock().unwrap();
+impl Pool {
+    fn connect(self: &Arc<Pool>, path: &str, site: impl Fn(&str) -> Body) -> Body {
+        let mut usage = self.usage.lock().unwrap();
         usage.waiting += 1;
         usage.peak = usage.peak.max(usage.open + usage.waiting);
-        usage = self.pool.freed.wait_while(usage, |usage| usage.open == self.size).unwrap();
+        usage = self.freed.wait_while(usage, |usage| usage.open == self.size).unwrap();
         usage.waiting -= 1;
         usage.open += 1;
         usage.opened.push(path.into());
         drop(usage);
-        Ok(Box::new(Connection { body: (self.site)(path), pool: self.pool.clone() }))
+        Box::new(Connection { body: site(path), pool: self.clone() })
     }
 }
 
 struct Connection {
-    body: Box<dyn Read>,
+    body: Body,
     pool: Arc<Pool>,
 }
 
@@ -68,47 +61,30 @@ impl Drop for Connection {
     }
 }
 
-fn body(text: impl Into<String>) -> Box<dyn Read> {
-    Box::new(Cursor::new(text.into()))
-}
-
-struct Reset;
-
-impl Read for Reset {
-    fn read(&mut self, _: &mut [u8]) -> io::Result<usize> {
-        Err(ErrorKind::ConnectionReset.into())
-    }
-}
-
 fn tag(path: &str) -> String {
     format!("<esi:include src='/{path}'/>")
 }
 
 /// Checks that the page completes, with at most one connection beyond the limit.
-fn page(
+fn pooled_page(
     limit: usize,
     options: Options,
-    site: impl Fn(&str) -> Box<dyn Read> + Send + Sync + 'static,
+    site: impl Fn(&str) -> Body + Send + Sync + 'static,
 ) -> (String, Usage) {
-    let pool = Arc::new(Pool::default());
-    let origin = Arc::new(PooledSite { site, size: limit + 1, pool: pool.clone() });
-    let (done, result) = channel();
-    thread::spawn(move || {
-        let mut sent = Vec::new();
-        serve_limited(SITE, &options, limit.try_into().unwrap(), origin, &mut sent).unwrap();
-        done.send(sent)
-    });
+    let pool = Arc::new(Pool { size: limit + 1, ..Pool::default() });
+    let origin = pool.clone();
+    let (sent, is_whole) = page_with(Some(limit), options, move |path| origin.connect(path, &site));
+    assert!(is_whole);
 
-    let sent = result.recv_timeout(Duration::from_secs(30)).expect("the page completes");
     let usage = pool.usage.lock().unwrap().clone();
     assert!(usage.peak <= limit + 1, "{} connections with a limit of {limit}", usage.peak);
-    (String::from_utf8(sent).unwrap(), usage)
+    (sent, usage)
 }
 
 #[test]
 fn a_slow_fragment_gets_its_include_though_paused_ones_hold_the_connections() {
     for limit in [8, 1].repeat(5) {
-        let (sent, _) = page(limit, Options::with_defaults(), |path| match path {
+        let (sent, _) = pooled_page(limit, Options::with_defaults(), |path| match path {
             "" => body((0..30).fold(tag("nav"), |shell, n| shell + &tag(&format!("f{n}")))),
             "nav" => {
                 sleep(Duration::from_millis(100));
@@ -125,7 +101,7 @@ fn a_slow_fragment_gets_its_include_though_paused_ones_hold_the_connections() {
 fn fetches_take_their_turns_in_order_while_the_awaited_one_is_slow() {
     // The first fragment only answers once the last has had its turn at the other connection.
     let last_is_open = Barrier::new(2);
-    let (sent, usage) = page(2, Options::with_defaults(), move |path| {
+    let (sent, usage) = pooled_page(2, Options::with_defaults(), move |path| {
         if path == "a" || path == "e" {
             last_is_open.wait();
         }
@@ -143,7 +119,7 @@ fn fetches_take_their_turns_in_order_while_the_awaited_one_is_slow() {
 fn the_awaited_source_leaves_the_line_to_go_beyond_the_limit() {
     // The shell is paused, so it keeps the only connection while each of these gets its turn.
     let options = Options { buffer_bytes: 0, ..Options::with_defaults() };
-    let (sent, usage) = page(1, options, |path| match path {
+    let (sent, usage) = pooled_page(1, options, |path| match path {
         "" => body(tag("a") + &tag("z")),
         "a" => body(tag("b") + &tag("c")),
         _ => body(path),
@@ -155,11 +131,14 @@ fn the_awaited_source_leaves_the_line_to_go_beyond_the_limit() {
 #[test]
 fn a_fetch_that_is_canceled_in_line_is_never_opened() {
     for breaks_off in [true, false] {
-        let (sent, usage) = page(1, Options::with_defaults(), move |path| match path {
+        let (sent, usage) = pooled_page(1, Options::with_defaults(), move |path| match path {
             "" => body("<esi:include src='/a'>no</esi:include>".to_owned() + &tag("z")),
             "a" => {
-                let end =
-                    if breaks_off { Box::new(Reset) } else { body("<esi:remove><esi:remove>") };
+                let end = if breaks_off {
+                    breaks_off_after("")
+                } else {
+                    body("<esi:remove><esi:remove>")
+                };
                 Box::new(body(tag("b") + &tag("c")).chain(end))
             }
             _ => body(path),
@@ -185,9 +164,9 @@ struct Document {
 }
 
 impl Document {
-    fn answer(&self) -> Box<dyn Read> {
+    fn answer(&self) -> Body {
         sleep(self.delay);
-        let end = if self.breaks_off { Box::new(Reset) } else { body("") };
+        let end = if self.breaks_off { breaks_off_after("") } else { body("") };
         self.chunks.iter().rfold(end, |rest, chunk| Box::new(body(chunk).chain(rest)))
     }
 }
@@ -223,7 +202,7 @@ fn any_page_completes_under_any_limit() {
         let limit = [1, 1, 2, 3, 8][rng.below(5)];
         let buffer_bytes = [0, 3000, 1 << 20][rng.below(3)];
         let options = Options { buffer_bytes, ..Options::with_defaults() };
-        let (sent, _) = page(limit, options, move |path| site[path].answer());
+        let (sent, _) = pooled_page(limit, options, move |path| site[path].answer());
         assert!(sent == expected, "seed {seed}");
     }
 }

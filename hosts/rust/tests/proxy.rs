@@ -1,45 +1,14 @@
-use proxy::{serve, Origin, CHUNK_BYTES, MAX_FETCHES};
-use std::io::{self, Cursor, ErrorKind, Read};
-use std::process::Command;
+//! Serves pages through the sample proxy, with no limit on connections.
+
+mod common;
+
+use common::{body, breaks_off_after, page, reader};
+use proxy::{CHUNK_BYTES, MAX_FETCHES};
+use std::io::{ErrorKind, Read};
 use std::sync::atomic::{AtomicUsize, Ordering::SeqCst};
 use std::sync::{Arc, Barrier};
 use std::{thread, time::Duration};
-use stet_stitcher::{stet, NotOpen, Options, SourceId, Stitcher, StitcherRedirectFailure, SHELL};
-
-const SITE: &str = "https://site.example/";
-
-/// Serves each path from a function.
-struct Site<F>(F);
-
-impl<F: Fn(&str) -> Box<dyn Read> + Send + Sync> Origin for Site<F> {
-    fn open(&self, url: &str) -> io::Result<Box<dyn Read>> {
-        Ok(self.0(url.strip_prefix(SITE).ok_or(ErrorKind::NotFound)?))
-    }
-}
-
-/// A body that runs a function for each read.
-struct Reader<F>(F);
-
-impl<F: FnMut(&mut [u8]) -> io::Result<usize>> Read for Reader<F> {
-    fn read(&mut self, into: &mut [u8]) -> io::Result<usize> {
-        self.0(into)
-    }
-}
-
-fn body(text: impl Into<String>) -> Box<dyn Read> {
-    Box::new(Cursor::new(text.into()))
-}
-
-fn breaks_off_after(text: &str) -> Box<dyn Read> {
-    Box::new(body(text).chain(Reader(|_: &mut [u8]| Err(ErrorKind::ConnectionReset.into()))))
-}
-
-/// Returns what was sent, and whether that's the whole page.
-fn page(site: impl Fn(&str) -> Box<dyn Read> + Send + Sync + 'static) -> (String, bool) {
-    let mut sent = Vec::new();
-    let result = serve(SITE, &Options::with_defaults(), Arc::new(Site(site)), &mut sent);
-    (String::from_utf8(sent).unwrap(), result.is_ok())
-}
+use stet_stitcher::Options;
 
 #[test]
 fn fragments_are_fetched_at_the_same_time_and_sent_in_order() {
@@ -86,7 +55,7 @@ fn a_read_that_is_interrupted_is_tried_again() {
         "" => body("[<esi:include src='a'>no a</esi:include>]"),
         _ => {
             let mut results = [Err(ErrorKind::Interrupted.into()), Ok(0)].into_iter();
-            Box::new(Reader(move |_: &mut [u8]| results.next().unwrap()).chain(body("a")))
+            Box::new(reader(move |_| results.next().unwrap()).chain(body("a")))
         }
     });
     assert_eq!(sent, ("[a]".into(), true));
@@ -103,10 +72,10 @@ fn the_page_is_the_same_however_its_reads_are_cut_or_interrupted() {
                 _ => "inner",
             });
             let mut sizes = (0..4).map(move |at| (pattern >> (2 * at)) & 3).cycle();
-            Box::new(Reader(move |into: &mut [u8]| match sizes.next().unwrap() {
+            reader(move |into| match sizes.next().unwrap() {
                 0 => Err(ErrorKind::Interrupted.into()),
                 size => whole.read(&mut into[..size]),
-            }))
+            })
         });
         assert_eq!(sent, ("[(inner)]".into(), true), "pattern {pattern}");
     }
@@ -139,9 +108,7 @@ fn a_later_fragment_is_not_read_far_past_the_buffers() {
         "" => body("<esi:include src='slow'/> <esi:include src='large'/>"),
         "large" => {
             let (read, mut large) = (read.clone(), body("x".repeat(LARGE)));
-            Box::new(Reader(move |into: &mut [u8]| {
-                large.read(into).inspect(|size| _ = read.fetch_add(*size, SeqCst))
-            }))
+            reader(move |into| large.read(into).inspect(|size| _ = read.fetch_add(*size, SeqCst)))
         }
         _ => {
             while read.load(SeqCst) < capacity - CHUNK_BYTES {
@@ -162,32 +129,4 @@ fn includes_that_multiply_stop_at_the_fetch_limit() {
     let (sent, is_whole) =
         page(|path| body(format!(".<esi:include src='{path}a'/><esi:include src='{path}b'/>")));
     assert_eq!((sent, is_whole), (".".repeat(MAX_FETCHES), true));
-}
-
-#[test]
-fn a_failure_arrives_as_its_own_type() {
-    let mut page = Stitcher::new(SITE, &Options::with_defaults()).unwrap();
-    let result = page.push(SourceId(7), b"late");
-    assert!(matches!(result, Err(stet::Error::Failed(NotOpen { source: SourceId(7) }))));
-}
-
-#[test]
-fn a_redirect_that_is_too_late_can_be_told_from_one_that_is_not_open() {
-    use {stet::Error::Failed, StitcherRedirectFailure as Failure};
-    let mut page = Stitcher::new(SITE, &Options::with_defaults()).unwrap();
-    page.push(SHELL, b"x").unwrap();
-    assert!(matches!(page.redirect(SHELL, "/en/"), Err(Failed(Failure::TooLate(_)))));
-    page.finish(SHELL).unwrap();
-    assert!(matches!(page.redirect(SHELL, "/en/"), Err(Failed(Failure::NotOpen(_)))));
-}
-
-#[test]
-fn the_command_prints_the_sample_site() {
-    let run =
-        Command::new(env!("CARGO_BIN_EXE_proxy")).args(["site", "index.html"]).output().unwrap();
-    assert!(run.status.success());
-    assert_eq!(
-        String::from_utf8(run.stdout).unwrap(),
-        "<h1>Shop</h1>\n<nav>2 items Home</nav>\n<p>No offers today.</p>\n<footer>Goodbye</footer>\n"
-    );
 }
