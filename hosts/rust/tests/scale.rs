@@ -2,11 +2,12 @@
 //! faster than its input would make these hang. Pass --nocapture to see the speeds.
 
 use std::time::Instant;
-use stet_stitcher::{Options, Reason, SourceId, Status, Stitcher, SHELL};
+use stet_stitcher::{Options, Reason, SourceId, Status, Stitcher, Update, SHELL};
 
 const CHUNK_BYTES: usize = 16 << 10;
 const HTML: &str = "<li class=\"item\"><a href=\"/p/1\"><em>An item</em> on the list</a></li>\n";
 
+/// A page, with a count of all that its calls have requested and sent.
 struct Run {
     page: Stitcher,
     requested: Vec<SourceId>,
@@ -25,24 +26,52 @@ impl Run {
         Run { page, requested: Vec::new(), pushed: 0, sent: 0, start: Instant::now() }
     }
 
-    fn push(&mut self, source: SourceId, bytes: &str, chunk_size: usize) {
+    fn record(&mut self, update: Update) -> Update {
+        self.requested.extend(update.fetch.iter().map(|request| request.source));
+        self.sent += update.output.len();
+        update
+    }
+
+    fn push(&mut self, source: SourceId, chunk: impl AsRef<[u8]>) -> Update {
+        self.pushed += chunk.as_ref().len();
+        let update = self.page.push(source, chunk.as_ref()).unwrap();
+        self.record(update)
+    }
+
+    fn finish(&mut self, source: SourceId) -> Update {
+        let update = self.page.finish(source).unwrap();
+        self.record(update)
+    }
+
+    fn abandon(&mut self, source: SourceId) -> Update {
+        let update = self.page.abandon(source).unwrap();
+        self.record(update)
+    }
+
+    fn redirect(&mut self, source: SourceId, location: &str) -> Update {
+        let update = self.page.redirect(source, location).unwrap();
+        self.record(update)
+    }
+
+    fn push_in_chunks(&mut self, source: SourceId, bytes: &str, chunk_size: usize) {
         for chunk in bytes.as_bytes().chunks(chunk_size) {
-            let update = self.page.push(source, chunk).unwrap();
-            self.requested.extend(update.fetch.iter().map(|request| request.source));
-            self.sent += update.output.len();
+            self.push(source, chunk);
         }
-        self.pushed += bytes.len();
     }
 
     fn deliver(&mut self, source: SourceId, bytes: &str) {
-        self.push(source, bytes, CHUNK_BYTES);
-        self.sent += self.page.finish(source).unwrap().output.len();
+        self.push_in_chunks(source, bytes, CHUNK_BYTES);
+        self.finish(source);
+    }
+
+    fn buffered_bytes(&self) -> i64 {
+        self.page.buffered_bytes().unwrap()
     }
 
     fn expect_complete(self, name: &str, size: usize) {
         println!("{name}: {} bytes in {:?}", self.pushed, self.start.elapsed());
         assert_eq!(self.page.status().unwrap(), Status::Complete);
-        assert_eq!((self.sent, self.page.buffered_bytes().unwrap()), (size, 0));
+        assert_eq!((self.sent, self.buffered_bytes()), (size, 0));
     }
 }
 
@@ -60,10 +89,10 @@ fn a_long_shell_streams_without_being_held() {
         let megabyte = repeat_to(pattern, 1 << 20);
         let mut run = Run::new();
         for _ in 0..megabytes {
-            run.push(SHELL, &megabyte, CHUNK_BYTES);
-            assert!(run.page.buffered_bytes().unwrap() < 100);
+            run.push_in_chunks(SHELL, &megabyte, CHUNK_BYTES);
+            assert!(run.buffered_bytes() < 100);
         }
-        run.deliver(SHELL, "");
+        run.finish(SHELL);
         run.expect_complete(&format!("shell of {pattern:.13}"), megabytes << 20);
     }
 }
@@ -85,10 +114,10 @@ fn long_or_countless_removed_parts_and_hidden_blocks_are_not_held() {
         let count = (1 << 20) / pattern.len();
         let megabyte = pattern.repeat(count);
         let mut run = Run::new();
-        run.push(SHELL, start, CHUNK_BYTES);
+        run.push_in_chunks(SHELL, start, CHUNK_BYTES);
         for chunk_size in [CHUNK_BYTES, megabyte.len()].repeat(32) {
-            run.push(SHELL, &megabyte, chunk_size);
-            assert!(run.page.buffered_bytes().unwrap() < 100);
+            run.push_in_chunks(SHELL, &megabyte, chunk_size);
+            assert!(run.buffered_bytes() < 100);
         }
         run.deliver(SHELL, end);
         run.expect_complete(&format!("shell of {start}{pattern:.13}"), 64 * count * kept);
@@ -101,8 +130,8 @@ fn the_largest_fragment_is_sent_and_one_byte_more_is_not() {
     let mut run = Run::new();
     run.deliver(SHELL, "<esi:include src='a'/><esi:include src='b'/>");
     run.deliver(run.requested[0], &largest);
-    run.push(run.requested[1], &largest, CHUNK_BYTES);
-    assert_eq!(run.page.push(run.requested[1], b"!").unwrap().failures[0].reason, Reason::TooLarge);
+    run.push_in_chunks(run.requested[1], &largest, CHUNK_BYTES);
+    assert_eq!(run.push(run.requested[1], "!").failures[0].reason, Reason::TooLarge);
     run.expect_complete("largest fragments", largest.len());
 }
 
@@ -112,9 +141,9 @@ fn the_longest_tag_is_read_a_byte_at_a_time() {
     let size = Options::with_defaults().max_tag_bytes - start.len() - end.len();
     let fallback = repeat_to(" ", size / 2) + &repeat_to(">", size - size / 2);
     let mut run = Run::new();
-    run.push(SHELL, &format!("{start}{fallback}{end}"), 1);
-    run.deliver(SHELL, "");
-    run.sent += run.page.abandon(run.requested[0]).unwrap().output.len();
+    run.push_in_chunks(SHELL, &format!("{start}{fallback}{end}"), 1);
+    run.finish(SHELL);
+    run.abandon(run.requested[0]);
     run.expect_complete("longest tag", size);
 }
 
@@ -143,7 +172,7 @@ fn many_fragments_give_way_to_their_backups() {
     let mut run = Run::new();
     run.deliver(SHELL, &"<esi:include src='a' alt='b'/>".repeat(COUNT));
     for source in run.requested.split_off(0).into_iter().rev() {
-        let backup = run.page.abandon(source).unwrap().fetch[0].source;
+        let backup = run.abandon(source).fetch[0].source;
         run.deliver(backup, HTML);
     }
     run.expect_complete("many backups", COUNT * HTML.len());
@@ -155,10 +184,10 @@ fn the_longest_alt_and_comment_are_read() {
     let mut run = Run::new();
     for start in ["<esi:comment text='", "<esi:include src='a' alt='"] {
         let value = repeat_to("<", size - start.len() - "'/>".len());
-        run.push(SHELL, &format!("{start}{value}'/>"), CHUNK_BYTES);
+        run.push_in_chunks(SHELL, &format!("{start}{value}'/>"), CHUNK_BYTES);
     }
-    run.deliver(SHELL, "");
-    assert_eq!(run.page.abandon(run.requested[0]).unwrap().failures[1].reason, Reason::UrlTooLong);
+    run.finish(SHELL);
+    assert_eq!(run.abandon(run.requested[0]).failures[1].reason, Reason::UrlTooLong);
     run.expect_complete("longest alt and comment", 0);
 }
 
@@ -171,19 +200,18 @@ fn a_fragment_of_nothing_but_tags_gets_its_fallback() {
             let mut run = Run::new();
             let folder = "f".repeat(folder_size);
             run.deliver(SHELL, &format!("<esi:include src='{folder}/'>no</esi:include>"));
-            let (fragment, mut requests) = (run.requested[0], 0);
+            let fragment = run.requested.pop().unwrap();
             let mut chunks = tags.as_bytes().chunks(chunk_size);
             let last = loop {
-                let update = run.page.push(fragment, chunks.next().unwrap()).unwrap();
-                requests += update.fetch.len();
-                assert!(requests <= options.max_fragment_includes);
+                let update = run.push(fragment, chunks.next().unwrap());
+                assert!(run.requested.len() <= options.max_fragment_includes);
                 if update.cancel.contains(&fragment) {
                     break update;
                 }
             };
             assert_eq!(last.failures[0].reason, Reason::TooManyIncludes);
-            assert_eq!((last.output, last.cancel.len()), (b"no".to_vec(), requests + 1));
-            assert_eq!(run.page.status().unwrap(), Status::Complete);
+            assert_eq!((last.output, last.cancel.len()), (b"no".to_vec(), run.requested.len() + 1));
+            run.expect_complete("nothing but tags", "no".len());
         }
     }
 }
@@ -212,17 +240,16 @@ fn the_deepest_fragment_is_redirected_again_and_again() {
     let longest = options.max_url_bytes - "https://site.example/".len();
     for (count, size) in [(200_000, 6), (1000, longest)] {
         for hop in 0..count {
-            let update = run.page.redirect(deepest, &format!("/{hop:0size$}")).unwrap();
+            let update = run.redirect(deepest, &format!("/{hop:0size$}"));
             assert!(update.failures.is_empty());
         }
     }
 
-    let update = run.page.redirect(deepest, &"é/".repeat(1 << 20)).unwrap();
+    let update = run.redirect(deepest, &"é/".repeat(1 << 20));
     assert_eq!(
         (update.failures[0].reason, update.cancel),
         (Reason::LocationTooLong, vec![deepest])
     );
-    run.sent += update.output.len();
     run.expect_complete("many redirects", "no".len());
 }
 
@@ -232,7 +259,7 @@ fn many_fragments_are_redirected() {
     let mut run = Run::new();
     run.deliver(SHELL, &"<esi:include src='a'/>".repeat(COUNT));
     for source in run.requested.split_off(0).into_iter().rev() {
-        run.page.redirect(source, "b").unwrap();
+        run.redirect(source, "b");
         run.deliver(source, HTML);
     }
     run.expect_complete("many redirected fragments", COUNT * HTML.len());
@@ -244,18 +271,14 @@ fn the_longest_urls_keep_their_bars() {
     let mut run = Run::new();
     let bars = "|".repeat(options.max_url_bytes - "https://site.example/%C3%A9".len());
     for _ in 0..1000 {
-        let update =
-            run.page.push(SHELL, format!("<esi:include src='é{bars}'/>").as_bytes()).unwrap();
+        let update = run.push(SHELL, format!("<esi:include src='é{bars}'/>"));
         assert!(update.fetch[0].url == format!("https://site.example/%C3%A9{bars}"));
-        run.deliver(update.fetch[0].source, "");
+        run.finish(update.fetch[0].source);
     }
 
     let tag = format!("<esi:include src='{}'/>", "|é".repeat(options.max_tag_bytes / 3 - 10));
-    assert_eq!(
-        run.page.push(SHELL, tag.as_bytes()).unwrap().failures[0].reason,
-        Reason::UrlTooLong
-    );
-    run.deliver(SHELL, "");
+    assert_eq!(run.push(SHELL, tag).failures[0].reason, Reason::UrlTooLong);
+    run.finish(SHELL);
     run.expect_complete("longest URLs", 0);
 }
 
@@ -265,7 +288,12 @@ fn a_nested_part_is_found_at_the_end_of_the_largest_fragment() {
     let size = Options::with_defaults().max_fragment_bytes - 2 * start_tag.len();
     let mut run = Run::new();
     run.deliver(SHELL, "<esi:include src='a'>no</esi:include>");
-    run.push(run.requested[0], &format!("{start_tag}{}", repeat_to(HTML, size)), CHUNK_BYTES);
-    let update = run.page.push(run.requested[0], start_tag.as_bytes()).unwrap();
+    run.push_in_chunks(
+        run.requested[0],
+        &format!("{start_tag}{}", repeat_to(HTML, size)),
+        CHUNK_BYTES,
+    );
+    let update = run.push(run.requested[0], start_tag);
     assert_eq!((update.failures[0].reason, update.output), (Reason::NestedTag, b"no".to_vec()));
+    run.expect_complete("nested part", "no".len());
 }
