@@ -55,7 +55,6 @@ proof fn adds_token(
       text_is_itself(marks_of(tokens), bytes, requests, parent, after.options)
     }
     :include(include) => {
-      prove marks_of(tokens + [token]) == marks_of(tokens) + [Mark.include(include)]
       one_more_include(marks_of(tokens), include, earlier, requests, parent, after.options)
     }
   }

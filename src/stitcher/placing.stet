@@ -23,7 +23,6 @@ fn Stitcher.place(edit self, source: SourceId, take tokens: List<Token>, edit up
     }
 
     proof adds_token(old self, before, self, source, parent, done, next, earlier, update.fetch)
-    prove (old tokens)[..at + 1] == done + [next]
   }
 }
 
