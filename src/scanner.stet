@@ -114,6 +114,9 @@ fn Scanner.read_text_byte(edit self, byte: u8, edit tokens: List<Token>) {
   if @held == "--" and byte == '-' { return add_text(edit tokens, "-") }
   if @could_be_markup(byte) { return @held.push(byte) }
 
+  // In a run of `<`, the last one stays held. The general case below would do that more slowly.
+  if @held == "<" and byte == '<' { return add_text(edit tokens, "<") }
+
   if @held == block_start and (byte.is_space() or byte == '<') {
     @is_in_block = true
   } else {
